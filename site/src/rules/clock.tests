@@ -1,0 +1,39 @@
+fn ticks(readings: [Tick], period: Period?) -> List<Int> {
+  unwrap(readings, period).map(stamp => stamp.tick)
+}
+
+fn steps(readings: [Tick], period: Period?) -> List<Step> {
+  unwrap(readings, period).map(stamp => stamp.step)
+}
+
+expect ticks([], 256).is_empty()
+
+test "each wrap adds a period" {
+  expect ticks([250, 255, 0, 200, 10], 256) == [250, 255, 256, 456, 522]
+  expect steps([250, 255, 0, 200, 10], 256) == [:steady, :steady, :wrapped, :steady, :wrapped]
+}
+
+test "the same reading twice is the same tick, and not a whole turn" {
+  expect ticks([7, 7], 256) == [7, 7]
+}
+
+test "a counter that doesn't wrap jumps when it goes back, and later steps keep their size" {
+  expect ticks([900, 5, 25], none) == [900, 900, 920]
+  expect steps([900, 5, 25], none) == [:steady, :jumped, :steady]
+}
+
+test "a fall of less than a sixteenth of the period is a jump" {
+  expect steps([100, 85], 256) == [:steady, :jumped]
+  expect steps([100, 84], 256) == [:steady, :wrapped]
+}
+
+test "a tick that's too large to count is a jump" {
+  expect steps([Int.max_value(), 0, 1], none) == [:steady, :jumped, :jumped]
+}
+
+test "the true times come back from a 10-bit counter" (delays: List<u8>) {
+  var times: List<Tick> = [0]
+  for i, delay in delays { times.push(times[i] + 3 * Int(delay)) }
+  readings: List<Tick> = times.map(time => time % 1024)
+  expect ticks(readings, 1024) == times
+}
