@@ -1,0 +1,76 @@
+// A job is one run of a task, from its start to its finish.
+import ./clock { Place, Tick }
+
+// A job is `interrupted` while another runs on top of it, and `paused` after an event that says so.
+pub type State = running(processor: Size) | interrupted | paused | unknown
+
+// The ticks from `from` up to, but not including, `to`.
+pub data Span { state: State, from: Tick, to: Tick } where from < to
+
+pub type Status = complete | spans_loss | no_start | no_finish
+
+pub type Job {
+  pub readonly task: Size,
+  pub readonly start: Place,
+  // While the job is open, this is where it entered its state.
+  pub readonly end: Place,
+  pub readonly spans: List<Span> = [],
+  // This is none once the job is closed.
+  pub readonly state: State? = :paused,
+  pub readonly status: Status,
+}
+  // The spans follow one another from the job's start to its end, with no holes.
+  claim every span in @spans { @start.tick <= span.from and span.to <= @end.tick }
+  claim every i in 1..@spans.size { @spans[i - 1].to == @spans[i].from }
+  claim @end.tick == (@spans.last()?.to else @start.tick)
+  claim @spans.sum(running_part)
+      + @spans.sum(paused_part)
+      + @spans.sum(interrupted_part)
+      + @spans.sum(unknown_part)
+    == @end.tick - @start.tick
+  claim @status == :spans_loss or (@state is not some(:unknown) and @spans.sum(unknown_part) == 0)
+
+fn running_part(span: Span) -> Int {
+  if span.state is :running(_) { span.to - span.from } else { 0 }
+}
+
+fn paused_part(span: Span) -> Int {
+  if span.state is :paused { span.to - span.from } else { 0 }
+}
+
+fn interrupted_part(span: Span) -> Int {
+  if span.state is :interrupted { span.to - span.from } else { 0 }
+}
+
+fn unknown_part(span: Span) -> Int {
+  if span.state is :unknown { span.to - span.from } else { 0 }
+}
+
+pub fn Job.length(self) -> Int { @end.tick - @start.tick }
+pub fn Job.running(self) -> Int { @spans.sum(running_part) }
+pub fn Job.paused(self) -> Int { @spans.sum(paused_part) }
+pub fn Job.interrupted(self) -> Int { @spans.sum(interrupted_part) }
+pub fn Job.waiting(self) -> Int { @paused() + @interrupted() }
+pub fn Job.is_complete(self) -> Bool { @status == :complete }
+
+// Without `has_start`, the job is first seen in the middle of its run.
+pub fn Job.new(task: Size, at: Place, has_start: Bool) -> Job {
+  Job { task, start: at, end: at, status: if has_start { :no_finish } else { :no_start } }
+}
+
+// Credits the ticks up to `at` to the state that the job is leaving. None closes the job.
+pub fn Job.enter(edit self, next: State?, at: Place) {
+  require at.tick >= @end.tick
+
+  state = @state else panic("a closed job doesn't change")
+  if at.tick > @end.tick { @spans.push(Span { state, from: @end.tick, to: at.tick }) }
+  if next is some(:unknown) { @status = :spans_loss }
+  @end = at
+  @state = next
+}
+
+pub fn Job.note_finish(edit self) {
+  if @status == :no_finish { @status = :complete }
+}
+
+pub fn Job.note_loss(edit self) { @status = :spans_loss }
