@@ -14,43 +14,34 @@ pub type Job {
   pub readonly start: Place,
   // While the job is open, this is where it entered its state.
   pub readonly end: Place,
-  pub readonly spans: List<Span> = [],
   // This is none once the job is closed.
   pub readonly state: State? = :paused,
   pub readonly status: Status,
+  pub readonly spans: List<Span> = [],
+  pub readonly running: Tick = 0,
+  pub readonly paused: Tick = 0,
+  pub readonly interrupted: Tick = 0,
 }
   // The spans follow one another from the job's start to its end, with no holes.
   claim every span in @spans { @start.tick <= span.from and span.to <= @end.tick }
+  claim @start.tick == (@spans.first()?.from else @end.tick)
   claim every i in 1..@spans.size { @spans[i - 1].to == @spans[i].from }
   claim @end.tick == (@spans.last()?.to else @start.tick)
-  claim @spans.sum(running_part)
-      + @spans.sum(paused_part)
-      + @spans.sum(interrupted_part)
-      + @spans.sum(unknown_part)
-    == @end.tick - @start.tick
-  claim @status == :spans_loss or (@state is not some(:unknown) and @spans.sum(unknown_part) == 0)
+  // Each total is that of the spans in its state.
+  claim @running == @spans.sum(span => ticks_if(span.state is :running(_), span))
+  claim @paused == @spans.sum(span => ticks_if(span.state is :paused, span))
+  claim @interrupted == @spans.sum(span => ticks_if(span.state is :interrupted, span))
+  // Only a job that spans lost events has ticks that nobody can account for.
+  claim if @status != :spans_loss {
+    @state is not some(:unknown) and @running + @paused + @interrupted == @end.tick - @start.tick
+  }
 
-fn running_part(span: Span) -> Int {
-  if span.state is :running(_) { span.to - span.from } else { 0 }
-}
-
-fn paused_part(span: Span) -> Int {
-  if span.state is :paused { span.to - span.from } else { 0 }
-}
-
-fn interrupted_part(span: Span) -> Int {
-  if span.state is :interrupted { span.to - span.from } else { 0 }
-}
-
-fn unknown_part(span: Span) -> Int {
-  if span.state is :unknown { span.to - span.from } else { 0 }
+spec fn ticks_if(counts: Bool, span: Span) -> Int {
+  if counts { span.to - span.from } else { 0 }
 }
 
 pub fn Job.length(self) -> Int { @end.tick - @start.tick }
-pub fn Job.running(self) -> Int { @spans.sum(running_part) }
-pub fn Job.paused(self) -> Int { @spans.sum(paused_part) }
-pub fn Job.interrupted(self) -> Int { @spans.sum(interrupted_part) }
-pub fn Job.waiting(self) -> Int { @paused() + @interrupted() }
+pub fn Job.waiting(self) -> Int { @paused + @interrupted }
 pub fn Job.is_complete(self) -> Bool { @status == :complete }
 
 // Without `has_start`, the job is first seen in the middle of its run.
@@ -63,7 +54,15 @@ pub fn Job.enter(edit self, next: State?, at: Place) {
   require at.tick >= @end.tick
 
   state = @state else panic("a closed job doesn't change")
-  if at.tick > @end.tick { @spans.push(Span { state, from: @end.tick, to: at.tick }) }
+  ticks = at.tick - @end.tick
+  if ticks > 0 { @spans.push(Span { state, from: @end.tick, to: at.tick }) }
+  match state {
+    :running(_) => @running += ticks
+    :paused => @paused += ticks
+    :interrupted => @interrupted += ticks
+    :unknown => {}
+  }
+
   if next is some(:unknown) { @status = :spans_loss }
   @end = at
   @state = next

@@ -13,8 +13,8 @@ test "each tick goes to the state that the job was in" {
   job.enter(:running(1), at(38))
   finish(edit job, 40)
   expect job.is_complete() and job.spans.size == 4
-  expect (job.length(), job.running(), job.waiting()) == (30, 7, 23)
-  expect (job.paused(), job.interrupted()) == (20, 3)
+  expect (job.length(), job.running, job.waiting()) == (30, 7, 23)
+  expect (job.paused, job.interrupted) == (20, 3)
 }
 
 test "a finish doesn't make up for a missing start" {
