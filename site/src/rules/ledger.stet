@@ -1,5 +1,5 @@
 // Credits ticks to jobs. In whatever order it's called, it gives a processor to one job at a time.
-import ./clock { Place }
+import ./clock { Place, Tick }
 import ./gaps { Gaps }
 import ./job { Job, State }
 import ./trace { Trace, share_no_tick }
@@ -40,7 +40,7 @@ pub fn Ledger.open(edit self, task: Size, has_start: Bool) -> Size {
 
 pub fn Ledger.state(self, id: Size) -> State? { @jobs[id].state }
 
-pub fn Ledger.ticks_in_state(self, id: Size) -> Int { @now.tick - @jobs[id].end.tick }
+pub fn Ledger.in_state_since(self, id: Size) -> Tick { @jobs[id].end.tick }
 
 // Puts a job in a state, or closes it with none. To run, it interrupts the job that's running
 // there.
