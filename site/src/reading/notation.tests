@@ -1,0 +1,14 @@
+expect Notation.decimal.read("0120") == 120
+expect Notation.decimal.read("<120us>") == 120
+expect Notation.decimal.read("0x1f") == 31
+expect Notation.hex.read("0120") == 288
+expect Notation.milliseconds.read("01:02:03.5") == 3_723_500
+expect Notation.milliseconds.read("2027-01-08T00:01:00.250Z") == 60_250
+expect Notation.microseconds.read("12") == 12_000_000
+expect Notation.nanoseconds.read("1799395200.123456789") == 1_799_395_200_123_456_789
+
+test "what isn't an exact number of ticks is refused" {
+  expect Notation.decimal.read(each("", "-4", "1f", "1.5", "12?4", "99999999999999999999")) is none
+  expect Notation.milliseconds.read(each("", "1.2345", "1.-2", "1::2", "9223372036854775807"))
+    is none
+}
