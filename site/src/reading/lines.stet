@@ -1,0 +1,87 @@
+// Decides what each line of a log says. When in doubt it says that an event was lost, since that
+// leaves a job out, where skipping the line would give the job wrong timings.
+import ../rules/clock { Tick }
+import ../rules/gaps { Sign }
+import ../rules/pairing { Verb }
+import ./log_format { LogFormat, Role }
+import ./splitting { split }
+
+// An `ignored` line still tells the time. A `skipped` one has neither a time nor an event word.
+pub type Kind = event(Verb) | ignored | skipped | loss_report | unknown_word | damaged(Role)
+
+pub data Line {
+  kind: Kind = :skipped,
+  time: Tick? = none,
+  sequence: Tick? = none,
+  task: Text = "",
+  word: Text = "",
+  processor: Text = "",
+}
+
+pub fn Kind.sign_of_loss(self) -> Sign? {
+  match self {
+    :loss_report => :reported
+    :unknown_word => :unknown_word
+    :damaged(_) => :damaged_line
+    :event(_) | :ignored | :skipped => none
+  }
+}
+
+pub fn read_lines(log: Str, format: LogFormat) -> List<Line> {
+  if not format.missing_roles().is_empty() { return log.lines().map(_ => Line {}) }
+  phrases = format.phrases()
+  log.lines().map(text => read_line(text, format, phrases))
+}
+
+fn read_line(text: Str, format: LogFormat, phrases: [Text]) -> Line {
+  fields = split(text, format.separator)
+  var line = Line {
+    time: format.read_time(format.text_of(:time, fields)),
+    sequence: format.read_sequence(format.text_of(:sequence, fields)),
+    task: format.text_of(:task, fields),
+    word: format.text_of(:event, fields),
+    processor: format.text_of(:processor, fields),
+  }
+
+  line.kind = kind_of(line, format)
+
+  // A task may well be called overflow_isr.
+  remarks = if line.kind is :event(_) {
+    text.replace_first(line.task, " ").lower_ascii()
+  } else {
+    text.lower_ascii()
+  }
+
+  if phrases.any(phrase => remarks.contains(phrase)) { line.kind = :loss_report }
+  line
+}
+
+fn kind_of(line: Line, format: LogFormat) -> Kind {
+  meaning = format.words.get(line.word)
+  if meaning is some(:lost) { return :loss_report }
+  if meaning?.verb is some(verb) {
+    return :damaged(unreadable_role(line, format) else return :event(verb))
+  }
+
+  if line.time is none { :skipped } else if meaning is none { :unknown_word } else { :ignored }
+}
+
+fn unreadable_role(line: Line, format: LogFormat) -> Role? {
+  if line.time is none { return :time }
+  if line.task.is_empty() { return :task }
+  if format.marks.has(:processor) and line.processor.is_empty() { return :processor }
+  if format.marks.has(:sequence) and line.sequence is none { return :sequence }
+  none
+}
+
+// The words in the event field, in the order that they first appear, and how often each does.
+pub fn count_words(lines: [Line], format: LogFormat) -> Map<Text, Int> {
+  var counts = Map<Text, Int>()
+  for line in lines {
+    if line.kind is :unknown_word or format.words.has(line.word) {
+      counts.get_or_insert(line.word, 0) += 1
+    }
+  }
+
+  counts
+}

@@ -1,0 +1,38 @@
+import ./formats { plain_format }
+
+fn kind(text: Str, format: LogFormat = plain_format()) -> Kind { read_lines(text, format)[0].kind }
+
+expect kind("12 nav start") == :event(:start)
+expect kind("12 nav start", format: LogFormat {}) == :skipped
+expect kind("12 nav ignore") == :ignored
+expect kind("tick task event") == :skipped
+expect kind("12 nav strat") == :unknown_word
+expect kind("12 na") == :unknown_word
+expect kind("1?2 nav start") == :damaged(:time)
+expect kind(`12 "" start`) == :damaged(:task)
+expect kind("12 nav start", format: plain_format(more: [:processor])) == :damaged(:processor)
+expect kind("12 nav start x", format: plain_format(more: [:sequence])) == :damaged(:sequence)
+expect kind("256 nav start", format: LogFormat { ..plain_format(), period: 256 }) == :damaged(:time)
+
+test "a loss phrase counts in any case and anywhere, except in an event's task" {
+  expect kind(each("** 4 events LOST **", "12 uart ignore overflow", "12 nav start (2 dropped)"))
+    == :loss_report
+  expect kind("12 overflow_isr start") == :event(:start)
+}
+
+test "a blank phrase matches nothing, and a word can report a loss by itself" {
+  format = LogFormat { ..plain_format(), loss_phrases: " , " }
+  expect kind("12 nav start", format: format) == :event(:start)
+  expect kind("12 nav lost", format: format) == :loss_report
+}
+
+test "a counter that goes down is turned over" {
+  format = LogFormat { ..plain_format(), period: 100, counts_down: true }
+  expect read_lines("99 a start\r\n90 a finish\r\n", format).map(line => line.time) == [0, 9]
+}
+
+test "words are counted, but not those of a heading or a loss report" {
+  format = plain_format()
+  lines = read_lines("tick task event\n1 a start\n2 a zzz\n9 were lost!\n3 b start", format)
+  expect count_words(lines, format).map((word, count) => "{word} {count}") == ["start 2", "zzz 1"]
+}
