@@ -1,0 +1,66 @@
+import ./reading/formats { plain_format }
+
+fn signs(log: Str, format: LogFormat = plain_format()) -> List<(Sign, Int)> {
+  convert(log, format).trace.gaps.map(gap => (gap.loss.sign, gap.loss.line))
+}
+
+expect convert("", plain_format()).trace.jobs.is_empty()
+expect signs("events lost").is_empty()
+
+test "a job is measured across wraps, which ignored lines help to count" {
+  format = LogFormat { ..plain_format(), period: 100 }
+  converted = convert("90 a start\n60 - ignore\n20 a finish", format)
+  expect converted.trace.jobs.map(job => job.running) == [130]
+  expect converted.wraps() == [160, 220]
+}
+
+test "every sign of loss spoils the job that's open, and not the next" {
+  (middle, sign) = each(
+    ("3 events lost", Sign.reported),
+    ("15 a sleep", Sign.unknown_word),
+    ("1x5 b start", Sign.damaged_line),
+    ("5 - ignore", Sign.clock_jump),
+  )
+  log = "10 a start\n{middle}\n20 a finish\n30 a start\n40 a finish"
+  expect signs(log) == [(sign, 2)]
+  expect convert(log, plain_format()).trace.jobs.map(job => job.status) == [:spans_loss, :complete]
+}
+
+test "losses at the ends are marked, and several in a row make one gap" {
+  expect signs("lost\n1 a start\n2 a finish\n3 a what\nlost")
+    == [(:reported, 1), (:unknown_word, 4)]
+}
+
+fn skipped_lines(numbers: [Int]) -> List<Int> {
+  log = numbers.map(number => "5 - ignore {number}").join("\n")
+  signs(log, format: plain_format(more: [:sequence])).map(((_, line)) => line)
+}
+
+test "sequence numbers may only go up by one, or start over from a round highest one" {
+  expect skipped_lines([254, 255, 0, 1]).is_empty()
+  expect skipped_lines([98, 99, 0, 1]).is_empty()
+  expect skipped_lines([4, 6, 7, 7]) == [2, 4]
+  expect skipped_lines([253, 254, 0]) == [3]
+  expect skipped_lines([255, 1]) == [2]
+  expect skipped_lines([255, 0, 1, 0]) == [4]
+}
+
+test "one name on two processors is one task or two, as the format says" {
+  log = "0 idle start 0\n1 idle start 1\n5 idle finish 0\n9 idle finish 1"
+  format = plain_format(more: [:processor])
+  expect not signs(log, format: format).is_empty()
+  pinned = convert(log, LogFormat { ..format, tasks_migrate: false })
+  expect pinned.tasks == ["idle@0", "idle@1"]
+  expect pinned.trace.jobs.map(job => job.running) == [5, 8]
+}
+
+type Pick = Int where 0 <= it <= 5
+
+test "any jumble of events can be converted" (jumble: List<(u8, Pick, Pick, Bool)>, slack: Pick) {
+  words = ["start", "pause", "resume", "finish", "ignore", "lost"]
+  log = jumble
+    .map(((time, task, word, core)) => "{time} t{task % 3} {words[word]} {core}")
+    .join("\n")
+  format = LogFormat { ..plain_format(more: [:processor]), period: 250, slack: slack * 40 }
+  expect convert(log, format).lines.size == jumble.size
+}
