@@ -1,0 +1,65 @@
+// Timing summaries, which leave out every job that's incomplete.
+import ./job { Job }
+
+pub data Spread { least: Int, most: Int, total: Int, count: Int } where count > 0
+
+pub fn Spread.mean(self) -> F64 { F64(@total) / F64(@count) }
+
+spec fn is_spread_of(given: Spread?, values: [Int]) -> Bool {
+  found = given else return values.is_empty()
+  are_ends = values.has(found.least) and values.has(found.most)
+  are_bounds = every value in values { found.least <= value <= found.most }
+  are_ends and are_bounds and found.total == values.sum() and found.count == values.size
+}
+
+fn spread(values: [Int]) -> Spread? {
+  claim is_spread_of(result, values)
+
+  Spread {
+    least: try values.min(),
+    most: try values.max(),
+    total: values.sum(),
+    count: values.size,
+  }
+}
+
+// The spreads are none if no job is complete.
+pub data Summary {
+  complete: Int,
+  left_out: Int,
+  running: Spread?,
+  waiting: Spread?,
+  length: Spread?,
+}
+
+// Sums up one task's jobs.
+pub fn summarize(jobs: [Job]) -> Summary {
+  spec whole = jobs.filter(job => job.status == :complete)
+  claim result.complete == whole.size and result.complete + result.left_out == jobs.size
+  claim is_spread_of(result.running, whole.map(job => Int(job.running)))
+  claim is_spread_of(result.waiting, whole.map(job => job.waiting()))
+  claim is_spread_of(result.length, whole.map(job => job.length()))
+
+  complete = jobs.filter(job => job.is_complete())
+  Summary {
+    complete: complete.size,
+    left_out: jobs.size - complete.size,
+    running: spread(complete.map(job => Int(job.running))),
+    waiting: spread(complete.map(job => job.waiting())),
+    length: spread(complete.map(job => job.length())),
+  }
+}
+
+pub fn by_task(jobs: [Job], task_count: Size) -> List<List<Job>> {
+  claim result.size == task_count
+  claim every task, own in result { own == jobs.filter(job => job.task == task) }
+
+  var groups = List.filled(task_count, List<Job>())
+  for at, job in jobs {
+    invariant every task, own in groups { own == jobs[..at].filter(other => other.task == task) }
+
+    groups[job.task].push(job)
+  }
+
+  groups
+}
