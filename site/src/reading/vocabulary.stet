@@ -1,0 +1,24 @@
+// The words that logs tend to use for their events.
+import ./log_format { Meaning }
+
+table usual_meaning(word: Str) -> Meaning? {
+  "start" or "started" or "begin" or "enter" or "entry" or "->" => :start
+  "pause" or "paused" or "suspend" or "suspended" or "block" or "blocked" => :pause
+  "preempt" or "preempted" or "wait" or "yield" or "sleep" => :pause
+  "resume" or "resumed" or "wake" or "continue" => :resume
+  "finish" or "finished" or "end" or "exit" or "leave" or "done" or "<-" => :finish
+  "stop" or "complete" or "completed" => :finish
+  else                                => none
+}
+
+const joiners = ascii_set("_-.")
+
+// Also knows a word by its last part, as in TASK_START.
+pub fn guess_meaning(word: Str) -> Meaning? {
+  lower = word.lower_ascii()
+  usual_meaning(lower) else usual_meaning(try lower.split_in(joiners).last())
+}
+
+expect guess_meaning("TASK_START") == :start
+expect guess_meaning("<-") == :finish
+expect guess_meaning("restart") is none
