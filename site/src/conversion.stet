@@ -34,6 +34,10 @@ pub fn convert(log: Str, format: LogFormat) -> Conversion {
   }
 }
 
+pub fn Conversion.first_tick(self) -> Tick { @stamps.first()?.tick else 0 }
+
+pub fn Conversion.duration(self) -> Tick { (@stamps.last()?.tick else 0) - @first_tick() }
+
 pub fn Conversion.wraps(self) -> List<Tick> {
   @stamps.filter(stamp => stamp.step is :wrapped).map(stamp => stamp.tick)
 }

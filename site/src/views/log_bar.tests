@@ -1,0 +1,55 @@
+import test_tabs { css, open_tab }
+import ../visits { small_log, tab_with }
+
+with test_tabs
+
+test "a pasted log goes through every stage" {
+  tab = open_tab("/")
+  tab.click("Paste a log")
+  tab.type("Log text", small_log)
+  tab.click("Convert")
+  expect tab.texts(css(".stages dd")) == [
+    "12 events", "from 14 lines", "2 wraps", "in 200 ticks", "5 jobs", "4 complete", "6",
+    "interrupted ticks", "1 gap", "1 job incomplete",
+  ]
+}
+
+test "a blank log can't be converted, and a canceled one changes nothing" {
+  tab = open_tab("/")
+  before = tab.screen()
+  tab.click("Paste a log")
+  expect tab.is_disabled("Convert")
+  tab.type("Log text", "1 a start")
+  tab.click("Cancel")
+  expect tab.screen() == before
+}
+
+test "editing a log keeps its format" {
+  tab = tab_with(small_log)
+  tab.click("Edit log")
+  expect tab.value("Log text") == small_log
+
+  // By itself, this would be guessed to wrap at 16.
+  tab.type("Log text", "15 a start\n1 a finish")
+  tab.click("Apply")
+  expect tab.is_visible("in 86 ticks")
+}
+
+test "Undo brings back the log that a sample replaced" {
+  tab = tab_with(small_log)
+  tab.click("Samples")
+  tab.click("Flight computer")
+  expect tab.is_visible("208 events") and tab.is_visible("2 gaps")
+  tab.click("Undo")
+  expect tab.is_visible("12 events") and tab.is_visible("Pasted log")
+}
+
+test "a dropped file is read despite noise and bare carriage returns, unless it's empty" {
+  tab = open_tab("/")
+  tab.add_file("uart.txt", "text/plain", concat(["1 a start\r", [0xff], "\r5 a finish\r"]))
+  tab.add_file("none.txt", "text/plain", [])
+  tab.drop_files(css("h1"), ["uart.txt"])
+  expect tab.is_visible("uart.txt") and tab.is_visible("from 3 lines")
+  tab.drop_files(css("h1"), ["none.txt"])
+  expect tab.is_visible("none.txt is empty.") and tab.is_visible("uart.txt")
+}

@@ -1,0 +1,33 @@
+// The log that's open and its format. Everything that the page shows follows from those two.
+import ./conversion { convert }
+import ./reading/guessing { guess_format }
+import ./reading/log_format { LogFormat }
+import ./samples { Sample }
+
+pub var title: Text = Sample.motor.title
+pub var log: Text = Sample.motor.text
+pub var format = guess_format(Sample.motor.text)
+
+pub live converted = convert(@log, @format)
+
+pub fn open(name: Str, text: Str) {
+  @title = name
+  @log = tidied(text)
+  @format = guess_format(@log)
+}
+
+// Replaces the text, and keeps the format.
+pub fn revise(text: Str) { @log = tidied(text) }
+
+// A serial console may end its lines in any way, and a Windows editor may add a byte-order mark.
+fn tidied(text: Str) -> Text {
+  text.trim_prefix("\u{feff}").replace("\r\n", "\n").replace("\r", "\n")
+}
+
+pub data Snapshot { title: Text, log: Text, format: LogFormat }
+
+pub fn snapshot() -> Snapshot { Snapshot { title: @title, log: @log, format: @format } }
+
+pub fn restore(earlier: Snapshot) {
+  (@title, @log, @format) = (earlier.title, earlier.log, earlier.format)
+}
