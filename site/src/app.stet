@@ -1,7 +1,9 @@
 import uploads
 import widgets/toasts
+import widgets/tooltips
 import ./views/log_bar { LogBar }
 import ./views/stages { Stages }
+import ./views/timeline { Timeline }
 
 view Page() {
   <uploads.DropZone
@@ -10,7 +12,8 @@ view Page() {
     on.files={if value.first() is some(file) { log_bar.open_file(file) }}
   >
     <LogBar/>
-    <main class="results"><Stages/></main>
+    <main class="results"><Stages/><Timeline/></main>
+    <tooltips.Tooltips/>
     <toasts.ToastList/>
   </uploads.DropZone>
 }

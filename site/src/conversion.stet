@@ -38,8 +38,14 @@ pub fn Conversion.first_tick(self) -> Tick { @stamps.first()?.tick else 0 }
 
 pub fn Conversion.duration(self) -> Tick { (@stamps.last()?.tick else 0) - @first_tick() }
 
+// The ticks at which the counter started over.
 pub fn Conversion.wraps(self) -> List<Tick> {
-  @stamps.filter(stamp => stamp.step is :wrapped).map(stamp => stamp.tick)
+  var ticks = List<Tick>()
+  for at, stamp in @stamps {
+    if stamp.step is :wrapped { ticks.push(stamp.tick - @readings[at]) }
+  }
+
+  ticks
 }
 
 fn trusted_time(line: Line) -> Tick? {

@@ -11,7 +11,7 @@ test "a job is measured across wraps, which ignored lines help to count" {
   format = LogFormat { ..plain_format(), period: 100 }
   converted = convert("90 a start\n60 - ignore\n20 a finish", format)
   expect converted.trace.jobs.map(job => job.running) == [130]
-  expect converted.wraps() == [160, 220]
+  expect converted.wraps() == [100, 200]
 }
 
 test "every sign of loss spoils the job that's open, and not the next" {

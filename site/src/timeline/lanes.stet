@@ -5,11 +5,12 @@ import ../rules/clock { Tick }
 import ../rules/job { Job, State }
 import ./viewport { Viewport }
 
-pub table Look | label: Str {
-  running      | "Running"
-  interrupted  | "Interrupted"
-  paused       | "Paused"
-  unknown      | "Unknown"
+// A bar's thickness, in pixels, tells the states apart without relying on color.
+pub table Look | label: Str    | thickness: Int {
+  running      | "Running"     | 18
+  interrupted  | "Interrupted" | 10
+  paused       | "Paused"      | 2
+  unknown      | "Unknown"     | 2
 }
 
 pub table look_of(state: State) -> Look {

@@ -1,0 +1,188 @@
+// The timeline, with a lane for each processor and each task.
+import icons { Icon }
+import extra/gestures { Motion }
+import ../attention
+import ../timeline/lanes { Lane, Look, Piece, bars, lanes_of }
+import ../workspace
+import ./task_name { TaskName, task_colors }
+import ./wording { counted }
+
+const lane_height = 28
+const reach_in_pixels = 6.0
+
+live lanes = lanes_of(workspace.converted)
+live wraps = workspace.converted.wraps()
+
+pub view Timeline() {
+  var hovered: Text? = none
+
+  <section class="timeline" aria-label="Timeline">
+    <header><h2>"Timeline"</h2><Legend/><ZoomButtons/></header>
+    <div class="chart">
+      <Axis/>
+      <div>
+        for at, lane in @lanes key at row_height 28 { <LaneLabel lane={lane}/> }
+      </div>
+      <Plot on.hover={@hovered = value.map(piece => describe(piece))}/>
+    </div>
+    <p class="readout muted">
+      {@hovered else "Click a job to inspect it. Drag to move, and pinch or Ctrl+scroll to zoom."}
+    </p>
+  </section>
+}
+
+fn describe(piece: Piece) -> Text {
+  what = "{workspace.converted.tasks[piece.task]}: {piece.look.name}"
+  when = "from {piece.from.with_commas()} to {piece.to.with_commas()}"
+  "{what} {when} ({if piece.is_complete { counted(piece.to - piece.from, "tick") } else { "incomplete job" }})"
+}
+
+view Legend() {
+  <ul class="legend task-0">
+    for look in [Look.running, Look.interrupted, Look.paused] {
+      <li><svg aria-hidden="true"><Shape look={look} width="100%"/></svg>{look.label}</li>
+    }
+    <li>
+      <svg aria-hidden="true"><Shape look={:running} class="incomplete" width="100%"/></svg>
+      "Incomplete"
+    </li>
+    <li><span class="hatched"></span>"Events lost"</li>
+    <li><span class="dashed"></span>"Wrap"</li>
+  </ul>
+}
+
+view Shape(look: Look, ...rect) {
+  <rect
+    class="look-{look.name}"
+    y={(lane_height - look.thickness) / 2}
+    height={look.thickness}
+    rx="1"
+    ...
+  />
+}
+
+view ZoomButtons() {
+  live viewport = attention.viewport
+
+  <div class="zoom">
+    <button
+      class="ghost icon small"
+      aria-label="Zoom out"
+      data-tip="Zoom out"
+      disabled={@viewport.is_whole()}
+      on.click={attention.look_at(@viewport.zoomed(0.5, 0.5))}
+    >
+      <Icon name={icons.zoom_out}/>
+    </button>
+    <button
+      class="ghost icon small"
+      aria-label="Zoom in"
+      data-tip="Zoom in"
+      disabled={@viewport.is_closest()}
+      on.click={attention.look_at(@viewport.zoomed(2.0, 0.5))}
+    >
+      <Icon name={icons.zoom_in}/>
+    </button>
+    <button class="ghost small" disabled={@viewport.is_whole()} on.click={attention.look_at_all()}>
+      "Show all"
+    </button>
+  </div>
+}
+
+view Axis() {
+  live parts = if workspace.converted.first_tick() > 10.pow(12) { 4 } else { 9 }
+
+  <div class="axis corner">"ticks"</div>
+  <div class="axis">
+    for tick in attention.viewport.round_ticks(@parts) {
+      <span style.left="{attention.viewport.position(tick) * 100.0}%">{tick.with_commas()}</span>
+    }
+  </div>
+}
+
+view LaneLabel(lane: Lane) {
+  <div
+    class="lane label"
+    class.processor={lane.task is none}
+    style.height="{lane_height}px"
+    title={lane.label}
+  >
+    if lane.task is some(task) { <TaskName task={task}/> } else { {lane.label} }
+  </div>
+}
+
+fn follow(motion: Motion, width: F64) {
+  attention.look_at(
+    attention.viewport.dragged(motion.dx / width).zoomed(motion.scale, motion.x / width)
+  )
+}
+
+fn piece_under(pointer: PointerEvent) -> Piece? {
+  lane = try @lanes.get(try (pointer.y / F64(lane_height)).floor().to_int())
+  lane.piece_near(attention.viewport, pointer.x / pointer.width, reach_in_pixels / pointer.width)
+}
+
+// A plain turn of the wheel is left to scroll the page.
+fn turn_wheel(wheel: PointerEvent) {
+  if not (wheel.ctrl or wheel.meta or wheel.dx.abs() > wheel.dy.abs()) { return }
+  wheel.prevent_default()
+  follow(gestures.wheel(wheel), wheel.width)
+}
+
+fn press_key(key: KeyEvent) {
+  motion = gestures.key(key, 1.0, 1.0) else return
+  if motion.dy != 0.0 { return }
+  key.prevent_default()
+  follow(motion, 1.0)
+}
+
+view Plot(on.hover: Piece?) {
+  var pointers = gestures.Pointers.new()
+
+  <div
+    class="plot"
+    role="group"
+    aria-label="Lanes. The arrow keys move, and plus and minus zoom."
+    tabindex="0"
+    on.pointerdown={if event.button == 0 { @pointers.press(event) }}
+    on.pointermove={
+      if @pointers.move(event) is some(motion) { follow(motion, event.width) }
+      on.hover(piece_under(event))
+    }
+    on.pointerup={@pointers.lift(event)}
+    on.pointercancel={@pointers.cancel(event)}
+    on.pointerleave={on.hover(none)}
+    on.wheel={turn_wheel(event)}
+    on.keydown={press_key(event)}
+  >
+    for at, lane in @lanes key at row_height 28 { <Bars lane={lane}/> }
+    <Overlay/>
+  </div>
+}
+
+view Bars(lane: Lane) {
+  <svg class="lane" class.processor={lane.task is none} height={lane_height} aria-hidden="true">
+    for at, bar in bars(lane.pieces, attention.viewport, piece => (piece.from, piece.to)) key at {
+      piece = lane.pieces[bar.index]
+      <Shape
+        look={piece.look}
+        class="task-{piece.task % task_colors}"
+        class.incomplete={not piece.is_complete}
+        x="{bar.left.to_fixed(2)}%"
+        width="{bar.width.to_fixed(2)}%"
+      />
+    }
+  </svg>
+}
+
+// Gaps and wraps cut across all the lanes.
+view Overlay() {
+  live gaps = workspace.converted.trace.gaps
+
+  for bar in bars(@gaps, attention.viewport, gap => (gap.from.tick, gap.to.tick)) {
+    <div class="across hatched" style.left="{bar.left}%" style.width="{bar.width}%"></div>
+  }
+  for bar in bars(@wraps, attention.viewport, tick => (tick, tick)) {
+    <div class="across dashed" style.left="{bar.left}%"></div>
+  }
+}

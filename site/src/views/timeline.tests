@@ -1,0 +1,61 @@
+import test_tabs { BrowserTab, css }
+import ../visits { small_log, tab_with }
+
+with test_tabs
+
+// Each bar's look, left edge and width. The small log is 200 ticks long, so a tick is 0.5%.
+fn drawn(tab: BrowserTab, lane: Int) -> List<Text> {
+  rects = ".plot > svg:nth-of-type({lane}) rect"
+  List.filled_by(tab.count(css(rects)), at => {
+    rect = css("{rects}:nth-of-type({at + 1})")
+    classes = tab.attribute(rect, "class") else ""
+    look = Look.all.first_where(look => classes.contains(look.name))?.name else "?"
+    place = "{tab.attribute(rect, "x") else "?"} {tab.attribute(rect, "width") else "?"}"
+    "{if classes.contains("incomplete") { "gray " } else { "" }}{look} {place.replace(".00%", "")}"
+  })
+}
+
+fn axis(tab: BrowserTab) -> Text { tab.texts(css(".axis span")).join(" ") }
+
+test "the timeline draws each span, gap and wrap where it belongs" {
+  tab = tab_with(small_log)
+  expect tab.texts(css(".lane.label")) == ["Processor", "nav", "irq"]
+  expect axis(tab) == "100 150 200 250"
+  expect drawn(tab, 1) == [
+    "running 0 5", "running 5 3", "running 8 2", "running 20 5", "gray running 40 5",
+    "running 45 5", "running 85 15",
+  ]
+  expect drawn(tab, 2) == [
+    "running 0 5", "interrupted 5 3", "running 8 2", "paused 10 10", "running 20 5",
+    "gray running 40 5", "gray interrupted 45 5", "gray unknown 50 15", "running 85 15",
+  ]
+  expect tab.attribute(css(".plot .hatched"), "style") == "left: 50%; width: 15%;"
+  expect tab.count(css(".plot .dashed")) == 2
+  expect tab.attribute(css(".plot .dashed:last-child"), "style") == "left: 70%;"
+}
+
+test "the buttons and the keys zoom and move the timeline" {
+  tab = tab_with(small_log)
+  expect tab.is_disabled("Zoom out")
+  tab.click("Zoom in")
+  expect axis(tab) == "120 140 160 180 200"
+  expect drawn(tab, 3) == ["running 40 10"]
+  tab.press_in(css(".plot"), "right")
+  expect drawn(tab, 3) == ["running 30 10"]
+  tab.click("Show all")
+  expect drawn(tab, 3) == ["running 5 3", "running 45 5"]
+}
+
+test "pointing at a bar describes it, and a drag moves the timeline until it's let go" {
+  tab = tab_with(small_log)
+  width = tab.bounding_box(css(".plot")).width
+  tab.point_at(css(".plot"), width * 0.15, 42.0)
+  expect tab.is_visible("nav: paused from 80 to 100 (20 ticks)")
+  tab.click("Zoom in")
+  tab.point_at(css(".plot"), width * 0.1, 42.0)
+  tab.pointer_down()
+  tab.point_at(css(".plot"), width * 0.9, 42.0)
+  tab.pointer_up()
+  tab.point_at(css(".plot"), width * 0.1, 42.0)
+  expect axis(tab) == "60 80 100 120 140 160"
+}
