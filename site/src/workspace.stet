@@ -1,13 +1,15 @@
 // The log that's open and its format. Everything that the page shows follows from those two.
 import ./conversion { convert }
 import ./reading/guessing { guess_format }
-import ./reading/log_format { LogFormat }
+import ./reading/log_format { LogFormat, Role }
+import ./reading/splitting { Separator, split }
 import ./samples { Sample }
 
 pub var title: Text = Sample.motor.title
 pub var log: Text = Sample.motor.text
 pub var format = guess_format(Sample.motor.text)
 
+pub live log_lines = @log.lines().map(line => "{line}")
 pub live converted = convert(@log, @format)
 
 pub fn open(name: Str, text: Str) {
@@ -31,3 +33,13 @@ pub fn snapshot() -> Snapshot { Snapshot { title: @title, log: @log, format: @fo
 pub fn restore(earlier: Snapshot) {
   (@title, @log, @format) = (earlier.title, earlier.log, earlier.format)
 }
+
+pub fn separate_by(separator: Separator) { guessing.separate_by(edit @format, separator, @log) }
+
+// Gives a role to the field at this position of this line, and to its like in every other line.
+pub fn mark(role: Role, line: Str, at: Size) {
+  locator = guessing.locator_for(split(line, @format.separator), at, @format.separator, @log)
+  guessing.mark(edit @format, role, locator, @log)
+}
+
+pub fn unmark(role: Role) { _ = @format.marks.swap_remove(role) }

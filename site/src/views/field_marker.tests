@@ -1,0 +1,43 @@
+import test_tabs { BrowserTab, css }
+import ../visits { small_log, tab_with }
+
+with test_tabs
+
+fn mark(tab: BrowserTab, field: Str, role: Str) {
+  tab.click(field)
+  tab.click(role)
+}
+
+test "a wrong guess is corrected by clicking the right fields" {
+  tab = tab_with(
+    "10 A msg1 nav start\n14 B msg2 irq start\n19 A msg3 nav finish\n25 B msg4 irq finish"
+  )
+  expect tab.texts(css(".marks li")) == ["Time field 1", "Task field 3", "Event field 5"]
+  mark(tab, "irq in line 2", "Task")
+  mark(tab, "A in line 1", "Processor")
+  expect tab.texts(css(".field[data-role=task]")) == ["nav", "irq", "nav", "irq"]
+  expect tab.texts(css(".lane.label")) == ["A", "B", "nav", "irq"]
+  expect tab.is_visible("2 complete")
+}
+
+test "the page says which field is still to be marked" {
+  tab = tab_with(small_log)
+  mark(tab, "nav in line 2", "None of these")
+  expect tab.is_visible("In step 1, click the field that holds the task.")
+  tab.click("Later lines")
+  mark(tab, "irq in line 9", "Task")
+  expect tab.is_visible("4 complete")
+}
+
+test "another separator finds the fields afresh" {
+  tab = tab_with("10:main loop:start\n30:main loop:finish")
+  tab.type("Split lines at", "Colons")
+  expect tab.texts(css(".lane.label")) == ["Processor", "main loop"]
+}
+
+test "a shorter log takes the excerpt back to its top" {
+  tab = tab_with(small_log)
+  tab.click("Later lines")
+  tab.paste(css("h1"), "1 a start\n5 a finish")
+  expect tab.texts(css(".line-number")) == ["1", "2"] and tab.is_disabled("Later lines")
+}

@@ -1,0 +1,18 @@
+.step { display: grid; grid-template-columns: minmax(0, 1fr); gap: 0.6rem; padding: 1rem 1.25rem; border-bottom: 1px solid var(--border) }
+.step :global(p) { margin: 0; font-size: 0.8rem }
+
+h2 { display: flex; align-items: center; gap: 0.55rem; font-size: 0.95rem }
+
+.step-number {
+  display: grid;
+  place-items: center;
+  width: 1.3rem;
+  height: 1.3rem;
+  border-radius: 50%;
+  background: var(--foreground);
+  color: var(--background);
+  font-size: 0.72rem;
+}
+
+/* A label that's on one line with its field. */
+.step :global(.setting) { display: grid; grid-template-columns: minmax(0, 1fr) minmax(0, 13.5rem); align-items: center; gap: 0.5rem }
