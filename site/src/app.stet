@@ -7,6 +7,7 @@ import ./views/field_marker { FieldMarker }
 import ./views/log_bar { LogBar }
 import ./views/stages { Stages }
 import ./views/timeline { Timeline }
+import ./views/word_mapper { WordMapper }
 import ./workspace
 
 const layout = [
@@ -51,7 +52,7 @@ view Page() {
 }
 
 view Setup() {
-  <div class="setup"><FieldMarker/></div>
+  <div class="setup"><FieldMarker/><WordMapper/></div>
 }
 
 view Results() {

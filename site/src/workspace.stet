@@ -1,7 +1,7 @@
 // The log that's open and its format. Everything that the page shows follows from those two.
 import ./conversion { convert }
 import ./reading/guessing { guess_format }
-import ./reading/log_format { LogFormat, Role }
+import ./reading/log_format { LogFormat, Meaning, Role }
 import ./reading/splitting { Separator, split }
 import ./samples { Sample }
 
@@ -43,3 +43,13 @@ pub fn mark(role: Role, line: Str, at: Size) {
 }
 
 pub fn unmark(role: Role) { _ = @format.marks.swap_remove(role) }
+
+pub fn map_word(word: Str, meaning: Meaning?) {
+  if meaning is some(chosen) {
+    @format.words[word] = chosen
+  } else {
+    _ = @format.words.swap_remove(word)
+  }
+}
+
+pub fn set_format(next: LogFormat) { @format = next }

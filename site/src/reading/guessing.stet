@@ -148,7 +148,7 @@ fn Column.rises(self) -> Bool {
 
 fn Column.counts_lines(self) -> Bool { @mostly_steps(step => step == 1) }
 
-// Whether most values are numbers, and differ from the one before by such a step.
+// Whether most values are numbers, and most of those differ from the one before by such a step.
 fn Column.mostly_steps(self, holds: fn(Int) -> Bool) -> Bool {
   notation = notation_of(@values)
   numbers = @values.filter_map(value => notation.read(value))
@@ -157,7 +157,7 @@ fn Column.mostly_steps(self, holds: fn(Int) -> Bool) -> Bool {
     if holds(numbers[at] - numbers[at - 1]) { count += 1 }
   }
 
-  count * 2 >= @values.size
+  numbers.size * 2 > @values.size and count * 2 >= numbers.size
 }
 
 // The first notation that reads nearly as many values as any does, so that one damaged digit

@@ -1,0 +1,37 @@
+import test_tabs { css }
+import ../samples { Sample }
+import ../visits { tab_with }
+
+with test_tabs
+
+test "unknown words are mapped one by one" {
+  tab = tab_with(Sample.pump.text)
+  expect tab.is_visible("In step 2, say which words mean start, pause, resume and finish.")
+  for (word, meaning) in [
+    ("Anfang", "Start"), ("Ende", "Finish"), ("Warten", "Pause"), ("Weiter", "Resume"),
+  ] {
+    expect tab.is_visible("Ignore them")
+    tab.type("Meaning of {word}", meaning)
+  }
+
+  expect not tab.is_visible("Ignore them")
+  expect tab.is_visible("67 events") and tab.is_visible("1 gap")
+}
+
+test "an unmapped word counts as a lost event until it's ignored" {
+  tab = tab_with("10 nav start\n12 adc sample\n15 adc sample\n20 nav finish")
+  expect tab.texts(css(".word > span")) == ["start × 1", "sample × 2", "finish × 1"]
+  expect tab.is_visible("0 complete")
+  tab.click("Ignore them")
+  expect tab.is_visible("1 complete") and tab.value("Meaning of sample") == "ignore"
+  tab.type("Meaning of sample", "Not mapped")
+  expect tab.is_visible("0 complete")
+}
+
+test "a customer's own phrase marks a gap" {
+  tab = tab_with("10 nav start\n--- Puffer voll ---\n20 nav finish")
+  expect tab.is_visible("0 gaps")
+  tab.type("Phrases for a loss", "lost, puffer voll")
+  tab.press("enter")
+  expect tab.is_visible("1 gap") and tab.is_visible("0 complete")
+}
