@@ -3,8 +3,10 @@ import uploads
 import extra/panes { Pane, Panes }
 import widgets/toasts
 import widgets/tooltips
+import ./views/clock_settings { ClockSettings }
 import ./views/field_marker { FieldMarker }
 import ./views/log_bar { LogBar }
+import ./views/pairing_settings { PairingSettings }
 import ./views/stages { Stages }
 import ./views/timeline { Timeline }
 import ./views/word_mapper { WordMapper }
@@ -52,7 +54,7 @@ view Page() {
 }
 
 view Setup() {
-  <div class="setup"><FieldMarker/><WordMapper/></div>
+  <div class="setup"><FieldMarker/><WordMapper/><ClockSettings/><PairingSettings/></div>
 }
 
 view Results() {

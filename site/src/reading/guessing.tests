@@ -8,7 +8,7 @@ fn marks(format: LogFormat) -> Text {
 test "a console log with a hexadecimal counter" {
   format = guess_format(Sample.motor.text)
   expect marks(format) == "field 1, field 2, field 3, -, -"
-  expect format.period == 65_536
+  expect format.notation == :hex and format.period == 65_536
   expect format.words.get("BLOCK") == :pause and format.words.size == 4
 }
 

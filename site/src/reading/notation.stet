@@ -19,13 +19,9 @@ const unit_letters = ascii_set("mnust")
 // Returns none for anything that isn't an exact number of ticks, since rounding would hide damage.
 pub fn Notation.read(self, field: Str) -> Tick? {
   text = field.trim_chars(decoration).trim_end_chars(unit_letters)
-  if (text.strip_prefix("0x") else text.strip_prefix("0X")) is some(digits) {
-    return digits.parse_digits(16)
-  }
-
   match self {
     :decimal => text.parse_digits(10)
-    :hex => text.parse_digits(16)
+    :hex => text.trim_prefix("0x").trim_prefix("0X").parse_digits(16)
     else => read_seconds(text, @places)
   }
 }

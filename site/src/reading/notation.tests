@@ -1,6 +1,6 @@
 expect Notation.decimal.read("0120") == 120
 expect Notation.decimal.read("<120us>") == 120
-expect Notation.decimal.read("0x1f") == 31
+expect Notation.hex.read("0x1f") == 31
 expect Notation.hex.read("0120") == 288
 expect Notation.milliseconds.read("01:02:03.5") == 3_723_500
 expect Notation.milliseconds.read("2027-01-08T00:01:00.250Z") == 60_250

@@ -15,8 +15,16 @@ h2 { display: flex; align-items: center; gap: 0.55rem; font-size: 0.95rem }
 }
 
 /* A label that's on one line with its field. */
-.step :global(.setting) { display: grid; grid-template-columns: minmax(0, 1fr) minmax(0, 13.5rem); align-items: center; gap: 0.5rem }
-.step :global(.setting) { font-size: 0.85rem; font-weight: 400 }
+.step :global(.setting) {
+  display: flex;
+  flex-flow: row nowrap;
+  align-items: center;
+  justify-content: space-between;
+  gap: 0.5rem;
+}
+
+.step :global(label), .step :global(.setting) { font-size: 0.85rem; font-weight: 400 }
+.step :global(.setting :is(select, input)) { flex: none; width: min(13.5rem, 62%); margin: 0 }
 
 @media not (pointer: coarse) {
   .step :global(.setting :is(select, input)) { height: 1.9rem; min-height: 0; padding-block: 0; font-size: 0.85rem }

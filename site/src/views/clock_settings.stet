@@ -1,0 +1,117 @@
+// The third step, in which the engineer says how the log's clock counts.
+import ../reading/log_format { LogFormat }
+import ../reading/notation { Notation }
+import ../rules/clock { Period, Tick }
+import ../workspace
+import ./step { Step }
+import ./wording { counted }
+
+table Counter | label: Str | period: Period? {
+  endless     | "Never"    | none
+  bits_16     | "16-bit"   | 65_536
+  bits_24     | "24-bit"   | 16_777_216
+  bits_32     | "32-bit"   | 4_294_967_296
+}
+
+fn set_period(period: Period?) {
+  workspace.set_format(LogFormat { ..workspace.format, period })
+}
+
+pub view ClockSettings() {
+  live format = workspace.format
+
+  <Step number={3} title="Unwrap the clock">
+    <label class="setting">
+      "Times are"
+      <select
+        value={@format.notation}
+        on.change={workspace.set_format(LogFormat { ..@format, notation: value })}
+      >
+        for choice in Notation.all { <option value={choice.name}>{choice.label}</option> }
+      </select>
+    </label>
+    <label class="setting">
+      "Wraps at"
+      <input
+        inputmode="numeric"
+        placeholder="Never"
+        value={@format.period}
+        on.change={set_period(value)}
+      />
+    </label>
+    <div class="segmented" role="group" aria-label="Usual counters">
+      for counter in Counter.all {
+        <button
+          class="small"
+          aria-pressed={counter.period == @format.period}
+          on.click={set_period(counter.period)}
+        >
+          {counter.label}
+        </button>
+      }
+    </div>
+    if workspace.converted.readings.size > 1 { <Sawtooth/> }
+    if @format.period is some(period) {
+      <Caution period={period}/>
+      <label>
+        <input
+          type="checkbox"
+          checked={@format.counts_down}
+          on.change={workspace.set_format(LogFormat { ..@format, counts_down: checked })}
+        />
+        "The counter runs down"
+      </label>
+    }
+  </Step>
+}
+
+// A wrong period gives wrong timings and no other sign, so the page says what it has to go by.
+view Caution(period: Period) {
+  live highest = workspace.converted.readings.max() else 0
+
+  if @highest < period / 2 and workspace.converted.stamps.any(stamp => stamp.step is not :steady) {
+    <p class="warning">
+      "The counter starts over without passing {@highest.with_commas()}, so this looks too high."
+    </p>
+  } else {
+    <p class="muted">
+      "Check this with the customer. A silence of {counted(period, "tick")} or more would hide a wrap."
+    </p>
+  }
+}
+
+// The counter's readings and the ticks made of them, from the first line to the last.
+view Sawtooth() {
+  live readings = workspace.converted.readings
+  live ticks = workspace.converted.stamps.map(stamp => stamp.tick)
+  live low = @readings.min() else 0
+  live high = @ticks.last() else 0
+
+  <figure>
+    <svg
+      viewBox="0 0 100 100"
+      preserveAspectRatio="none"
+      role="img"
+      aria-label="The clock, line by line"
+    >
+      <polyline class="logged" points={points(@readings, @low, @high)}/>
+      <polyline class="unwrapped" points={points(@ticks, @low, @high)}/>
+    </svg>
+    <figcaption>
+      <span class="unwrapped">"Unwrapped"</span><span class="logged">"As logged"</span>
+    </figcaption>
+  </figure>
+}
+
+const most_points = 400
+
+fn points(values: [Tick], low: Tick, high: Tick) -> Text {
+  count = min(values.size, most_points)
+  steps = max(count - 1, 1)
+  List
+    .filled_by(count, point => {
+      height = F64(values[point * (values.size - 1) / steps] - low) / F64(max(high - low, 1))
+      "{(100.0 * F64(point) / F64(steps)).to_fixed(1)},{(100.0 - 100.0 * height).to_fixed(1)}"
+    })
+    .join(" ")
+}

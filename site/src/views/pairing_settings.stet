@@ -1,0 +1,33 @@
+// The fourth step, with the two things about a customer's scheduler that its log doesn't say.
+import ../reading/log_format { LogFormat }
+import ../workspace
+import ./step { Step }
+
+pub view PairingSettings() {
+  live format = workspace.format
+
+  <Step number={4} title="Pair the events">
+    <p class="muted">
+      "A task that starts or resumes interrupts the one that's running. "
+      "If a switch is logged as two lines, they may come in either order, this far apart."
+    </p>
+    <label class="setting">
+      "Slack, in ticks"
+      <input
+        inputmode="numeric"
+        value={@format.slack}
+        on.change={workspace.set_format(LogFormat { ..@format, slack: value })}
+      />
+    </label>
+    if @format.marks.has(:processor) {
+      <label>
+        <input
+          type="checkbox"
+          checked={@format.tasks_migrate}
+          on.change={workspace.set_format(LogFormat { ..@format, tasks_migrate: checked })}
+        />
+        "One name on two processors is one task"
+      </label>
+    }
+  </Step>
+}
