@@ -4,6 +4,7 @@ import extra/panes { Pane, Panes }
 import widgets/toasts
 import widgets/tooltips
 import ./views/clock_settings { ClockSettings }
+import ./views/details { Details }
 import ./views/field_marker { FieldMarker }
 import ./views/log_bar { LogBar }
 import ./views/pairing_settings { PairingSettings }
@@ -64,6 +65,7 @@ view Results() {
       <div class="empty"><h2>"No jobs yet"</h2><p>{next_step()}</p></div>
     } else {
       <Timeline/>
+      <Details/>
     }
   </div>
 }

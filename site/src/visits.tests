@@ -25,3 +25,10 @@ pub fn tab_with(log: Str) -> BrowserTab {
   tab.paste(css("h1"), log)
   tab
 }
+
+// The rows of the table that's showing, with a bar between each two cells.
+pub fn table_rows(tab: BrowserTab) -> List<Text> {
+  width = tab.count(css("thead th"))
+  cells = tab.texts(css("tbody td:not([colspan])"))
+  List.filled_by(cells.size / width, row => cells[row * width..(row + 1) * width].join("|"))
+}

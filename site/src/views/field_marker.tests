@@ -5,7 +5,7 @@ with test_tabs
 
 fn mark(tab: BrowserTab, field: Str, role: Str) {
   tab.click(field)
-  tab.click(role)
+  tab.click(css("[role=menuitemradio]", text: role))
 }
 
 test "a wrong guess is corrected by clicking the right fields" {

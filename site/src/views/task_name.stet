@@ -4,8 +4,8 @@ import ../workspace
 pub const task_colors = 8
 
 // A task's name after a dot of its color.
-pub view TaskName(task: Size) {
-  <span class="task-name task-{task % task_colors}">
-    {workspace.converted.tasks.get(task) else ""}
-  </span>
+pub view TaskName(name: Str) {
+  live task = workspace.converted.tasks.find_where(other => other == name) else 0
+
+  <span class="task-name task-{@task % task_colors}">{name}</span>
 }

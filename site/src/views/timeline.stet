@@ -107,7 +107,7 @@ view LaneLabel(lane: Lane) {
     style.height="{lane_height}px"
     title={lane.label}
   >
-    if lane.task is some(task) { <TaskName task={task}/> } else { {lane.label} }
+    if lane.task is none { {lane.label} } else { <TaskName name={lane.label}/> }
   </div>
 }
 

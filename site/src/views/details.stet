@@ -1,0 +1,65 @@
+// The tables below the timeline, and the menu that exports them.
+import browser
+import icons { Icon }
+import widgets/menus
+import widgets/tabs
+import widgets/toasts
+import ../report { Export }
+import ../workspace
+import ./job_table { JobTable }
+import ./summary_table { SummaryTable }
+
+table Tab | label: Str {
+  summary | "Summary"
+  jobs    | "Jobs"
+}
+
+var shown = Tab.summary
+
+pub view Details() {
+  <section aria-label="Details">
+    <header>
+      <tabs.Tabs
+        id="details"
+        aria-label="Tables"
+        items={Tab.all}
+        selected={@shown}
+        on.select={@shown = value}
+      >
+        view label(tab) { {tab.label} }
+      </tabs.Tabs>
+      <ExportMenu/>
+    </header>
+    <tabs.Panel id="details" class="panel">
+      match @shown {
+        :summary => <SummaryTable/>
+        :jobs => <JobTable/>
+      }
+    </tabs.Panel>
+  </section>
+}
+
+view ExportMenu() {
+  <menus.Menu class="small export">
+    view label() { <Icon name={icons.download}/>"Export" }
+    for kind in Export.all {
+      <menus.MenuItem on.click={download(kind)}>"{kind.label} (CSV)"</menus.MenuItem>
+    }
+    <menus.MenuItem on.click={copy_jobs()}>"Copy the jobs"</menus.MenuItem>
+  </menus.Menu>
+}
+
+fn download(kind: Export) {
+  name = "{workspace.title.cut_last('.').0} {kind.name}.csv".replace(" ", "-")
+  Files.download(File([kind.write(workspace.converted)], name))
+}
+
+action copy_jobs() {
+  skip if running
+
+  if await Clipboard.write(Export.jobs.write(workspace.converted)) {
+    toasts.show("Copied the jobs as CSV.", kind: :success)
+  } else {
+    toasts.show("This browser wouldn't copy them.", kind: :error)
+  }
+}

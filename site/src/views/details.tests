@@ -1,0 +1,45 @@
+import test_tabs
+import ../visits { small_log, tab_with, table_rows }
+
+with test_tabs
+
+test "the summary leaves out the job that spans the loss" {
+  tab = tab_with(small_log)
+  expect table_rows(tab) == ["nav|2|1|24|27.0|30|13.0|26|50", "irq|2|0|6|8.0|10|0.0|0|10"]
+}
+
+test "a task with no complete job has no timings" {
+  tab = tab_with("5 nav start\n9 nav pause")
+  expect table_rows(tab) == ["nav|0|1||||||"]
+}
+
+test "the jobs' table has each one's running and waiting ticks" {
+  tab = tab_with(small_log)
+  tab.click("Jobs")
+  expect table_rows(tab) == [
+    "nav #1|Complete|60|50|24|26",
+    "irq #1|Complete|70|6|6|0",
+    "nav #2|Incomplete: spans lost events|140|||",
+    "irq #2|Complete|150|10|10|0",
+    "nav #3|Complete|230|30|30|0",
+  ]
+}
+
+test "the jobs are downloaded or copied as CSV" {
+  tab = tab_with(small_log)
+  tab.click("Export")
+  tab.click("Jobs (CSV)")
+  tab.click("Export")
+  tab.click("Copy the jobs")
+  rows = [
+    "task,job,status,start,end,length,running,waiting,paused,interrupted,first_line,last_line,reason",
+    "nav,1,complete,60,110,50,24,26,20,6,2,7,",
+    "irq,1,complete,70,76,6,6,0,0,0,3,4,",
+    "nav,2,incomplete,140,190,,,,,,8,12,spans lost events",
+    "irq,2,complete,150,160,10,10,0,0,0,9,10,",
+    "nav,3,complete,230,260,30,30,0,0,0,13,14,",
+    "",
+  ].join("\r\n")
+  expect tab.downloads().map(file => (file.name, file.text())) == [("Pasted-log-jobs.csv", rows)]
+  expect tab.copied() == rows
+}

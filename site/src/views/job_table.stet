@@ -1,0 +1,35 @@
+// Every job, as the export lists it.
+import extra/data_table { DataTable, column }
+import ../report { job_rows }
+import ../workspace
+import ./task_name { TaskName }
+
+pub view JobTable() {
+  live columns = [
+    column("task", "Task", filter: true),
+    column("status", "Status", filter: true, also_shows: ["reason"]),
+    column("start", "Start"),
+    column("end", "End", hidden: true),
+    column("length", "Length"),
+    column("running", "Running"),
+    column("waiting", "Waiting"),
+    column("paused", "Paused", hidden: true),
+    column("interrupted", "Interrupted", hidden: true),
+  ]
+  live rows = job_rows(workspace.converted)
+  live table = data_table.table(@rows, row => "{row.first_line}", @columns, default_sort: "start")
+
+  <DataTable table={@table} label="All jobs">
+    view cell(row, field) {
+      match field {
+        "task" => <span><TaskName name={row.task}/><span class="muted">" #{row.job}"</span></span>
+        "status" => if row.reason.is_empty() {
+          <span class="muted">"Complete"</span>
+        } else {
+          <span class="badge danger">"Incomplete: {row.reason}"</span>
+        }
+        else => "{@table.cell_text(row, field)}"
+      }
+    }
+  </DataTable>
+}

@@ -1,0 +1,38 @@
+// Each task's timings.
+import extra/data_table { column }
+import ../report { TaskRow, task_rows }
+import ../workspace
+import ./task_name { TaskName }
+
+pub view SummaryTable() {
+  live columns = [
+    column("task", "Task"),
+    column("complete", "Complete"),
+    column("left_out", "Left out"),
+    column("least_running", "Min run"),
+    column("mean_running", "Mean run"),
+    column("most_running", "Max run"),
+    column("mean_waiting", "Mean wait"),
+    column("most_waiting", "Max wait"),
+    column("longest", "Longest"),
+  ]
+  live rows = task_rows(workspace.converted)
+  live table = data_table.table(@rows, row => row.task, @columns, is_paged: false)
+
+  <data_table.Table table={@table} label="Summary by task" style.max-height="30rem">
+    view cell(row, field) {
+      match field {
+        "task" => <TaskName name={row.task}/>
+        "left_out" => <span class.danger={row.left_out > 0}>{row.left_out.with_commas()}</span>
+        "mean_running" => "{mean_text(row.mean_running)}"
+        "mean_waiting" => "{mean_text(row.mean_waiting)}"
+        else => "{@table.cell_text(row, field)}"
+      }
+    }
+  </data_table.Table>
+  <p class="footnote">
+    "Times are in ticks, and only complete jobs count. A job waits while it's paused or interrupted."
+  </p>
+}
+
+fn mean_text(mean: F64?) -> Text { mean?.to_fixed(1).with_commas() else "" }
