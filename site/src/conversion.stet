@@ -48,6 +48,21 @@ pub fn Conversion.wraps(self) -> List<Tick> {
   ticks
 }
 
+// Each line's unwrapped tick, if it has one.
+pub fn Conversion.line_ticks(self) -> List<Tick?> {
+  var ticks = List<Tick?>(), next = 0
+  for line in @lines {
+    if trusted_time(line) is none {
+      ticks.push(none)
+    } else {
+      ticks.push(@stamps[next].tick)
+      next += 1
+    }
+  }
+
+  ticks
+}
+
 fn trusted_time(line: Line) -> Tick? {
   if line.kind is :event(_) | :ignored { line.time } else { none }
 }

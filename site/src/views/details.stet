@@ -6,12 +6,16 @@ import widgets/tabs
 import widgets/toasts
 import ../report { Export }
 import ../workspace
+import ./gap_table { GapTable }
 import ./job_table { JobTable }
+import ./line_table { LineTable }
 import ./summary_table { SummaryTable }
 
 table Tab | label: Str {
   summary | "Summary"
   jobs    | "Jobs"
+  gaps    | "Gaps"
+  lines   | "Lines"
 }
 
 var shown = Tab.summary
@@ -34,6 +38,8 @@ pub view Details() {
       match @shown {
         :summary => <SummaryTable/>
         :jobs => <JobTable/>
+        :gaps => <GapTable/>
+        :lines => <LineTable/>
       }
     </tabs.Panel>
   </section>

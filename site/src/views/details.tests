@@ -1,4 +1,4 @@
-import test_tabs
+import test_tabs { css }
 import ../visits { small_log, tab_with, table_rows }
 
 with test_tabs
@@ -42,4 +42,31 @@ test "the jobs are downloaded or copied as CSV" {
   ].join("\r\n")
   expect tab.downloads().map(file => (file.name, file.text())) == [("Pasted-log-jobs.csv", rows)]
   expect tab.copied() == rows
+}
+
+test "each gap is listed with what gave it away" {
+  tab = tab_with(
+    "10 a start\n20 a start\n25 a finish\noverflow!\n40 a start\n45 a nap\n50 a finish"
+  )
+  tab.click("Gaps")
+  expect table_rows(tab) == [
+    "a starts again without having finished|2|10|20",
+    "The log reports lost events|4|25|40",
+    "The word “nap” isn't mapped|6|40|50",
+  ]
+  tab.paste(css("h1"), "1 a start\n5 a finish")
+  expect tab.is_visible("There's no sign that any events were lost.")
+}
+
+test "each line is listed with how it was read" {
+  tab = tab_with(small_log)
+  tab.click("Lines")
+  rows = table_rows(tab)
+  expect rows.size == 14
+  expect [rows[0], rows[5], rows[10], rows[11]] == [
+    "1|boot v1|Skipped: no time|",
+    "6|0 nav resume|Event: resume|100",
+    "11|3 events lost|Lost: reported|",
+    "12|90 nav finish|Event: finish|190",
+  ]
 }
