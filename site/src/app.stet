@@ -6,6 +6,7 @@ import widgets/tooltips
 import ./views/clock_settings { ClockSettings }
 import ./views/details { Details }
 import ./views/field_marker { FieldMarker }
+import ./views/inspector { Inspector }
 import ./views/log_bar { LogBar }
 import ./views/pairing_settings { PairingSettings }
 import ./views/stages { Stages }
@@ -65,6 +66,7 @@ view Results() {
       <div class="empty"><h2>"No jobs yet"</h2><p>{next_step()}</p></div>
     } else {
       <Timeline/>
+      <Inspector/>
       <Details/>
     }
   </div>

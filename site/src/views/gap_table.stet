@@ -1,6 +1,7 @@
 // The stretches where events were lost, and what gave each away.
 import fields
 import extra/data_table { column }
+import ../attention
 import ../explanations { explain_loss }
 import ../workspace
 
@@ -11,6 +12,11 @@ fn gap_row(index: Size) -> GapRow {
   gap = workspace.converted.trace.gaps[index]
   sign = explain_loss(gap.loss, workspace.converted)
   GapRow { index, sign, line: gap.loss.line, from: gap.from.tick, to: gap.to.tick }
+}
+
+fn show_gap(index: Size) {
+  attention.choose_gap(index)
+  attention.look_at_choice()
 }
 
 pub view GapTable() {
@@ -28,7 +34,15 @@ pub view GapTable() {
     label="All gaps"
     empty="There's no sign that any events were lost."
     style.max-height="30rem"
-  />
+  >
+    view cell(row, field) {
+      if field == "sign" {
+        <button class="plain row-link" on.click={show_gap(row.index)}>{row.sign}</button>
+      } else {
+        "{@table.cell_text(row, field)}"
+      }
+    }
+  </data_table.Table>
   <p class="footnote">
     "The counter may have wrapped unseen in a gap, so ticks after one may be too low. That changes no complete job's timings."
   </p>

@@ -1,8 +1,14 @@
 // Every job, as the export lists it.
 import extra/data_table { DataTable, column }
+import ../attention
 import ../report { job_rows }
 import ../workspace
 import ./task_name { TaskName }
+
+fn show_job(first_line: Int) {
+  attention.choose_job(first_line)
+  attention.look_at_choice()
+}
 
 pub view JobTable() {
   live columns = [
@@ -22,7 +28,13 @@ pub view JobTable() {
   <DataTable table={@table} label="All jobs">
     view cell(row, field) {
       match field {
-        "task" => <span><TaskName name={row.task}/><span class="muted">" #{row.job}"</span></span>
+        "task" => <button
+          class="plain row-link"
+          aria-label="Show {row.task} #{row.job}"
+          on.click={show_job(row.first_line)}
+        >
+          <TaskName name={row.task}/><span class="muted">" #{row.job}"</span>
+        </button>
         "status" => if row.reason.is_empty() {
           <span class="muted">"Complete"</span>
         } else {

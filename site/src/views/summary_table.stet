@@ -1,5 +1,6 @@
 // Each task's timings.
 import extra/data_table { column }
+import ../attention
 import ../report { TaskRow, task_rows }
 import ../workspace
 import ./task_name { TaskName }
@@ -26,6 +27,15 @@ pub view SummaryTable() {
         "left_out" => <span class.danger={row.left_out > 0}>{row.left_out.with_commas()}</span>
         "mean_running" => "{mean_text(row.mean_running)}"
         "mean_waiting" => "{mean_text(row.mean_waiting)}"
+        "longest" => if row.longest is some(ticks) {
+          <button
+            class="link"
+            aria-label="Show the longest job of {row.task}"
+            on.click={show_longest(row)}
+          >
+            {ticks.with_commas()}
+          </button>
+        }
         else => "{@table.cell_text(row, field)}"
       }
     }
@@ -33,6 +43,16 @@ pub view SummaryTable() {
   <p class="footnote">
     "Times are in ticks, and only complete jobs count. A job waits while it's paused or interrupted."
   </p>
+}
+
+fn show_longest(row: TaskRow) {
+  for job in workspace.converted.trace.jobs {
+    is_its_own = workspace.converted.tasks[job.task] == row.task
+    if is_its_own and job.is_complete() and job.length() == row.longest {
+      attention.choose_job(job.start.line)
+      return attention.look_at_choice()
+    }
+  }
 }
 
 fn mean_text(mean: F64?) -> Text { mean?.to_fixed(1).with_commas() else "" }

@@ -24,6 +24,7 @@ header { display: flex; flex-wrap: wrap; align-items: center; gap: 0.25rem 1.1re
 
 rect { fill: var(--task) }
 .look-interrupted, .look-unknown { fill-opacity: 0.35 }
+.dimmed { opacity: 0.3 }
 rect.incomplete { fill: light-dark(#a3aab5, #646b76) }
 
 .across { position: absolute; inset-block: 0; pointer-events: none }

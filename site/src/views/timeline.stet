@@ -16,7 +16,7 @@ live wraps = workspace.converted.wraps()
 pub view Timeline() {
   var hovered: Text? = none
 
-  <section class="timeline" aria-label="Timeline">
+  <section id="timeline" class="timeline" aria-label="Timeline">
     <header><h2>"Timeline"</h2><Legend/><ZoomButtons/></header>
     <div class="chart">
       <Axis/>
@@ -122,6 +122,24 @@ fn piece_under(pointer: PointerEvent) -> Piece? {
   lane.piece_near(attention.viewport, pointer.x / pointer.width, reach_in_pixels / pointer.width)
 }
 
+fn gap_under(pointer: PointerEvent) -> Size? {
+  workspace.converted.trace.gaps.find_where(gap => {
+    left = attention.viewport.position(gap.from.tick) * pointer.width
+    right = attention.viewport.position(gap.to.tick) * pointer.width
+    left - reach_in_pixels <= pointer.x <= right + reach_in_pixels
+  })
+}
+
+fn choose_under(pointer: PointerEvent) {
+  if piece_under(pointer) is some(piece) {
+    attention.choose_job(workspace.converted.trace.jobs[piece.job].start.line)
+  } else if gap_under(pointer) is some(index) {
+    attention.choose_gap(index)
+  } else {
+    attention.choose_nothing()
+  }
+}
+
 // A plain turn of the wheel is left to scroll the page.
 fn turn_wheel(wheel: PointerEvent) {
   if not (wheel.ctrl or wheel.meta or wheel.dx.abs() > wheel.dy.abs()) { return }
@@ -149,7 +167,7 @@ view Plot(on.hover: Piece?) {
       if @pointers.move(event) is some(motion) { follow(motion, event.width) }
       on.hover(piece_under(event))
     }
-    on.pointerup={@pointers.lift(event)}
+    on.pointerup={if @pointers.lift(event) { choose_under(event) }}
     on.pointercancel={@pointers.cancel(event)}
     on.pointerleave={on.hover(none)}
     on.wheel={turn_wheel(event)}
@@ -168,6 +186,7 @@ view Bars(lane: Lane) {
         look={piece.look}
         class="task-{piece.task % task_colors}"
         class.incomplete={not piece.is_complete}
+        class.dimmed={attention.chosen_job is some(chosen) and chosen != piece.job}
         x="{bar.left.to_fixed(2)}%"
         width="{bar.width.to_fixed(2)}%"
       />
