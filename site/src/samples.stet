@@ -9,3 +9,5 @@ pub table Sample | title: Str         | about: Str | text: Str {
   drone          | "Flight computer"  | "Two cores, key=value lines, holes in the numbering" | drone_log
   pump           | "Dosing pump"      | "Semicolons, words for you to map, a silently lost line" | pump_log
 }
+
+pub fn Sample.log_title(self) -> Text { "{@title} sample" }

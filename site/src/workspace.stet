@@ -5,7 +5,7 @@ import ./reading/log_format { LogFormat, Meaning, Role }
 import ./reading/splitting { Separator, split }
 import ./samples { Sample }
 
-pub var title: Text = Sample.motor.title
+pub var title = Sample.motor.log_title()
 pub var log: Text = Sample.motor.text
 pub var format = guess_format(Sample.motor.text)
 

@@ -27,22 +27,22 @@ pub view GapTable() {
     column("to", "To"),
   ]
   live rows = List.filled_by(workspace.converted.trace.gaps.size, index => gap_row(index))
-  live table = data_table.table(@rows, row => "{row.index}", @columns, is_paged: false)
+  live table = data_table.table(@rows, row => "{row.index}", @columns)
 
   <data_table.Table
     table={@table}
     label="All gaps"
     empty="There's no sign that any events were lost."
-    style.max-height="30rem"
   >
     view cell(row, field) {
       if field == "sign" {
         <button class="plain row-link" on.click={show_gap(row.index)}>{row.sign}</button>
       } else {
-        "{@table.cell_text(row, field)}"
+        "{@table.cell_text(row, field).with_commas()}"
       }
     }
   </data_table.Table>
+  if @table.page_count > 1 { <data_table.Footer table={@table}/> }
   <p class="footnote">
     "The counter may have wrapped unseen in a gap, so ticks after one may be too low. That changes no complete job's timings."
   </p>

@@ -40,7 +40,7 @@ pub view JobTable() {
         } else {
           <span class="badge danger">"Incomplete: {row.reason}"</span>
         }
-        else => "{@table.cell_text(row, field)}"
+        else => "{@table.cell_text(row, field).with_commas()}"
       }
     }
   </DataTable>

@@ -34,7 +34,11 @@ pub view LineTable() {
   <DataTable table={@table} label="All lines">
     view cell(row, field) {
       <span class.mono={field == "text"} class.danger={row.is_lost}>
-        {@table.cell_text(row, field)}
+        if field == "tick" {
+          "{row.tick?.with_commas() else ""}"
+        } else {
+          "{@table.cell_text(row, field)}"
+        }
       </span>
     }
   </DataTable>

@@ -69,7 +69,10 @@ view SampleMenu() {
   <menus.Menu class="ghost">
     view label() { "Samples" <Icon name={icons.chevron_down}/> }
     for sample in Sample.all {
-      <menus.MenuItem aria-label={sample.title} on.click={open_log(sample.title, sample.text)}>
+      <menus.MenuItem
+        aria-label={sample.title}
+        on.click={open_log(sample.log_title(), sample.text)}
+      >
         <span class="sample">{sample.title}<small class="muted">{sample.about}</small></span>
       </menus.MenuItem>
     }

@@ -8,6 +8,8 @@
   clip-path: polygon(0 0, calc(100% - 0.7rem) 0, 100% 50%, calc(100% - 0.7rem) 100%, 0 100%, 0.7rem 50%);
 }
 
+.stages > div:last-child { margin-inline-end: 0 }
+
 dt { font-size: 0.7rem; font-weight: 600; letter-spacing: 0.06em; text-transform: uppercase; color: var(--muted-foreground) }
 dd { margin: 0; font-size: 0.78rem }
 .figure { font-size: 1.15rem; font-weight: 650; line-height: 1.3 }

@@ -18,9 +18,9 @@ pub view SummaryTable() {
     column("longest", "Longest"),
   ]
   live rows = task_rows(workspace.converted)
-  live table = data_table.table(@rows, row => row.task, @columns, is_paged: false)
+  live table = data_table.table(@rows, row => row.task, @columns)
 
-  <data_table.Table table={@table} label="Summary by task" style.max-height="30rem">
+  <data_table.Table table={@table} label="Summary by task">
     view cell(row, field) {
       match field {
         "task" => <TaskName name={row.task}/>
@@ -36,10 +36,11 @@ pub view SummaryTable() {
             {ticks.with_commas()}
           </button>
         }
-        else => "{@table.cell_text(row, field)}"
+        else => "{@table.cell_text(row, field).with_commas()}"
       }
     }
   </data_table.Table>
+  if @table.page_count > 1 { <data_table.Footer table={@table}/> }
   <p class="footnote">
     "Times are in ticks, and only complete jobs count. A job waits while it's paused or interrupted."
   </p>

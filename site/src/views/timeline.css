@@ -13,6 +13,8 @@ header { display: flex; flex-wrap: wrap; align-items: center; gap: 0.25rem 1.1re
 
 .axis { position: sticky; top: 0; z-index: 1; height: 1.4rem; overflow: hidden; background: var(--card); font-size: 0.7rem; color: var(--muted-foreground); font-variant-numeric: tabular-nums }
 .axis span { position: absolute; bottom: 0; padding-inline-start: 0.25rem; border-inline-start: 1px solid var(--input) }
+/* A label that runs off the end fades, so that it isn't taken for a shorter number. */
+.axis:not(.corner)::after { content: ""; position: absolute; inset: 0 0 0 auto; width: 1.25rem; background: linear-gradient(to right, transparent, var(--card)) }
 .corner { display: flex; align-items: end; padding-inline-start: 0.85rem }
 
 .lane { display: block; box-sizing: border-box; width: 100%; max-width: none; box-shadow: inset 0 1px var(--border) }
