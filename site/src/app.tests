@@ -1,0 +1,53 @@
+import test_tabs { css, open_tab }
+
+with test_tabs
+
+// Each round has a job of one of a dozen tasks, with an interruption and a pause.
+fn long_log(rounds: Int) -> Text {
+  var log = "", tick = 0
+  for round in 0..rounds {
+    task = "task{round % 12}"
+    for event in [
+      "{task} start",
+      "irq start",
+      "irq finish",
+      "{task} pause",
+      "{task} resume",
+      "{task} finish",
+    ] {
+      log.add("[{tick % 65_536}] {event}\n")
+      tick += 100
+    }
+  }
+
+  log
+}
+
+test "a long log is converted in full, and draws only about a bar to a pixel" {
+  set_time_limit(120s)
+  tab = open_tab("/")
+  tab.paste(css("h1"), long_log(16_000))
+  expect tab.is_visible("32,000 complete")
+  tab.click("Zoom in")
+  expect tab.count(css(".plot rect")) < 14 * 700
+  tab.click("Show the longest job of irq")
+  expect tab.is_visible("irq #1")
+  tab.click("Jobs")
+  expect tab.is_visible("task0 #1")
+  tab.type("Meaning of pause", "Ignore")
+  expect tab.is_visible("16,000 gaps")
+}
+
+test "the page fits a phone" {
+  tab = open_tab("/")
+  tab.resize(390, 800)
+  for name in ["Jobs", "Gaps", "Lines", "Summary"] {
+    tab.click(name)
+    expect not tab.overflows_horizontally(css("html"))
+  }
+}
+
+test "random clicking and typing breaks nothing" {
+  set_time_limit(120s)
+  open_tab("/").run_random_steps(60)
+}
