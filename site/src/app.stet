@@ -1,4 +1,4 @@
-// The page's frame, with the setup beside the results, or above them on a narrow screen.
+// The page's frame, with the setup beside the results, or below them on a narrow screen.
 import uploads
 import extra/panes { Pane, Panes }
 import widgets/toasts
@@ -46,8 +46,8 @@ view Page() {
           }
         </Panes>
       } else {
-        <Setup/>
         <Results/>
+        <Setup/>
       }
     </main>
     <tooltips.Tooltips/>

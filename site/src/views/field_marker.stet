@@ -87,12 +87,14 @@ view MarkableLine(number: Int, text: Str) {
   <div class="line">
     <span class="line-number">{number}</span>
     for at, segment in @parts.0 key at {
-      <span>{segment.before}</span>
-      <FieldMenu
-        segment={segment}
-        aria-label="{segment.field} in line {number}"
-        on.mark={workspace.mark(value, text, at)}
-      />
+      <span class="segment">
+        {segment.before}
+        <FieldMenu
+          segment={segment}
+          aria-label="{segment.field} in line {number}"
+          on.mark={workspace.mark(value, text, at)}
+        />
+      </span>
     }
     <span>{@parts.1}</span>
   </div>

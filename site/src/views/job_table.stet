@@ -25,7 +25,7 @@ pub view JobTable() {
   live rows = job_rows(workspace.converted)
   live table = data_table.table(@rows, row => "{row.first_line}", @columns, default_sort: "start")
 
-  <DataTable table={@table} label="All jobs">
+  <DataTable table={@table} label="All jobs" cards={false}>
     view cell(row, field) {
       match field {
         "task" => <button

@@ -31,7 +31,7 @@ pub view LineTable() {
   live rows = line_rows()
   live table = data_table.table(@rows, row => "{row.line}", @columns)
 
-  <DataTable table={@table} label="All lines">
+  <DataTable table={@table} label="All lines" cards={false}>
     view cell(row, field) {
       <span class.mono={field == "text"} class.danger={row.is_lost}>
         if field == "tick" {

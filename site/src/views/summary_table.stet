@@ -20,7 +20,7 @@ pub view SummaryTable() {
   live rows = task_rows(workspace.converted)
   live table = data_table.table(@rows, row => row.task, @columns)
 
-  <data_table.Table table={@table} label="Summary by task">
+  <data_table.Table table={@table} label="Summary by task" class="pin-first" cards={false}>
     view cell(row, field) {
       match field {
         "task" => <TaskName name={row.task}/>

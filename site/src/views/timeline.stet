@@ -90,7 +90,8 @@ view ZoomButtons() {
 }
 
 view Axis() {
-  live parts = if workspace.converted.first_tick() > 10.pow(12) { 4 } else { 9 }
+  // Longer numbers need more room.
+  live parts = min(9, 72 / "{workspace.converted.stamps.last()?.tick else 0}".size)
 
   <div class="axis corner">"ticks"</div>
   <div class="axis">
