@@ -171,15 +171,20 @@ fn notation_of(values: [Text]) -> Notation {
   ]
 }
 
-// If the readings ever fall by half their range, the lowest round number above them all.
+// The lowest round number above all the readings, if wrapping there makes some fall an ordinary
+// step. Otherwise the fall may be a reset, and it's safer to leave it as a gap.
 fn period_of(readings: [Tick]) -> Period? {
-  highest = try readings.max()
-  if not (readings.size - 1).any_below(at => readings[at] - readings[at + 1] > highest / 2) {
-    return none
-  }
+  period = try round_above(try readings.max())
+  steps = List.filled_by(readings.size - 1, at => readings[at + 1] - readings[at]).sorted()
+  deepest_fall = try steps.first()
 
+  // The very longest step may be to a damaged reading.
+  long_step = try steps.get(steps.size - 2)
+  if deepest_fall < 0 and (period + deepest_fall) / 4 <= long_step { period } else { none }
+}
+
+fn round_above(highest: Tick) -> Period? {
   days = [86_400, 86_400_000, 86_400_000_000, 86_400_000_000_000]
-  round =
-    List.filled_by(63, bits => 2.pow(bits)) + List.filled_by(19, digits => 10.pow(digits)) + days
-  Period.of(try round.filter(period => period > highest).min())
+  powers = List.filled_by(63, bits => 2.pow(bits)) + List.filled_by(19, digits => 10.pow(digits))
+  Period.of(try (powers + days).filter(round => round > highest).min())
 }

@@ -38,6 +38,12 @@ test "bare numbers, where one counts the lines" {
   expect format.notation == :hex
 }
 
+test "neither a reset nor one damaged time is taken for a wrap" {
+  expect period_of([960, 975, 990, 5, 20]) == 1000
+  expect period_of([660, 675, 690, 5, 20]) is none
+  expect period_of([10, 20, 9030, 40, 50]) is none
+}
+
 test "a field has one role at a time" {
   var format = guess_format(Sample.motor.text)
   mark(edit format, :processor, :position(1), Sample.motor.text)

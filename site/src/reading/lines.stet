@@ -34,6 +34,7 @@ pub fn read_lines(log: Str, format: LogFormat) -> List<Line> {
 }
 
 fn read_line(text: Str, format: LogFormat, phrases: [Text]) -> Line {
+  if text.is_blank() { return Line {} }
   fields = split(text, format.separator)
   var line = Line {
     time: format.read_time(format.text_of(:time, fields)),
@@ -44,6 +45,11 @@ fn read_line(text: Str, format: LogFormat, phrases: [Text]) -> Line {
   }
 
   line.kind = kind_of(line, format)
+
+  // A line that has lost its beginning has its event word in the wrong place.
+  if line.kind is :skipped and fields.any(field => format.words.get(field.text)?.verb is not none) {
+    line.kind = :damaged(:time)
+  }
 
   // A task may well be called overflow_isr.
   remarks = if line.kind is :event(_) {
@@ -78,6 +84,7 @@ fn unreadable_role(line: Line, format: LogFormat) -> Role? {
 pub fn count_words(lines: [Line], format: LogFormat) -> Map<Text, Int> {
   var counts = Map<Text, Int>()
   for line in lines {
+    if line.kind is :skipped { continue }
     if line.kind is :unknown_word or format.words.has(line.word) {
       counts.get_or_insert(line.word, 0) += 1
     }

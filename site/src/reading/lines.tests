@@ -8,6 +8,7 @@ expect kind("12 nav ignore") == :ignored
 expect kind("tick task event") == :skipped
 expect kind("12 nav strat") == :unknown_word
 expect kind("12 na") == :unknown_word
+expect kind("av start") == :damaged(:time)
 expect kind("1?2 nav start") == :damaged(:time)
 expect kind(`12 "" start`) == :damaged(:task)
 expect kind("12 nav start", format: plain_format(more: [:processor])) == :damaged(:processor)

@@ -29,7 +29,7 @@ test "editing a log keeps its format" {
   tab.click("Edit log")
   expect tab.value("Log text") == small_log
 
-  // By itself, this would be guessed to wrap at 16.
+  // By itself, this wouldn't be guessed to wrap at 100.
   tab.type("Log text", "15 a start\n1 a finish")
   tab.click("Apply")
   expect tab.is_visible("in 86 ticks")
