@@ -1,16 +1,43 @@
 // The log that's open and its format. Everything that the page shows follows from those two.
+import json { Json }
 import ./conversion { convert }
 import ./reading/guessing { guess_format }
 import ./reading/log_format { LogFormat, Meaning, Role }
 import ./reading/splitting { Separator, split }
 import ./samples { Sample }
 
-pub var title = Sample.motor.log_title()
-pub var log: Text = Sample.motor.text
-pub var format = guess_format(Sample.motor.text)
+pub data Snapshot { title: Text, log: Text, format: LogFormat }
+Snapshot is Json
+
+const storage_key = "workspace"
+
+var on_arrival = kept_snapshot() else first_sample()
+
+pub var title = @on_arrival.title
+pub var log = @on_arrival.log
+pub var format = @on_arrival.format
 
 pub live log_lines = @log.lines().map(line => "{line}")
 pub live converted = convert(@log, @format)
+
+// A customer's log outlasts a reload, but not its tab.
+task keep_for_reload {
+  restart on @title, @log, @format
+
+  if not Storage.set(:session, storage_key, json.encode(snapshot())) {
+    // This one is too large, and an earlier log mustn't come back in its place.
+    _ = Storage.set(:session, storage_key, none)
+  }
+}
+
+fn kept_snapshot() -> Snapshot? {
+  json.try_decode<Snapshot>(try Storage.get(:session, storage_key))
+}
+
+fn first_sample() -> Snapshot {
+  sample = Sample.motor
+  Snapshot { title: sample.log_title(), log: sample.text, format: guess_format(sample.text) }
+}
 
 pub fn open(name: Str, text: Str) {
   @title = name
@@ -25,8 +52,6 @@ pub fn revise(text: Str) { @log = tidied(text) }
 fn tidied(text: Str) -> Text {
   text.trim_prefix("\u{feff}").replace("\r\n", "\n").replace("\r", "\n")
 }
-
-pub data Snapshot { title: Text, log: Text, format: LogFormat }
 
 pub fn snapshot() -> Snapshot { Snapshot { title: @title, log: @log, format: @format } }
 

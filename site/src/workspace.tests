@@ -1,0 +1,21 @@
+import test_tabs { css, open_tab }
+import ./visits { small_log, tab_with }
+
+with test_tabs
+
+test "a log and its format outlast a reload, and stay in their own tab" {
+  tab = tab_with(small_log)
+  tab.click("Never")
+  tab.reload()
+  expect tab.is_visible("12 events") and tab.is_visible("0 wraps")
+  expect open_tab("/").is_visible("Motor controller sample")
+}
+
+test "a log that can't be kept still converts, and an earlier one doesn't come back in its place" {
+  tab = tab_with(small_log)
+  tab.set_storage_full(true)
+  tab.paste(css("h1"), "{small_log}\n70 irq start")
+  expect tab.is_visible("13 events")
+  tab.reload()
+  expect tab.is_visible("Motor controller sample")
+}
