@@ -7,6 +7,7 @@ import widgets/menus
 import widgets/toasts
 import ../samples { Sample }
 import ../workspace
+import ./saved_formats { SavedFormats }
 
 // A new log gets a format of its own, and a revised one keeps the format that it has.
 table Draft | title: Str     | accept: Str {
@@ -50,6 +51,7 @@ pub view LogBar() {
     </button>
     <div class="row end">
       <SampleMenu/>
+      <SavedFormats/>
       <uploads.FileButton
         class="ghost"
         multiple={false}
