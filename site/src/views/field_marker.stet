@@ -88,7 +88,7 @@ view MarkableLine(number: Int, text: Str) {
     <span class="line-number">{number}</span>
     for at, segment in @parts.0 key at {
       <span class="segment">
-        {segment.before}
+        <span>{segment.before}</span>
         <FieldMenu
           segment={segment}
           aria-label="{segment.field} in line {number}"

@@ -23,3 +23,9 @@ h1 :global(svg) {
 
 .log-dialog { width: min(52rem, 100vw - 2rem); max-width: none; --code-min-height: 40vh; --code-max-height: 55vh }
 .log-dialog form { grid-template-columns: minmax(0, 1fr); max-width: none }
+
+/* Without their icons, the four buttons fit on one line. */
+@media (width < 32rem) {
+  .row { --gap: 0; width: 100%; justify-content: space-between }
+  .row > :global(button) > :global(svg) { display: none }
+}
