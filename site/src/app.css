@@ -9,4 +9,9 @@
 .setup { background: var(--sidebar) }
 .fills-window .setup { min-height: 100% }
 
-.results { display: grid; grid-template-columns: minmax(0, 1fr); gap: 1rem; padding: 1rem 1.25rem 3rem }
+.results {
+  display: grid;
+  grid-template-columns: minmax(0, 1fr);
+  gap: 1rem;
+  padding: 1rem 1.25rem 3rem;
+}

@@ -11,7 +11,14 @@
 
 .inspector > button { position: absolute; top: 0.4rem; inset-inline-end: 0.4rem }
 
-.facts { flex: 1 1 17rem; display: grid; align-content: start; gap: 0.35rem; overflow-wrap: anywhere }
+.facts {
+  flex: 1 1 17rem;
+  display: grid;
+  align-content: start;
+  gap: 0.35rem;
+  overflow-wrap: anywhere;
+}
+
 .facts p { margin: 0; font-size: 0.85rem }
 .source { flex: 1 1 17rem; min-width: 0; --code-max-height: 6.5rem }
 
@@ -21,6 +28,13 @@
 .interrupted { height: 55%; opacity: 0.35 }
 .paused { height: 2px }
 
-.sum { display: flex; flex-wrap: wrap; align-items: baseline; justify-content: space-between; gap: 0.4rem }
+.sum {
+  display: flex;
+  flex-wrap: wrap;
+  align-items: baseline;
+  justify-content: space-between;
+  gap: 0.4rem;
+}
+
 .term { display: grid }
 .term b { font-size: 1.05rem; font-weight: 650 }

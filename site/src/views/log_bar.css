@@ -18,10 +18,25 @@ h1 :global(svg) {
 }
 
 .row { --gap: 0.35rem }
-.log-title { margin: 0; max-width: 16rem; overflow: hidden; text-overflow: ellipsis; white-space: nowrap; color: var(--muted-foreground) }
+
+.log-title {
+  margin: 0;
+  max-width: 16rem;
+  overflow: hidden;
+  text-overflow: ellipsis;
+  white-space: nowrap;
+  color: var(--muted-foreground);
+}
+
 .sample { display: grid; padding-block: 0.25rem; text-align: start }
 
-.log-dialog { width: min(52rem, 100vw - 2rem); max-width: none; --code-min-height: 40vh; --code-max-height: 55vh }
+.log-dialog {
+  width: min(52rem, 100vw - 2rem);
+  max-width: none;
+  --code-min-height: 40vh;
+  --code-max-height: 55vh;
+}
+
 .log-dialog form { grid-template-columns: minmax(0, 1fr); max-width: none }
 
 /* Without their icons, the four buttons fit on one line. */

@@ -11,7 +11,14 @@
 
 .stages > div:last-child { margin-inline-end: 0 }
 
-dt { font-size: 0.7rem; font-weight: 600; letter-spacing: 0.06em; text-transform: uppercase; color: var(--muted-foreground) }
+dt {
+  font-size: 0.7rem;
+  font-weight: 600;
+  letter-spacing: 0.06em;
+  text-transform: uppercase;
+  color: var(--muted-foreground);
+}
+
 dd { margin: 0; white-space: nowrap; font-size: 0.78rem }
 .figure { font-size: 1.15rem; font-weight: 650; line-height: 1.3 }
 

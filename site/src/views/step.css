@@ -1,4 +1,11 @@
-.step { display: grid; grid-template-columns: minmax(0, 1fr); gap: 0.6rem; padding: 1rem 1.25rem; border-bottom: 1px solid var(--border) }
+.step {
+  display: grid;
+  grid-template-columns: minmax(0, 1fr);
+  gap: 0.6rem;
+  padding: 1rem 1.25rem;
+  border-bottom: 1px solid var(--border);
+}
+
 .step :global(p) { margin: 0; font-size: 0.8rem }
 
 h2 { display: flex; align-items: center; gap: 0.55rem; font-size: 0.95rem }
@@ -27,5 +34,10 @@ h2 { display: flex; align-items: center; gap: 0.55rem; font-size: 0.95rem }
 .step :global(.setting :is(select, input)) { flex: none; width: min(13.5rem, 62%); margin: 0 }
 
 @media not (pointer: coarse) {
-  .step :global(.setting :is(select, input)) { height: 1.9rem; min-height: 0; padding-block: 0; font-size: 0.85rem }
+  .step :global(.setting :is(select, input)) {
+    height: 1.9rem;
+    min-height: 0;
+    padding-block: 0;
+    font-size: 0.85rem;
+  }
 }

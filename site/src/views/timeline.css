@@ -1,25 +1,92 @@
-.timeline { container-type: inline-size; border: 1px solid var(--border); border-radius: 0.6rem; background: var(--card) }
+.timeline {
+  container-type: inline-size;
+  border: 1px solid var(--border);
+  border-radius: 0.6rem;
+  background: var(--card);
+}
 
-header { display: flex; flex-wrap: wrap; align-items: center; gap: 0.25rem 1.1rem; padding: 0.5rem 0.5rem 0.25rem 0.85rem }
+header {
+  display: flex;
+  flex-wrap: wrap;
+  align-items: center;
+  gap: 0.25rem 1.1rem;
+  padding: 0.5rem 0.5rem 0.25rem 0.85rem;
+}
+
 .zoom { display: flex; margin-inline-start: auto }
 
-.legend { display: flex; flex-wrap: wrap; gap: 0 0.8rem; margin: 0; padding: 0; list-style: none; font-size: 0.75rem; color: var(--muted-foreground) }
+.legend {
+  display: flex;
+  flex-wrap: wrap;
+  gap: 0 0.8rem;
+  margin: 0;
+  padding: 0;
+  list-style: none;
+  font-size: 0.75rem;
+  color: var(--muted-foreground);
+}
+
 .legend li { display: flex; align-items: center; gap: 0.3rem; margin: 0 }
 .legend svg { width: 14px; height: 28px }
 .legend .hatched { width: 14px; height: 18px }
 .legend .dashed { height: 18px }
 
-.chart { display: grid; grid-template-columns: min(9rem, 28%) minmax(0, 1fr); max-height: 24rem; overflow: hidden auto; padding-inline-end: 0.85rem }
+.chart {
+  display: grid;
+  grid-template-columns: min(9rem, 28%) minmax(0, 1fr);
+  max-height: 24rem;
+  overflow: hidden auto;
+  padding-inline-end: 0.85rem;
+}
 
-.axis { position: sticky; top: 0; z-index: 1; height: 1.4rem; overflow: hidden; background: var(--card); font-size: 0.7rem; color: var(--muted-foreground); font-variant-numeric: tabular-nums }
-.axis span { position: absolute; bottom: 0; padding-inline-start: 0.25rem; border-inline-start: 1px solid var(--input) }
+.axis {
+  position: sticky;
+  top: 0;
+  z-index: 1;
+  height: 1.4rem;
+  overflow: hidden;
+  background: var(--card);
+  font-size: 0.7rem;
+  color: var(--muted-foreground);
+  font-variant-numeric: tabular-nums;
+}
+
+.axis span {
+  position: absolute;
+  bottom: 0;
+  padding-inline-start: 0.25rem;
+  border-inline-start: 1px solid var(--input);
+}
+
 /* A label that runs off the end fades, so that it isn't taken for a shorter number. */
-.axis:not(.corner)::after { content: ""; position: absolute; inset: 0 0 0 auto; width: 1.25rem; background: linear-gradient(to right, transparent, var(--card)) }
+.axis:not(.corner)::after {
+  content: "";
+  position: absolute;
+  inset: 0 0 0 auto;
+  width: 1.25rem;
+  background: linear-gradient(to right, transparent, var(--card));
+}
+
 .corner { display: flex; align-items: end; padding-inline-start: 0.85rem }
 
-.lane { display: block; box-sizing: border-box; width: 100%; max-width: none; box-shadow: inset 0 1px var(--border) }
+.lane {
+  display: block;
+  box-sizing: border-box;
+  width: 100%;
+  max-width: none;
+  box-shadow: inset 0 1px var(--border);
+}
+
 .lane.processor { background: var(--secondary); font-weight: 600 }
-.label { align-content: center; padding-inline: 0.85rem 0.4rem; overflow: hidden; text-overflow: ellipsis; white-space: nowrap; font-size: 0.8rem }
+
+.label {
+  align-content: center;
+  padding-inline: 0.85rem 0.4rem;
+  overflow: hidden;
+  text-overflow: ellipsis;
+  white-space: nowrap;
+  font-size: 0.8rem;
+}
 
 /* A finger that moves up or down still scrolls the page. */
 .plot { position: relative; cursor: pointer; touch-action: pan-y; user-select: none }
@@ -40,7 +107,12 @@ rect.incomplete { fill: light-dark(#a3aab5, #646b76) }
   background: repeating-linear-gradient(135deg, var(--stripe) 0 1.5px, transparent 1.5px 6px);
 }
 
-.readout { margin: 0; padding: 0.4rem 0.85rem; border-top: 1px solid var(--border); font-size: 0.75rem }
+.readout {
+  margin: 0;
+  padding: 0.4rem 0.85rem;
+  border-top: 1px solid var(--border);
+  font-size: 0.75rem;
+}
 
 @container (width < 44rem) {
   .axis span:nth-child(even) { display: none }
