@@ -51,3 +51,22 @@ test "random clicking and typing breaks nothing" {
   set_time_limit(120s)
   open_tab("/").run_random_steps(60)
 }
+
+test "odd logs are drawn and listed without a panic" {
+  set_time_limit(120s)
+  tab = open_tab("/")
+  for (log, complete) in [
+    ("7 a start\n7 a finish\n8 a start", 1),
+    ("0 a start\n9223372036854775807 a finish", 1),
+    ("9223372036854775806 a start\n9223372036854775807 a finish", 1),
+    ("lost\n1 größe finish\n2 größe pause\nlost", 0),
+  ] {
+    tab.paste(css("h1"), log)
+    expect tab.is_visible("{complete} complete")
+    tab.press_in(css(".plot"), "+")
+    for name in ["Jobs", "Gaps", "Lines", "Summary"] { tab.click(name) }
+  }
+
+  tab.paste(css("h1"), "Dear support,\nplease see the log attached.")
+  expect tab.is_visible("In step 1, click the field that holds the time.")
+}

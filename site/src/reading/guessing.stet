@@ -81,8 +81,8 @@ fn is_delimited(line: Str, delimiter: Separator) -> Bool {
 
 fn columns_of(lines: [Str], separator: Separator) -> List<Column> {
   var named = Map<Text, List<Text>>(), placed = Map<Size, List<Text>>()
-  for line in lines {
-    fields = split(line, separator)
+  rows = lines.map(line => split(line, separator)).filter(fields => fields.size >= 3)
+  for fields in rows {
     for at, field in fields[..min(fields.size, sampled_fields)] {
       if field.name is some(name) {
         named.get_or_insert(name, []).push(field.text)
@@ -103,7 +103,7 @@ fn columns_of(lines: [Str], separator: Separator) -> List<Column> {
       values,
     })
 
-  columns.filter(column => column.values.size * 2 > lines.size)
+  columns.filter(column => column.values.size * 2 > rows.size)
 }
 
 table role_hinted(hint: Str) -> Role? {

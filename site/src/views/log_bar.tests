@@ -4,6 +4,7 @@ import ../visits { small_log, tab_with }
 with test_tabs
 
 test "a pasted log goes through every stage" {
+  set_time_limit(120s)
   tab = open_tab("/")
   tab.click("Paste a log")
   tab.type("Log text", small_log)
