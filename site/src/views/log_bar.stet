@@ -9,6 +9,8 @@ import ../samples { Sample }
 import ../workspace
 import ./saved_formats { SavedFormats }
 
+const huge_log_bytes = 200_000
+
 // A new log gets a format of its own, and a revised one keeps the format that it has.
 table Draft | title: Str     | accept: Str {
   new_log   | "Paste a log"  | "Convert"
@@ -93,6 +95,14 @@ view LogDialog(draft: Draft, on.close) {
     on.close()
   }
 
+  // A browser takes seconds to lay out a huge text in a field, so such a log is accepted at once.
+  fn accept_if_huge(paste: TextEvent) {
+    if not @text.is_blank() or paste.text.trim().size < huge_log_bytes { return }
+    paste.prevent_default()
+    @text = paste.text
+    accept()
+  }
+
   // A stray click outside mustn't throw away what's been typed.
   <dialog.AlertDialog class="log-dialog" aria-label={draft.title} on.close={on.close()}>
     <form on.submit={accept()}>
@@ -106,6 +116,7 @@ view LogDialog(draft: Draft, on.close) {
         indent="\t"
         placeholder="1040 nav start"
         value={edit @text}
+        on.paste={accept_if_huge(event)}
       />
       <footer>
         <button type="button" on.click={on.close()}>"Cancel"</button>

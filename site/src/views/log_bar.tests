@@ -15,6 +15,14 @@ test "a pasted log goes through every stage" {
   ]
 }
 
+test "a huge log is converted as soon as it's pasted in the dialog" {
+  tab = open_tab("/")
+  tab.click("Paste a log")
+  jobs = List.filled_by(9000, job => "{job * 10} nav start\n{job * 10 + 4} nav finish")
+  tab.paste("Log text", jobs.join("\n"))
+  expect tab.is_visible("9,000 complete") and not tab.is_visible("Convert")
+}
+
 test "a blank log can't be converted, and a canceled one changes nothing" {
   tab = open_tab("/")
   before = tab.screen()
