@@ -44,6 +44,17 @@ test "the jobs are downloaded or copied as CSV" {
   expect tab.copied() == rows
 }
 
+test "the intervals and the summary are downloaded too" {
+  tab = tab_with(small_log)
+  for item in ["Running intervals (CSV)", "Summary by task (CSV)"] {
+    tab.click("Export")
+    tab.click(item)
+  }
+
+  first_rows = tab.downloads().map(file => "{file.text().lines()[1]}")
+  expect first_rows == [",60,70,10,nav,1,complete", "nav,2,1,54,24,27,30,13,26,50"]
+}
+
 test "each gap is listed with what gave it away" {
   tab = tab_with(
     "10 a start\n20 a start\n25 a finish\noverflow!\n40 a start\n45 a nap\n50 a finish"

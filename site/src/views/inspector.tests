@@ -24,6 +24,7 @@ test "a click on a job shows how its ticks add up, and its lines" {
   expect not tab.has_text(css(".source"), "40 nav start")
   click_at(tab, 73.0, 0.0)
   expect facts(tab)[0] == "irq #1"
+  expect tab.count(css(".plot rect:not(.dimmed)")) == 2
   click_at(tab, 210.0, 2.0)
   expect facts(tab).is_empty()
 }

@@ -34,6 +34,13 @@ test "the timeline draws each span, gap and wrap where it belongs" {
   expect tab.attribute(css(".plot .dashed:last-child"), "style") == "left: 70%;"
 }
 
+test "a task's bars have the color of its label, in its own lane and the processor's" {
+  tab = tab_with(small_log)
+  expect tab.texts(css(".lane.label .task-1")) == ["irq"]
+  counts = [1, 2, 3].map(lane => tab.count(css(".plot > svg:nth-of-type({lane}) .task-1")))
+  expect counts == [2, 0, 2]
+}
+
 test "the buttons and the keys zoom and move the timeline" {
   tab = tab_with(small_log)
   expect tab.is_disabled("Zoom out")
