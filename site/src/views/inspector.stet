@@ -32,6 +32,7 @@ view Frame(first_line: Int, last_line: Int, children: view()) {
         title="Lines {first_line} to {@end}{if @end < last_line { ", and on to {last_line}" } else { "" }}"
         text={workspace.log_lines[first_line - 1..@end].join("\n")}
         first_number={u32(first_line)}
+        wrap={true}
       />
     </div>
     <button
