@@ -53,9 +53,23 @@ When in doubt the page marks a gap, since a job that's left out does less harm t
 | A line has a time, but its word isn't mapped yet | The same |
 | A sequence number doesn't go up by one. It may return to 0 from the log's highest, if that's like 255 or 999 | The same |
 | The clock falls, and either it doesn't wrap or the fall is under a sixteenth of its period. The jump takes no ticks | The same |
-| An event contradicts an earlier one, as when a task starts twice, or stops while it isn't running | Back to that task's last line, or to the running task's if that's earlier |
+| An event contradicts the earlier ones, as listed below | Back to that task's last line, or to the running task's if that's earlier |
 
 After a gap, a job is credited with nothing until its next event. A job that the log's beginning or end cuts off is incomplete too. A line with neither a time nor an event word is skipped, and the Lines tab shows how each line was read.
+
+### Contradictions
+
+These are the events that a task may have next, and any other is a contradiction. "Here" is the event's processor, and "just" means within the slack of step 4, which by default is the same tick.
+
+| The task | May |
+|-|-|
+| Has had no event since the log began, or since the last gap | Start or resume. It may also pause or finish, if nothing is running here, or the outermost task that's here has just had an event |
+| Has finished | Start |
+| Is paused | Resume, on any processor |
+| Is running here | Pause or finish. It may also resume if it has just got the processor, which confirms that |
+| Is interrupted here | Pause or finish if it was just interrupted. Resume if each task on top of it is just about to pause or finish here |
+| Is interrupted on another processor | Resume, which moves it here |
+| Is running on another processor | Do nothing |
 
 ## Limits
 

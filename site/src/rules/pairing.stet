@@ -35,7 +35,7 @@ pub fn pair(entries: [Entry], slack: Tick) -> Trace {
       done.loss is none or any gap in gaps.all { gap.to.line == done.place.line }
     }
 
-    if system.gap_before(entry) is some(gap) {
+    if system.gap_before(entry, entries[at + 1..]) is some(gap) {
       gaps.add(gap)
       system.forget()
     }
@@ -100,16 +100,16 @@ fn System.forget(edit self) {
   @stacks.clear()
 }
 
-fn System.gap_before(self, entry: Entry) -> Gap? {
+fn System.gap_before(self, entry: Entry, later: [Entry]) -> Gap? {
   to = entry.place
   if entry.loss is some(loss) { return Gap { from: @ledger.now, to, loss } }
   event = try entry.event
-  if @is_possible(event, to.tick) { return none }
+  if @is_possible(event, to.tick, later) { return none }
   Gap { from: @last_sure_of(event), to, loss: Loss { sign: event.verb.out_of_turn, line: to.line } }
 }
 
 // Whether the event can follow those before it, with nothing missing.
-fn System.is_possible(self, event: Event, now: Tick) -> Bool {
+fn System.is_possible(self, event: Event, now: Tick, later: [Entry]) -> Bool {
   if not @seen.has(event.task) {
     // It may have been running unseen, unless another task had the processor.
     bottom = @stacks.get(event.processor)?.first() else return true
@@ -120,12 +120,25 @@ fn System.is_possible(self, event: Event, now: Tick) -> Bool {
   is_here = @seen[event.task].processor == event.processor
   is_mid_switch = is_here and now - @ledger.in_state_since(id) <= @slack
   match (event.verb, @ledger.state(id)) {
-    (:resume, some(:paused | :interrupted)) => true
+    (:resume, some(:paused)) => true
+    (:resume, some(:interrupted)) => not is_here or @is_handed_back(event, now, later)
     (:resume, some(:running(_))) => is_mid_switch
     (:pause | :finish, some(:running(_))) => is_here
     (:pause | :finish, some(:interrupted)) => is_mid_switch
     else => false
   }
+}
+
+// Whether each task that's on top of this one is about to stop. If one isn't, this task wasn't
+// beneath it, and so its pause was lost.
+fn System.is_handed_back(self, event: Event, now: Tick, later: [Entry]) -> Bool {
+  stack = @stacks[event.processor]
+  depth = stack.find(event.task) else panic("an interrupted task is on its processor's stack")
+  soon = later[..later.partition_point(entry => entry.place.tick - now <= @slack)]
+  stack[depth + 1..].all(task => {
+    next = soon.first_where(entry => entry.event?.task == task)?.event else return false
+    next.verb is :pause | :finish and next.processor == event.processor
+  })
 }
 
 // An impossible event means that a line is missing, either of its own task or of the one that seems

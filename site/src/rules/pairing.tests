@@ -72,3 +72,58 @@ test "a task can't stop unless it's running there" {
   expect gaps_in("1 a start, 9 b finish") == [(:finished_while_stopped, 1, 9)]
   expect gaps_in("1 a start, 9 a finish 1") == [(:finished_while_stopped, 1, 9)]
 }
+
+test "a resume from beneath a task that goes on running shows that a pause was lost" {
+  expect timings("0 a start, 2 a pause, 5 b start, 8 a resume, 10 a finish, 12 b finish")
+    == ["a 10=4+6+0", "b 7=5+0+2"]
+  script = "0 a start, 5 b start, 8 a resume, 10 a finish, 12 b finish"
+  expect timings(script) == ["a spans_loss", "b spans_loss"]
+  expect gaps_in(script) == [(:resumed_unpaused, 0, 8)]
+}
+
+test "an early resume needs every task on top to stop there within the slack" {
+  nest = "0 a start, 2 b start, 8 c start, 8 a resume"
+  expect timings("{nest}, 8 c finish, 9, 9 b pause, 20 a finish", slack: 1)[0] == "a 20=14+0+6"
+  rest = each(
+    "8 c finish",
+    "8 c finish, 10 b pause",
+    "8 c finish, 9 b resume 1",
+    "8 c finish, 8 b start, 9 b finish",
+  )
+  expect timings("{nest}, 8 a finish, {rest}", slack: 1)[0] == "a spans_loss"
+}
+
+// The events of a's, at tick 10 on processor 0, that can't come next, with a slack of 1.
+fn contradictions(script: Str) -> Text {
+  refused = Verb.all.filter(verb => {
+    gaps = pair(entries_of("{script}, 10 a {verb.name}"), 1).gaps
+    gaps.any(gap => gap.loss.sign == verb.out_of_turn)
+  })
+
+  refused.map(verb => verb.name).join(" ")
+}
+
+// This is the table in README.md.
+test contradictions {
+  // It has had no event, since the beginning or since a gap.
+  ""                                 => ""
+  "0 a start, lost, 2"               => ""
+  "8 b start 1"                      => ""
+  "8 b start"                        => "pause finish"
+  "9 b start"                        => ""
+  // It has finished or paused.
+  "0 a start, 9 a finish"            => "pause resume finish"
+  "0 a start, 9 a pause"             => "start pause finish"
+  "0 a start 1, 9 a pause 1"         => "start pause finish"
+  // It's running here.
+  "8 a start"                        => "start resume"
+  "9 a start"                        => "start"
+  "0 a start, 2 b start, 8 b finish" => "start resume"
+  "0 a start, 2 b start, 9 b finish" => "start"
+  // It's interrupted here.
+  "0 a start, 8 b start"             => "start pause resume finish"
+  "0 a start, 9 b start"             => "start resume"
+  // It's running or interrupted on another processor.
+  "9 a start 1"                      => "start pause resume finish"
+  "0 a start 1, 9 b start 1"         => "start pause finish"
+}
