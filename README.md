@@ -12,6 +12,7 @@ It's written in Stet, whose pages are experimental, and has only been tried in C
 
 - **What are "waiting" ticks?** The four events don't say when a job became ready. So here a job waits whenever it has started and isn't running, which makes waiting the same as the spec's "paused". The export also splits it into `paused`, by a pause event, and `interrupted`, by another task.
 - **Whose events are lost in a gap?** A log doesn't say, so a gap counts for every processor.
+- **May a task resume without having paused?** Here it may only confirm that an interruption is over, or move to another processor while it's interrupted, and either can hide a lost pause (see Limits). Any other such resume is a gap. So a scheduler that shares a processor in turns has to log its pauses.
 
 ## Using it
 
@@ -73,7 +74,9 @@ These are the events that a task may have next, and any other is a contradiction
 
 ## Limits
 
-- A loss that leaves none of those signs can't be seen, such as both lines of one interruption.
+- A loss that leaves none of those signs can't be seen, such as both lines of one interruption. Sequence numbers are the cure.
+- Without them, a single lost pause can go unseen, and its job then has wrong ticks. That happens if its resume passes for a move to another processor, or for the return from an interruption that ends within the slack. So `0 a start`, `5 b start`, `8 b finish`, `8 a resume` looks whole, though `a` may have paused at 2.
+- The loss of a task's first start or last finish makes no gap if no job is beneath it. Its job is still incomplete.
 - A silence of a whole period hides a wrap, and a reset of a wrapping counter can pass for one. If the customer logs a banner at each boot, add it to the loss phrases.
 - All processors have to share one clock and one sequence, with their lines in order. Lines that are slightly out of order become gaps.
 - A task has one job at a time.

@@ -61,9 +61,19 @@ fn Scheduler.play(edit self, move: Move) {
   }
 }
 
-fn played(moves: [Move]) -> Scheduler {
+// Finishes every job that's still open.
+fn Scheduler.wind_down(edit self) {
+  while @open.size > 0 {
+    for task in @open.keys() {
+      @play(Move { delay: 1, task, on_second_processor: false, would_pause: false })
+    }
+  }
+}
+
+fn played(moves: [Move], to_the_end: Bool = false) -> Scheduler {
   var scheduler = Scheduler {}
   for move in moves { scheduler.play(move) }
+  if to_the_end { scheduler.wind_down() }
   scheduler.finished.sort_by(truth => truth.first_line)
   scheduler
 }
@@ -101,5 +111,75 @@ test "when a line is silently dropped, the first gap that's found covers it" (mo
   for at in 0..scheduler.log.size {
     gaps = pair(scheduler.log[..at] + scheduler.log[at + 1..], 0).gaps
     if gaps.first() is some(gap) { expect gap.from.line < at + 1 < gap.to.line }
+  }
+}
+
+fn event_in(entry: Entry) -> Event { entry.event else panic("the scheduler only logs events") }
+
+// How many jobs are nested on the processor after these events.
+fn depth_after(events: [Event], processor: Size) -> Int {
+  here = events.filter(event => event.processor == processor)
+  here.sum(event => if event.verb is :start | :resume { 1 } else { -1 })
+}
+
+// Where the same task has its next event.
+fn next_of(events: [Event], at: Size) -> Int? {
+  at + 1 + try events[at + 1..].find_where(event => event.task == events[at].task)
+}
+
+// Whether the log still looks whole without this event, if no two lines share a tick.
+fn leaves_no_sign(events: [Event], at: Size) -> Bool {
+  Event { task, verb, processor } = events[at]
+  depth = depth_after(events[..=at], processor)
+  match verb {
+    // The job seems to be cut off by the log's beginning or end.
+    :start => depth == 1 and not events[..at].any(event => event.task == task)
+    :finish => depth == 0 and next_of(events, at) is none
+    :resume => false
+    // The job seems to have been interrupted, and then to have moved to the other processor.
+    :pause => {
+      next = next_of(events, at) else panic("every job is played to its end")
+      depths = List.filled_by(next - at, step => depth_after(events[..=at + step], processor))
+      events[next].processor != processor and depths.min() == depth and depths.last() != depth
+    }
+  }
+}
+
+test "a silently dropped line makes a gap, unless the log still looks whole" (moves: [Move; 40]) {
+  apart = moves.map(move => Move { ..move, delay: max(move.delay, 1) })
+  log = played(apart, to_the_end: true).log
+  events = log.map(event_in)
+  for at in 0..log.size {
+    gaps = pair(log[..at] + log[at + 1..], 0).gaps
+    if leaves_no_sign(events, at) {
+      expect gaps.is_empty()
+    } else {
+      expect gaps.size == 1 and gaps[0].from.line < at + 1 < gaps[0].to.line
+    }
+  }
+}
+
+// Whether this is a pause whose resume would pass for a move to another processor, or for the
+// return from an interruption that ends on the same tick. README.md gives both as limits.
+fn is_pause_that_can_hide(log: [Entry], at: Size) -> Bool {
+  events = log.map(event_in)
+  if events[at].verb is not :pause { return false }
+  next = next_of(events, at) else return false
+  processor = events[at].processor
+  if events[next].processor != processor { return depth_after(events[..next], processor) > 0 }
+  beside = log[at + 1..].filter(entry => entry.place.tick == log[next].place.tick).map(event_in)
+  beside.any(event => {
+    event.verb is :pause | :finish
+      and event.processor == processor
+      and event.task != events[at].task
+  })
+}
+
+test "after a silently dropped line, each complete job has its true ticks" (moves: [Move; 40]) {
+  scheduler = played(moves, to_the_end: true)
+  for at in 0..scheduler.log.size {
+    trace = pair(scheduler.log[..at] + scheduler.log[at + 1..], 0)
+    if trace.gaps.is_empty() and is_pause_that_can_hide(scheduler.log, at) { continue }
+    expect complete_jobs(trace).filter(job => not scheduler.finished.has(job)) == []
   }
 }
