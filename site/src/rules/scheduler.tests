@@ -10,6 +10,10 @@ type Small = Int where 0 <= it <= 3
 // After the delay, the task does whatever it can do next.
 data Move { delay: Small, task: Small, on_second_processor: Bool, would_pause: Bool }
 
+// A switch between two tasks may be logged as a line for each, in either order, `lag` ticks apart.
+type Logging = one_line | stop_first | stop_last
+data Switch { move: Move, logging: Logging, lag: Small }
+
 data Truth {
   first_line: Int,
   last_line: Int = 0,
@@ -24,6 +28,7 @@ type Scheduler {
   open: Map<Size, Truth> = Map(),
   finished: List<Truth> = [],
   log: List<Entry> = [],
+  needed_slack: Size = 0,
 }
 
 fn Scheduler.tick(edit self) {
@@ -48,17 +53,52 @@ fn Scheduler.write(edit self, task: Size, verb: Verb, processor: Size) {
   }
 }
 
+fn Scheduler.run(edit self, task: Size, processor: Size) {
+  for edit stack in @stacks { stack.retain(other => other != task) }
+  @stacks[processor].push(task)
+  @write(task, if @open.has(task) { :resume } else { :start }, processor)
+}
+
+fn Scheduler.stop(edit self, task: Size, processor: Size, would_pause: Bool) {
+  @stacks[processor].retain(other => other != task)
+  @write(task, if would_pause { :pause } else { :finish }, processor)
+}
+
 fn Scheduler.play(edit self, move: Move) {
   for _ in 0..move.delay { @tick() }
   task = move.task
   if @stacks.find_where(stack => stack.last() == task) is some(processor) {
-    _ = @stacks[processor].pop()
-    @write(task, if move.would_pause { :pause } else { :finish }, processor)
+    @stop(task, processor, move.would_pause)
   } else if not @stacks.any(stack => stack.has(task)) {
-    processor = if move.on_second_processor { 1 } else { 0 }
-    @stacks[processor].push(task)
-    @write(task, if @open.has(task) { :resume } else { :start }, processor)
+    @run(task, if move.on_second_processor { 1 } else { 0 })
   }
+}
+
+// A task takes the processor from the one that's running, hands it back to the one beneath, or
+// leaves for the other processor if it's interrupted.
+fn Scheduler.switch(edit self, switch: Switch) {
+  Switch { move, logging, lag } = switch
+  task: Size = move.task
+  wanted = if move.on_second_processor { 1 } else { 0 }
+  processor = @stacks.find_where(stack => stack.has(task)) else wanted
+  stack = copy @stacks[processor]
+  other = stack.last_where(nested => nested != task) else return @play(move)
+  if logging is :one_line { return @play(move) }
+  for _ in 0..move.delay { @tick() }
+  if stack.has(task) and stack.last() != task { return @run(task, 1 - processor) }
+  (leaving, coming) = if stack.has(task) { (task, other) } else { (other, task) }
+  if logging is :stop_first {
+    @stop(leaving, processor, move.would_pause)
+    for _ in 0..lag { @tick() }
+    @run(coming, processor)
+  } else {
+    @run(coming, processor)
+    for _ in 0..lag { @tick() }
+    @stop(leaving, processor, move.would_pause)
+  }
+
+  // A stop and then a newcomer are two ordinary events, however far apart.
+  if logging is :stop_last or stack.has(task) { @needed_slack = max(@needed_slack, lag) }
 }
 
 // Finishes every job that's still open.
@@ -78,6 +118,14 @@ fn played(moves: [Move], to_the_end: Bool = false) -> Scheduler {
   scheduler
 }
 
+fn switched(switches: [Switch]) -> Scheduler {
+  var scheduler = Scheduler {}
+  for switch in switches { scheduler.switch(switch) }
+  scheduler.wind_down()
+  scheduler.finished.sort_by(truth => truth.first_line)
+  scheduler
+}
+
 fn complete_jobs(trace: Trace) -> List<Truth> {
   trace.jobs.filter(job => job.is_complete()).map(job => Truth {
     first_line: job.start.line,
@@ -93,6 +141,25 @@ test "a whole log gives every finished job its true ticks, and has no gaps" (mov
   trace = pair(scheduler.log, 0)
   expect trace.gaps.is_empty()
   expect complete_jobs(trace) == scheduler.finished
+}
+
+test "switches in two lines give the true ticks, with enough slack" (
+  switches: [Switch; 30],
+  spare: Small,
+) {
+  scheduler = switched(switches)
+  trace = pair(scheduler.log, scheduler.needed_slack + spare)
+  expect trace.gaps.is_empty()
+  expect complete_jobs(trace) == scheduler.finished
+}
+
+test "too little slack makes gaps, and no wrong ticks" (switches: [Switch; 10]) {
+  scheduler = switched(switches)
+  for slack in 0..scheduler.needed_slack {
+    trace = pair(scheduler.log, slack)
+    expect not trace.gaps.is_empty()
+    expect complete_jobs(trace).filter(job => not scheduler.finished.has(job)) == []
+  }
 }
 
 test "a reported loss costs just the jobs that span it" (moves: [Move; 40], extra: Small) {
