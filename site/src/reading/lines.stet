@@ -52,8 +52,9 @@ fn read_line(text: Str, format: LogFormat, phrases: [Text]) -> Line {
   }
 
   // A task may well be called overflow_isr.
-  remarks = if line.kind is :event(_) {
-    text.replace_first(line.task, " ").lower_ascii()
+  remarks = if line.kind is :event(_) and format.position_of(:task, fields) is some(at) {
+    task = fields[at]
+    "{text[..task.start]} {text[task.start + task.text.size..]}".lower_ascii()
   } else {
     text.lower_ascii()
   }

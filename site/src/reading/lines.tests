@@ -21,6 +21,17 @@ test "a loss phrase counts in any case and anywhere, except in an event's task" 
   expect kind("12 overflow_isr start") == :event(:start)
 }
 
+test "a task's name doesn't hide a loss phrase that has the same letters" {
+  (separator, line) = each(
+    (splitting.Separator.punctuation, "(overflow) 12 low start"),
+    (splitting.Separator.punctuation, `größe-lost 12 "s" start`),
+    (splitting.Separator.comma, `2 dropped, 12, "d", start`),
+  )
+  var format = LogFormat { ..plain_format(), separator }
+  for at, role in [Role.time, Role.task, Role.event] { format.marks[role] = :position(at + 1) }
+  expect kind(line, format: format) == :loss_report
+}
+
 test "a blank phrase matches nothing, and a word can report a loss by itself" {
   format = LogFormat { ..plain_format(), loss_phrases: " , " }
   expect kind("12 nav start", format: format) == :event(:start)
