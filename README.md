@@ -53,7 +53,7 @@ When in doubt the page marks a gap, since a job that's left out does less harm t
 | A line has an event word, but a marked field can't be read, or its time is past the wrap | The same |
 | A line has a time, but its word isn't mapped yet | The same |
 | A sequence number doesn't go up by one. It may return to 0 from the log's highest, if that's like 255 or 999 | The same |
-| The clock falls, and either it doesn't wrap or the fall is under a sixteenth of its period. The jump takes no ticks | The same |
+| The clock falls, and either it doesn't wrap or the fall is under a sixteenth of its period, even back past 0. The jump takes no ticks | The same |
 | An event contradicts the earlier ones, as listed below | Back to that task's last line, or to the running task's if that's earlier |
 
 After a gap, a job is credited with nothing until its next event. A job that the log's beginning or end cuts off is incomplete too. A line with neither a time nor an event word is skipped, and the Lines tab shows how each line was read.

@@ -15,22 +15,22 @@ pub type Step = steady | wrapped | jumped
 pub data Stamp { tick: Tick, step: Step }
 
 // A counter that falls by less than this part of its period more likely shows two lines out of
-// order than a silence of nearly a whole turn.
+// order than a silence of nearly a whole turn. That includes a fall back past 0, as from 1 to 255.
 const least_fall_divisor = 16
 
 // Returns none if the counter went back in a way that a wrap doesn't explain.
 fn ticks_between(before: Tick, after: Tick, period: Period?) -> Tick? {
   require if period is some(turn) { before < turn and after < turn }
 
-  if after >= before { return after - before }
-  turn = try period
-  fall = before - after
+  turn = period else return Tick.of(after - before)
+  fall = if after < before { before - after } else { turn - (after - before) }
   if fall < turn / least_fall_divisor { none } else { turn - fall }
 }
 
 fn next_stamp(tick: Tick, before: Tick, after: Tick, period: Period?) -> Stamp {
   require if period is some(turn) { before < turn and after < turn }
   claim result.tick >= tick
+  claim if goes_back(before, after, period) { result.step == :jumped }
   claim result.step == :jumped or leads_to(before, result.tick - tick, after, period)
 
   jump = Stamp { tick, step: :jumped }
@@ -45,11 +45,21 @@ spec fn leads_to(before: Int, ticks: Int, after: Int, period: Period?) -> Bool {
   0 <= ticks < turn and (before + ticks == after or before + ticks == after + turn)
 }
 
+// Whether the clock falls, and either it doesn't wrap or the fall is under a sixteenth of a turn.
+pub spec fn goes_back(before: Int, after: Int, period: Period?) -> Bool {
+  turn = period else return after < before
+  0 < before - after < turn / 16 or before + turn - after < turn / 16
+}
+
 // Gives each reading its tick. The first keeps its own value, and a jump takes no time.
 pub fn unwrap(readings: [Tick], period: Period?) -> List<Stamp> {
   require if period is some(turn) { readings.all(reading => reading < turn) }
   claim result.size == readings.size
   claim every i in 1..result.size { result[i - 1].tick <= result[i].tick }
+  claim every i in 1..result.size {
+    if goes_back(readings[i - 1], readings[i], period) { result[i].step == :jumped }
+  }
+
   claim every i in 1..result.size {
     result[i].step == :jumped
       or leads_to(readings[i - 1], result[i].tick - result[i - 1].tick, readings[i], period)

@@ -27,6 +27,12 @@ test "a fall of less than a sixteenth of the period is a jump" {
   expect steps([100, 84], 256) == [:steady, :wrapped]
 }
 
+test "two lines that are out of order across a wrap make a jump, and not a whole turn" {
+  expect steps([250, 1, 255, 4], 256) == [:steady, :wrapped, :jumped, :wrapped]
+  expect steps([0, 241], 256) == [:steady, :jumped]
+  expect steps([0, 240], 256) == [:steady, :steady]
+}
+
 test "a tick that's too large to count is a jump" {
   expect steps([Int.max_value(), 0, 1], none) == [:steady, :jumped, :jumped]
 }
