@@ -11,7 +11,7 @@ pub type Ledger {
   holders: Map<Size, Size> = Map(),
 }
   claim share_no_tick(@jobs)
-  claim every job in @jobs { job.end.tick <= @now.tick }
+  claim every job in @jobs { job.end.tick <= @now.tick and job.end.line <= @now.line }
   claim every id, job in @jobs {
     if job.state is some(:running(processor)) { @holders.get(processor) == id }
   }
@@ -27,7 +27,7 @@ pub type Ledger {
 pub fn Ledger.new(now: Place) -> Ledger { Ledger { now } }
 
 pub fn Ledger.advance(edit self, to: Place) {
-  require to.tick >= @now.tick
+  require to.tick >= @now.tick and to.line >= @now.line
 
   @now = to
 }
@@ -64,6 +64,7 @@ pub fn Ledger.finish(edit self, id: Size) {
 
 pub fn Ledger.into_trace(take self, gaps: Gaps) -> Trace {
   claim result.gaps == gaps.all
+  claim every job in result.jobs { job.end.line <= @now.line }
 
   Trace(take @jobs, gaps)
 }

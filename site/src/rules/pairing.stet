@@ -17,6 +17,8 @@ pub data Event { task: Size, verb: Verb, processor: Size }
 // A line whose time is known. `loss` says that events went missing between it and the entry before.
 pub data Entry { place: Place, event: Event?, loss: Loss? = none }
 
+pub spec fn line_before(entries: [Entry], at: Int) -> Int { entries.get(at - 1)?.place.line else 0 }
+
 // The two lines of one task switch may come in either order, up to `slack` ticks apart.
 pub fn pair(entries: [Entry], slack: Tick) -> Trace {
   // Wherever the log is known to have lost events, no job that's called complete reaches across.
@@ -28,11 +30,25 @@ pub fn pair(entries: [Entry], slack: Tick) -> Trace {
     }
   }
 
+  // Nor does one end among the lines just before that entry, or after the last entry of all.
+  claim every at, entry in entries {
+    every job in result.jobs {
+      if entry.loss is not none and job.is_complete() {
+        job.end.line <= line_before(entries, at) or entry.place.line <= job.start.line
+      }
+    }
+  }
+
+  claim every job in result.jobs { job.end.line <= line_before(entries, entries.size) }
+
   beginning = Place { line: 0, tick: entries.first()?.place.tick else 0 }
   var system = System { ledger: Ledger(beginning), slack }, gaps = Gaps()
   for at, entry in entries {
-    invariant every done in entries[..at] {
-      done.loss is none or any gap in gaps.all { gap.to.line == done.place.line }
+    invariant system.ledger.now.line == line_before(entries, at)
+    invariant every done in 0..at {
+      entries[done].loss is none or any gap in gaps.all {
+        gap.from.line == line_before(entries, done) and gap.to.line == entries[done].place.line
+      }
     }
 
     if system.gap_before(entry, entries[at + 1..]) is some(gap) {

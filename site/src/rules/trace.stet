@@ -40,7 +40,19 @@ pub spec fn clash(a: Span, b: Span) -> Bool {
 // Some gaps are only noticed after the jobs inside them have finished, so jobs are marked here.
 pub fn Trace.new(take jobs: List<Job>, gaps: Gaps) -> Trace {
   proved require share_no_tick(jobs)
-  claim result.gaps == gaps.all
+  claim result.gaps == gaps.all and result.jobs.size == jobs.size
+
+  // Only a job's status changes, and only if a gap overlaps it.
+  claim every at, job in jobs {
+    marked = result.jobs[at]
+    is_spoiled = any gap in gaps.all {
+      job.start.line < gap.to.line and gap.from.line < job.end.line
+    }
+
+    (marked.task, marked.start, marked.end) == (job.task, job.start, job.end)
+      and marked.spans == job.spans
+      and marked.status == if is_spoiled { :spans_loss } else { job.status }
+  }
 
   for at in 0..jobs.size {
     if gaps.any_between(jobs[at].start.line, jobs[at].end.line) { jobs[at].note_loss() }
