@@ -2,9 +2,9 @@
 // events.
 import ./reading/lines { Line, read_lines }
 import ./reading/log_format { LogFormat }
-import ./rules/clock { Place, Stamp, Tick }
+import ./rules/clock { Period, Place, Stamp, Tick, goes_back }
 import ./rules/gaps { Loss, Sign }
-import ./rules/pairing { Entry, Event, pair }
+import ./rules/pairing { Entry, Event, line_before, pair }
 import ./rules/trace { Trace }
 
 pub data Conversion {
@@ -19,9 +19,30 @@ pub data Conversion {
 }
 
 pub fn convert(log: Str, format: LogFormat) -> Conversion {
+  claim result.lines == read_lines(log, format)
+
+  // No complete job reaches across a sign of loss: it ends before that line, or starts on it or
+  // later.
+  claim every at, line in result.lines {
+    if is_loss(line)
+        or number_skips(result.lines, at)
+        or clock_falls(result.lines, at, format.period) {
+      every job in result.trace.jobs {
+        if job.status == :complete { job.end.line < at + 1 or at + 1 <= job.start.line }
+      }
+    }
+  }
+
   lines = read_lines(log, format)
   readings = lines.filter_map(trusted_time)
   stamps = clock.unwrap(readings, format.period)
+  prove readings == lines.filter_map(time_in)
+  prove every at in 0..lines.size {
+    if clock_falls(lines, at, format.period) { shows_loss(lines, stamps, at) }
+  } by {
+    reading_of_line(lines, at)
+  }
+
   var names = Names { tasks_migrate: format.tasks_migrate }
   trace = pair(entries_of(lines, stamps, edit names), format.slack)
   Conversion {
@@ -32,6 +53,33 @@ pub fn convert(log: Str, format: LogFormat) -> Conversion {
     processors: names.processors.keys(),
     trace,
   }
+}
+
+// These say what the signs of loss are, as README.md does. Of the code, they only use `is_round`.
+spec fn is_loss(line: Line) -> Bool { line.kind is :loss_report | :unknown_word | :damaged(_) }
+
+spec fn time_in(line: Line) -> Tick? {
+  if line.kind is :event(_) | :ignored { line.time } else { none }
+}
+
+spec fn number_in(line: Line) -> Tick? {
+  if time_in(line) is none { none } else { line.sequence }
+}
+
+spec fn clock_falls(lines: [Line], at: Int, period: Period?) -> Bool {
+  require 0 <= at < lines.size
+
+  before = lines[..at].filter_map(time_in).last() else return false
+  time_in(lines[at]) is some(after) and goes_back(before, after, period)
+}
+
+spec fn number_skips(lines: [Line], at: Int) -> Bool {
+  require 0 <= at < lines.size
+
+  before = lines[..at].filter_map(number_in).last() else return false
+  after = number_in(lines[at]) else return false
+  is_highest = every number in lines.filter_map(number_in) { number <= before }
+  after != before + 1 and not (after == 0 and is_highest and is_round(before))
 }
 
 pub fn Conversion.first_tick(self) -> Tick { @stamps.first()?.tick else 0 }
@@ -67,11 +115,54 @@ fn trusted_time(line: Line) -> Tick? {
   if line.kind is :event(_) | :ignored { line.time } else { none }
 }
 
+// A line's reading comes right after those of the lines before it.
+proof fn reading_of_line(lines: [Line], at: Int) {
+  require 0 <= at < lines.size and time_in(lines[at]) is not none
+
+  spec earlier = lines[..at].filter_map(time_in)
+  claim lines.filter_map(time_in).get(earlier.size) == time_in(lines[at])
+  claim lines.filter_map(time_in).get(earlier.size - 1) == earlier.last()
+}
+
+// Whether the first entry on this line or after it has a loss.
+spec fn tells_of_loss(entries: [Entry], line: Int) -> Bool {
+  any at, entry in entries {
+    entry.loss is not none and line_before(entries, at) < line <= entry.place.line
+  }
+}
+
+// The same signs, once the falls of the clock have become jumps.
+spec fn shows_loss(lines: [Line], stamps: [Stamp], at: Int) -> Bool {
+  require 0 <= at < lines.size
+
+  stamp = stamps.get(lines[..at].filter_map(time_in).size)
+  is_jump = time_in(lines[at]) is not none and stamp?.step is some(:jumped)
+  is_loss(lines[at]) or number_skips(lines, at) or is_jump
+}
+
 // Makes an entry of each line that tells the time, with the first sign of loss since the one
 // before.
 fn entries_of(lines: [Line], stamps: [Stamp], edit names: Names) -> List<Entry> {
+  // The pairing is told of each sign, unless it comes after the last entry.
+  claim every at in 0..lines.size {
+    if shows_loss(lines, stamps, at) {
+      tells_of_loss(result, at + 1) or line_before(result, result.size) <= at
+    }
+  }
+
   var entries = List<Entry>(), loss: Loss? = none, numbering = Numbering(lines)
   for index, line in lines {
+    invariant entries.size == lines[..index].filter_map(time_in).size
+    invariant numbering.previous == lines[..index].filter_map(number_in).last()
+    invariant every number in lines.filter_map(number_in) { number <= numbering.highest }
+    invariant line_before(entries, entries.size) <= index
+    invariant every at in 0..index {
+      if shows_loss(lines, stamps, at) {
+        tells_of_loss(entries, at + 1)
+          or (loss is not none and line_before(entries, entries.size) <= at)
+      }
+    }
+
     if trusted_time(line) is none {
       loss = loss else loss_at(index, line.kind.sign_of_loss())
       continue
@@ -106,10 +197,12 @@ fn Numbering.new(lines: [Line]) -> Numbering {
 fn Numbering.skips_to(edit self, next: Tick?) -> Bool {
   number = next else return false
   previous = replace(edit @previous, number) else return false
-  is_round =
-    previous.count_ones() == previous.bit_width() or "{previous}".bytes.all(digit => digit == '9')
-  starts_over = number == 0 and previous == @highest and is_round
+  starts_over = number == 0 and previous == @highest and is_round(previous)
   number - 1 != previous and not starts_over
+}
+
+fn is_round(number: Tick) -> Bool {
+  number.count_ones() == number.bit_width() or "{number}".bytes.all(digit => digit == '9')
 }
 
 // Numbers the tasks and the processors in the order that they appear.

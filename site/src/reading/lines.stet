@@ -27,13 +27,29 @@ pub fn Kind.sign_of_loss(self) -> Sign? {
   }
 }
 
+// A line that has a time or a mapped word is an event or a loss, unless its word is to be ignored.
+spec fn is_accounted_for(line: Line, format: LogFormat) -> Bool {
+  meaning = format.words.get(line.word)
+  match line.kind {
+    :event(verb) => meaning?.verb == verb and line.time is not none
+    :ignored => meaning is some(:ignore) and line.time is not none
+    :skipped => line.time is none and (line.word.is_empty() or meaning is none | some(:ignore))
+    :loss_report | :unknown_word | :damaged(_) => true
+  }
+}
+
 pub fn read_lines(log: Str, format: LogFormat) -> List<Line> {
+  claim result.size == log.lines().size
+  claim every line in result { is_accounted_for(line, format) }
+
   if not format.missing_roles().is_empty() { return log.lines().map(_ => Line {}) }
   phrases = format.phrases()
   log.lines().map(text => read_line(text, format, phrases))
 }
 
 fn read_line(text: Str, format: LogFormat, phrases: [Text]) -> Line {
+  claim is_accounted_for(result, format)
+
   if text.is_blank() { return Line {} }
   fields = split(text, format.separator)
   var line = Line {
