@@ -33,9 +33,52 @@ pub data JobRow {
 JobRow is csv.Csv
 pub JobRow is fields.Fields
 
+spec fn is_row_of(row: JobRow, job: Job) -> Bool {
+  has_its_ends = row.start == job.start.tick
+    and row.end == job.end.tick
+    and row.first_line == job.start.line
+    and row.last_line == job.end.line
+  has_its_ends
+    and if job.status == :complete {
+      row.status == "complete"
+        and row.reason.is_empty()
+        and row.length == some(row.end - row.start)
+        and row.running == some(Int(job.running))
+        and row.waiting == some(row.end - row.start - job.running)
+        and row.paused == some(Int(job.paused))
+        and row.interrupted == some(Int(job.interrupted))
+    } else {
+      row.status == "incomplete"
+        and not row.reason.is_empty()
+        and row.length is none
+        and row.running is none
+        and row.waiting is none
+        and row.paused is none
+        and row.interrupted is none
+    }
+}
+
+spec fn number_of(jobs: [Job], at: Int) -> Int {
+  require 0 <= at < jobs.size
+
+  jobs[..at].count(earlier => earlier.task == jobs[at].task) + 1
+}
+
 pub fn job_rows(converted: Conversion) -> List<JobRow> {
+  spec jobs = converted.trace.jobs
+  claim result.size == jobs.size
+  claim every at, row in result {
+    is_row_of(row, jobs[at])
+      and converted.tasks.get(jobs[at].task) == row.task
+      and row.job == number_of(jobs, at)
+  }
+
   var counts = List.filled(converted.tasks.size, 0), rows = List<JobRow>()
-  for job in converted.trace.jobs {
+  for at, job in converted.trace.jobs {
+    invariant every task, count in counts {
+      count == jobs[..at].count(earlier => earlier.task == task)
+    }
+
     counts[job.task] += 1
     rows.push(job_row(job, converted.tasks[job.task], counts[job.task]))
   }
@@ -44,17 +87,7 @@ pub fn job_rows(converted: Conversion) -> List<JobRow> {
 }
 
 fn job_row(job: Job, task: Str, number: Int) -> JobRow {
-  claim if job.status == :complete {
-    result.running == some(Int(job.running))
-      and result.length == some(result.end - result.start)
-      and result.waiting == some(result.end - result.start - job.running)
-  } else {
-    result.length is none
-      and result.running is none
-      and result.waiting is none
-      and result.paused is none
-      and result.interrupted is none
-  }
+  claim is_row_of(result, job) and result.task == task and result.job == number
 
   JobRow {
     task,
@@ -127,23 +160,68 @@ pub data TaskRow {
 TaskRow is csv.Csv
 pub TaskRow is fields.Fields
 
+// Whether the row counts these jobs, and takes its figures from the complete ones alone.
+spec fn sums_up(row: TaskRow, jobs: [Job]) -> Bool {
+  whole = jobs.filter(job => job.status == :complete)
+  running = whole.map(job => Int(job.running))
+  waiting = whole.map(job => job.paused + job.interrupted)
+  row.complete == whole.size
+    and row.left_out == jobs.size - whole.size
+    and row.total_running == (if whole.is_empty() { none } else { some(running.sum()) })
+    and is_least(row.least_running, running)
+    and is_mean(row.mean_running, running)
+    and is_most(row.most_running, running)
+    and is_mean(row.mean_waiting, waiting)
+    and is_most(row.most_waiting, waiting)
+    and is_most(row.longest, whole.map(job => job.end.tick - job.start.tick))
+}
+
+spec fn is_least(cell: Int?, values: [Int]) -> Bool {
+  least = cell else return values.is_empty()
+  values.has(least) and every value in values { least <= value }
+}
+
+spec fn is_most(cell: Int?, values: [Int]) -> Bool {
+  most = cell else return values.is_empty()
+  values.has(most) and every value in values { value <= most }
+}
+
+spec fn is_mean(cell: F64?, values: [Int]) -> Bool {
+  mean = cell else return values.is_empty()
+  total = values.sum()
+  not values.is_empty()
+    and Int.min_value() <= total <= Int.max_value()
+    and identical(mean, F64(total) / F64(values.size))
+}
+
 pub fn task_rows(converted: Conversion) -> List<TaskRow> {
+  claim result.size == converted.tasks.size
+  claim every job in converted.trace.jobs { job.task < result.size }
+  claim every task, row in result {
+    row.task == converted.tasks[task]
+      and sums_up(row, converted.trace.jobs.filter(job => job.task == task))
+  }
+
   groups = by_task(converted.trace.jobs, converted.tasks.size)
-  List.filled_by(groups.size, task => {
-    summed = summarize(groups[task])
-    TaskRow {
-      task: converted.tasks[task],
-      complete: summed.complete,
-      left_out: summed.left_out,
-      total_running: summed.running?.total,
-      least_running: summed.running?.least,
-      mean_running: summed.running?.mean(),
-      most_running: summed.running?.most,
-      mean_waiting: summed.waiting?.mean(),
-      most_waiting: summed.waiting?.most,
-      longest: summed.length?.most,
-    }
-  })
+  List.filled_by(groups.size, task => task_row(groups[task], converted.tasks[task]))
+}
+
+fn task_row(jobs: [Job], task: Str) -> TaskRow {
+  claim sums_up(result, jobs) and result.task == task
+
+  summed = summarize(jobs)
+  TaskRow {
+    task,
+    complete: summed.complete,
+    left_out: summed.left_out,
+    total_running: summed.running?.total,
+    least_running: summed.running?.least,
+    mean_running: summed.running?.mean(),
+    most_running: summed.running?.most,
+    mean_waiting: summed.waiting?.mean(),
+    most_waiting: summed.waiting?.most,
+    longest: summed.length?.most,
+  }
 }
 
 pub table Export | label: Str {

@@ -37,8 +37,8 @@ pub fn summarize(jobs: [Job]) -> Summary {
   spec whole = jobs.filter(job => job.status == :complete)
   claim result.complete == whole.size and result.complete + result.left_out == jobs.size
   claim is_spread_of(result.running, whole.map(job => Int(job.running)))
-  claim is_spread_of(result.waiting, whole.map(job => job.waiting()))
-  claim is_spread_of(result.length, whole.map(job => job.length()))
+  claim is_spread_of(result.waiting, whole.map(job => job.paused + job.interrupted))
+  claim is_spread_of(result.length, whole.map(job => job.end.tick - job.start.tick))
 
   complete = jobs.filter(job => job.is_complete())
   Summary {
@@ -51,7 +51,7 @@ pub fn summarize(jobs: [Job]) -> Summary {
 }
 
 pub fn by_task(jobs: [Job], task_count: Size) -> List<List<Job>> {
-  claim result.size == task_count
+  claim result.size == task_count and every job in jobs { job.task < task_count }
   claim every task, own in result { own == jobs.filter(job => job.task == task) }
 
   var groups = List.filled(task_count, List<Job>())
