@@ -7,15 +7,23 @@ import ./rules/gaps { Loss, Sign }
 import ./rules/pairing { Entry, Event, line_before, pair }
 import ./rules/trace { Trace }
 
-pub data Conversion {
-  lines: List<Line>,
+pub type Conversion {
+  pub readonly lines: List<Line>,
   // The counter's value in each line that tells the time, and what that was unwrapped to.
-  readings: List<Tick>,
-  stamps: List<Stamp>,
+  pub readonly readings: List<Tick>,
+  pub readonly stamps: List<Stamp>,
   // The trace refers to tasks and processors by their positions in these.
-  tasks: List<Text>,
-  processors: List<Text>,
-  trace: Trace,
+  pub readonly tasks: List<Text>,
+  pub readonly processors: List<Text>,
+  pub readonly trace: Trace,
+}
+  // The exports tell tasks and processors apart by name alone.
+  claim are_distinct(@tasks) and are_distinct(@processors)
+
+spec fn are_distinct(names: [Text]) -> Bool {
+  every later in 0..names.size {
+    every earlier in 0..later { names[earlier] != names[later] }
+  }
 }
 
 pub fn convert(log: Str, format: LogFormat) -> Conversion {

@@ -40,6 +40,13 @@ spec fn ticks_if(counts: Bool, span: Span) -> Int {
   if counts { span.to - span.from } else { 0 }
 }
 
+pub proof fn spans_are_in_order(job: Job, later: Int) {
+  require 0 <= later < job.spans.size
+  claim every earlier in 0..later { job.spans[earlier].to <= job.spans[later].from }
+
+  if later > 0 { spans_are_in_order(job, later - 1) }
+}
+
 pub fn Job.length(self) -> Int { @end.tick - @start.tick }
 pub fn Job.waiting(self) -> Int { @paused + @interrupted }
 pub fn Job.is_complete(self) -> Bool { @status == :complete }
