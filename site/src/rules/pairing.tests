@@ -93,6 +93,11 @@ test "an early resume needs every task on top to stop there within the slack" {
   expect timings("{nest}, 8 a finish, {rest}", slack: 1)[0] == "a spans_loss"
 }
 
+test "an early resume stays in doubt if the stop that would explain it is lost" {
+  expect gaps_in("0 a start, 5 b start, 8 a resume, lost, 10 a finish")
+    == [(:resumed_unpaused, 0, 8), (:reported, 8, 10)]
+}
+
 // The events of a's, at tick 10 on processor 0, that can't come next, with a slack of 1.
 fn contradictions(script: Str) -> Text {
   refused = Verb.all.filter(verb => {

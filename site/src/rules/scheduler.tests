@@ -5,16 +5,16 @@ import ./gaps { Loss }
 import ./pairing { Entry, Event, Verb, pair }
 import ./trace { Trace }
 
-type Small = Int where 0 <= it <= 3
+pub type Small = Int where 0 <= it <= 3
 
 // After the delay, the task does whatever it can do next.
-data Move { delay: Small, task: Small, on_second_processor: Bool, would_pause: Bool }
+pub data Move { delay: Small, task: Small, on_second_processor: Bool, would_pause: Bool }
 
 // A switch between two tasks may be logged as a line for each, in either order, `lag` ticks apart.
-type Logging = one_line | stop_first | stop_last
-data Switch { move: Move, logging: Logging, lag: Small }
+pub type Logging = one_line | stop_first | stop_last
+pub data Switch { move: Move, logging: Logging, lag: Small }
 
-data Truth {
+pub data Truth {
   first_line: Int,
   last_line: Int = 0,
   running: Int = 0,
@@ -22,16 +22,28 @@ data Truth {
   interrupted: Int = 0,
 }
 
-type Scheduler {
+// A tick that a processor gave to the job that started on this line.
+pub data Credit { processor: Size, tick: Int, first_line: Int }
+
+pub type Scheduler {
   now: Size = 0,
   stacks: List<List<Size>> = [[], []],
   open: Map<Size, Truth> = Map(),
-  finished: List<Truth> = [],
-  log: List<Entry> = [],
-  needed_slack: Size = 0,
+  pub readonly finished: List<Truth> = [],
+  pub readonly credits: List<Credit> = [],
+  pub readonly log: List<Entry> = [],
+  pub readonly needed_slack: Size = 0,
+  // Where in the log each switch of two lines has its second.
+  pub readonly second_halves: List<Int> = [],
 }
 
 fn Scheduler.tick(edit self) {
+  for processor, stack in @stacks {
+    if stack.last() is some(task) {
+      @credits.push(Credit { processor, tick: @now, first_line: @open[task].first_line })
+    }
+  }
+
   @now += 1
   for task in @open.keys() {
     if @stacks.any(stack => stack.last() == task) {
@@ -97,6 +109,8 @@ fn Scheduler.switch(edit self, switch: Switch) {
     @stop(leaving, processor, move.would_pause)
   }
 
+  @second_halves.push(@log.size - 1)
+
   // A stop and then a newcomer are two ordinary events, however far apart.
   if logging is :stop_last or stack.has(task) { @needed_slack = max(@needed_slack, lag) }
 }
@@ -118,7 +132,7 @@ fn played(moves: [Move], to_the_end: Bool = false) -> Scheduler {
   scheduler
 }
 
-fn switched(switches: [Switch]) -> Scheduler {
+pub fn switched(switches: [Switch]) -> Scheduler {
   var scheduler = Scheduler {}
   for switch in switches { scheduler.switch(switch) }
   scheduler.wind_down()
@@ -181,7 +195,7 @@ test "when a line is silently dropped, the first gap that's found covers it" (mo
   }
 }
 
-fn event_in(entry: Entry) -> Event { entry.event else panic("the scheduler only logs events") }
+pub fn event_in(entry: Entry) -> Event { entry.event else panic("the scheduler only logs events") }
 
 // How many jobs are nested on the processor after these events.
 fn depth_after(events: [Event], processor: Size) -> Int {
