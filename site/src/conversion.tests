@@ -14,6 +14,11 @@ test "a job is measured across wraps, which ignored lines help to count" {
   expect converted.wraps() == [100, 200]
 }
 
+test "an ignored line loses no event, even if its time can't be read" {
+  format = LogFormat { ..plain_format(), period: 250 }
+  expect signs("0 a start\n250 a ignore\n0 a finish", format: format).is_empty()
+}
+
 test "every sign of loss spoils the job that's open, and not the next" {
   (middle, sign) = each(
     ("3 events lost", Sign.reported),
@@ -55,15 +60,4 @@ test "one name on two processors is one task or two, as the format says" {
   pinned = convert(log, LogFormat { ..format, tasks_migrate: false })
   expect pinned.tasks == ["idle@0", "idle@1"]
   expect pinned.trace.jobs.map(job => job.running) == [5, 8]
-}
-
-type Pick = Int where 0 <= it <= 5
-
-test "any jumble of events can be converted" (jumble: List<(u8, Pick, Pick, Bool)>, slack: Pick) {
-  words = ["start", "pause", "resume", "finish", "ignore", "lost"]
-  log = jumble
-    .map(((time, task, word, core)) => "{time} t{task % 3} {words[word]} {core}")
-    .join("\n")
-  format = LogFormat { ..plain_format(more: [:processor]), period: 250, slack: slack * 40 }
-  expect convert(log, format).lines.size == jumble.size
 }

@@ -1,0 +1,111 @@
+// Converts lines in any order. No scheduler wrote them, so the exports are checked against the
+// lines themselves, and against each other.
+import ./conversion { Conversion, convert }
+import ./explanations { explain_loss }
+import ./reading/formats { plain_format }
+import ./reading/log_format { LogFormat }
+import ./sheets { Row, exported }
+import ./timeline/lanes { lanes_of }
+
+const period = 250
+
+type Pick = Int where 0 <= it <= 5
+type Word = start | pause | resume | finish | ignore | lost
+data Scrap { time: u8, task: Pick, word: Word, core: Bool }
+
+fn Scrap.name(self) -> Text { "t{@task % 3}" }
+
+fn expect_borne_out(job: Row, jumble: [Scrap]) {
+  // A line with neither a time nor an event word is skipped.
+  lines = jumble[job.number("first_line") - 1..job.number("last_line")].filter(
+    line => line.word != :ignore or line.time < period
+  )
+  task = job.text("task")
+  expect lines.all(line => line.word != :lost and line.time < period)
+  expect lines[0].name() == task and lines[0].word == :start
+  var latest = Word.start, length = 0, paused = 0
+  for at in 1..lines.size {
+    line = lines[at]
+    step = (Int(line.time) - lines[at - 1].time).floor_mod(period)
+    expect step <= 235 and latest != :finish
+    length += step
+    if latest is :pause { paused += step }
+    if line.name() == task and line.word != :ignore {
+      expect line.word != :start and (latest != :pause or line.word == :resume)
+      latest = line.word
+    }
+  }
+
+  expect latest == :finish
+  expect (job.number("length"), job.number("paused")) == (length, paused)
+  expect job.number("running") + job.number("interrupted") == length - paused
+}
+
+fn expect_exports_agree(converted: Conversion) {
+  (jobs, intervals) = (exported(:jobs, converted), exported(:intervals, converted))
+  var busy_until = Map<Text, Int>()
+  for interval in intervals {
+    expect interval.number("from") >= (busy_until.get(interval.text("processor")) else 0)
+    busy_until[interval.text("processor")] = interval.number("to")
+  }
+
+  complete = jobs.filter(job => job.is_complete())
+  for job in complete {
+    own = intervals.filter(interval => interval.text("task,job") == job.text("task,job"))
+    expect own.sum(interval => interval.number("ticks")) == job.number("running")
+  }
+
+  summary = exported(:summary, converted)
+  expect summary.sum(task => task.number("complete")) == complete.size
+  expect summary.sum(task => task.number("left_out")) == jobs.size - complete.size
+}
+
+// The timeline finds what's in view by binary search, so it relies on this order.
+fn expect_drawable(converted: Conversion) {
+  for lane in lanes_of(converted) {
+    for at in 1..lane.pieces.size { expect lane.pieces[at - 1].to <= lane.pieces[at].from }
+  }
+
+  expect converted.wraps() == converted.wraps().sorted()
+  expect converted.trace.gaps.all(gap => not explain_loss(gap.loss, converted).is_empty())
+}
+
+fn expect_sound(jumble: [Scrap], slack: Size) {
+  log = jumble.map(line => "{line.time} {line.name()} {line.word.name} {line.core}").join("\n")
+  converted = convert(log, LogFormat { ..plain_format(more: [:processor]), period, slack })
+  expect converted.lines.size == jumble.size
+  jobs = exported(:jobs, converted)
+  ticks = converted.line_ticks()
+  for at, line in jumble {
+    if line.word is :ignore | :lost or line.time >= period { continue }
+    own = jobs.filter(job => job.text("task") == line.name())
+    expect own.count(job => job.number("first_line") <= at + 1 <= job.number("last_line")) > 0
+    if line.word is :start {
+      expect own.filter(job => job.number("first_line") == at + 1).map(job => job.text("start"))
+        == ["{ticks[at] else -1}"]
+    }
+  }
+
+  for job in jobs {
+    if job.is_complete() { expect_borne_out(job, jumble) }
+  }
+
+  expect_exports_agree(converted)
+  expect_drawable(converted)
+}
+
+test "any jumble of events has exports that its lines bear out" (jumble: List<Scrap>, slack: Pick) {
+  expect_sound(jumble, slack * 40)
+}
+
+// A wild clock leaves few jobs complete, so this one goes forward, and losses are rare.
+test "so has a jumble with a steady clock" (jumble: [Scrap; 60], slack: Pick) {
+  var lines = List<Scrap>(), time = 230
+  for line in jumble {
+    time = (time + line.time % 4) % period
+    word = if line.word is :lost and line.time % 8 != 7 { Word.finish } else { line.word }
+    lines.push(Scrap { ..line, time: u8(time), word, core: line.core and line.task == 5 })
+  }
+
+  expect_sound(lines, slack)
+}
