@@ -87,10 +87,14 @@ test "an early resume needs every task on top to stop there within the slack" {
   rest = each(
     "8 c finish",
     "8 c finish, 10 b pause",
+    "8 c finish, 9 b pause 1",
+    "8 c finish, 9 b resume",
     "8 c finish, 9 b resume 1",
     "8 c finish, 8 b start, 9 b finish",
   )
-  expect timings("{nest}, 8 a finish, {rest}", slack: 1)[0] == "a spans_loss"
+  script = "{nest}, 8 a finish, {rest}"
+  expect timings(script, slack: 1)[0] == "a spans_loss"
+  expect pair(entries_of(script), 1).gaps[0].loss == Loss { sign: :resumed_unpaused, line: 4 }
 }
 
 test "an early resume stays in doubt if the stop that would explain it is lost" {
@@ -116,6 +120,7 @@ test contradictions {
   "8 b start 1"                      => ""
   "8 b start"                        => "pause finish"
   "9 b start"                        => ""
+  "0 b start, 9 c start"             => "pause finish"
   // It has finished or paused.
   "0 a start, 9 a finish"            => "pause resume finish"
   "0 a start, 9 a pause"             => "start pause finish"
