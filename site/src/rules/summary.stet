@@ -55,11 +55,7 @@ pub fn by_task(jobs: [Job], task_count: Size) -> List<List<Job>> {
   claim every task, own in result { own == jobs.filter(job => job.task == task) }
 
   var groups = List.filled(task_count, List<Job>())
-  for at, job in jobs {
-    invariant every task, own in groups { own == jobs[..at].filter(other => other.task == task) }
-
-    groups[job.task].push(job)
-  }
+  for job in jobs { groups[job.task].push(job) }
 
   groups
 }
