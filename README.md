@@ -35,13 +35,28 @@ These are claims on `Trace` (site/src/rules/trace.stet), from which the timeline
 
 These are proved too, for calls that return.
 
-- Each of a job's totals is the sum of its intervals, which cover it with no holes.
-- No complete job reaches across a loss that the pairing is told of.
-- A summary's counts, minimums, maximums and totals are those of the complete jobs alone.
-- In the rows for the jobs' table and export, running and waiting add up to the length, and an incomplete job has no timings.
-- Unwrapped ticks never go back. Each step that isn't marked as a jump is the fewest ticks that take the counter from one reading to the next.
+| What's proved | Where the proof stops, and tests take over |
+|-|-|
+| A line that has a time or a mapped word is read as that word's event or as a loss, unless its word is to be ignored | Splitting it into fields, reading its numbers, and finding a loss phrase or a missing task, processor or sequence number |
+| No complete job reaches across a line that's read as a reported loss, as damaged or as unmapped, nor across a skipped sequence number or a fall of the clock that isn't a wrap. This is a claim on `convert`, which the page calls | Which numbers are "like 255 or 999", noticing a contradiction, and just where each gap is drawn |
+| Unwrapped ticks never go back. A fall that isn't a wrap is marked as a jump, and each step that isn't so marked is the fewest ticks that take the counter from one reading to the next | That nothing else is marked as a jump, and that each event gets its own line's tick |
+| Each of a job's totals is the sum of its intervals, which cover it with no holes | Which lines belong to a job, and which job runs when |
+| The jobs' table and export have one row for each job, with its task, number, status, start, end and lines. A complete job's row has its running, paused and interrupted ticks, and running and waiting add up to its length. An incomplete job's has a reason and no timings | The reason's wording |
+| The intervals' export has each running interval once and nothing else, in order of time, and no tick of a processor is in two rows. An incomplete job's intervals have no count of ticks | |
+| The summary has one row for each task, and counts every job as complete or left out. Its totals, minimums, means and maximums are those of that task's complete jobs alone | |
 
-**Everything else is only tested:** guessing a format, reading lines, noticing a loss or a jump, deciding which job an event belongs to and which one runs, that sound jobs do get marked complete, that nothing panics, the means, the CSV text and the page itself. The pairing is compared with a scheduler that's played tick by tick, on whole logs and on logs with lines taken out.
+The last three are about rows. Writing them as CSV and drawing them is only tested.
+
+### What's only tested
+
+Besides the right-hand column, that's guessing a format, the timeline and the rest of the page, and that nothing panics. Nor is it proved that a sound job does get marked complete: code that called every job incomplete would keep all of the rules above.
+
+- rules/scheduler.tests compares the pairing with a scheduler that's played tick by tick, on whole logs, with reported losses, and with switches in two lines, given enough slack and too little. It also drops each line in turn, with no slack. Every complete job then has to have its true ticks, apart from the two hidden pauses under Limits. Where no two lines share a tick, it checks just which drops make a gap.
+- drawn_logs.tests writes that scheduler's log as text, with a counter and sequence numbers that wrap, whole and with five kinds of loss. It compares all three exports with what the scheduler did.
+- jumbles.tests converts lines in any order, and checks the exports against those lines and against each other.
+- rules/pairing.tests goes through the table of contradictions below.
+
+A few conditions are checked at run time wherever the compiler can't prove them, and would stop the conversion with a panic. Among them are that the pairing gets its lines and ticks in order, and that no two gaps overlap.
 
 ## What counts as lost events
 
@@ -74,10 +89,13 @@ These are the events that a task may have next, and any other is a contradiction
 
 ## Limits
 
-- A loss that leaves none of those signs can't be seen, such as both lines of one interruption. Sequence numbers are the cure.
+- A loss that leaves none of those signs can't be seen, such as both lines of one interruption. Sequence numbers would show it.
 - Without them, a single lost pause can go unseen, and its job then has wrong ticks. That happens if its resume passes for a move to another processor, or for the return from an interruption that ends within the slack. So `0 a start`, `5 b start`, `8 b finish`, `8 a resume` looks whole, though `a` may have paused at 2.
 - The loss of a task's first start or last finish makes no gap if no job is beneath it. Its job is still incomplete.
-- A silence of a whole period hides a wrap, and a reset of a wrapping counter can pass for one. If the customer logs a banner at each boot, add it to the loss phrases.
+- A lost line can also pass for half of a switch, if it was within the slack of one. So keep the slack small.
+- Sequence numbers miss the loss of a whole cycle of them, or of all those from a round highest one up to the wrap, as when 127 is followed by 0 and the log has no 128.
+- A damaged time that still reads as a number is believed. If it's too high, a job that finishes on that line seems too long.
+- A silence of over fifteen sixteenths of the period is taken for a jump. One of a whole period hides a wrap, and a reset of a wrapping counter can pass for one. If the customer logs a banner at each boot, add it to the loss phrases.
 - All processors have to share one clock and one sequence, with their lines in order. Lines that are slightly out of order become gaps.
 - A task has one job at a time.
 - A log of 100,000 lines took about two seconds to open, and one for each change of a setting. Edit log took nine.
