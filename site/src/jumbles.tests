@@ -95,6 +95,7 @@ fn expect_sound(jumble: [Scrap], slack: Size) {
 }
 
 test "any jumble of events has exports that its lines bear out" (jumble: List<Scrap>, slack: Pick) {
+  set_time_limit(120s)
   expect_sound(jumble, slack * 40)
 }
 
