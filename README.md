@@ -38,8 +38,8 @@ These are proved too, for calls that return.
 | What's proved | Where the proof stops, and tests take over |
 |-|-|
 | A line that has a time or a mapped word is read as that word's event or as a loss, unless its word is to be ignored | Splitting it into fields, reading its numbers, and finding a loss phrase or a missing task, processor or sequence number |
-| No complete job reaches across a line that's read as a reported loss, as damaged or as unmapped, nor across a skipped sequence number or a fall of the clock that isn't a wrap. This is a claim on `convert`, which the page calls | Which numbers are "like 255 or 999", noticing a contradiction, and just where each gap is drawn |
-| Unwrapped ticks never go back. A fall that isn't a wrap is marked as a jump, and each step that isn't so marked is the fewest ticks that take the counter from one reading to the next | That nothing else is marked as a jump, and that each event gets its own line's tick |
+| No complete job reaches across a line that's read as a reported loss, as damaged or as unmapped, nor across a skipped sequence number or a fall of the clock, as the next section defines those. This is a claim on `convert`, which the page calls | Which numbers are "like 255 or 999", noticing a contradiction, and just where each gap is drawn |
+| Unwrapped ticks never go back. Such a fall is marked as a jump, and each step that isn't so marked is the fewest ticks that take the counter from one reading to the next | That nothing else is marked as a jump, and that each event gets its own line's tick |
 | Each of a job's totals is the sum of its intervals, which cover it with no holes | Which lines belong to a job, and which job runs when |
 | The jobs' table and export have one row for each job, with its task, number, status, start, end and lines. A complete job's row has its running, paused and interrupted ticks, and running and waiting add up to its length. An incomplete job's has a reason and no timings | The reason's wording |
 | The intervals' export has each running interval once and nothing else, in order of time, and no tick of a processor is in two rows. An incomplete job's intervals have no count of ticks | |
