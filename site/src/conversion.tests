@@ -1,4 +1,6 @@
 import ./reading/formats { plain_format }
+import ./reading/guessing { guess_format }
+import ./samples { Sample }
 
 fn signs(log: Str, format: LogFormat = plain_format()) -> List<(Sign, Int)> {
   convert(log, format).trace.gaps.map(gap => (gap.loss.sign, gap.loss.line))
@@ -60,4 +62,11 @@ test "one name on two processors is one task or two, as the format says" {
   pinned = convert(log, LogFormat { ..format, tasks_migrate: false })
   expect pinned.tasks == ["idle@0", "idle@1"]
   expect pinned.trace.jobs.map(job => job.running) == [5, 8]
+}
+
+test "a lost pause is noticed when an interrupt wakes the task on the tick that it ends" {
+  log = Sample.motor.text.replace("[0x6EFE] speed_loop: BLOCK", "")
+  trace = convert(log, guess_format(log)).trace
+  expect trace.jobs.first_where(job => job.start.line == 7)?.status == :spans_loss
+  expect trace.gaps[0].loss == Loss { sign: :resumed_unpaused, line: 15 }
 }
