@@ -31,7 +31,7 @@ fn expect_borne_out(job: Row, jumble: [Scrap]) {
     length += step
     if latest is :pause { paused += step }
     if line.name() == task and line.word != :ignore {
-      expect line.word != :start and (latest != :pause or line.word == :resume)
+      expect line.word != :start and (latest == :pause) == (line.word == :resume)
       latest = line.word
     }
   }

@@ -264,3 +264,14 @@ test "after a silently dropped line, each complete job has its true ticks" (move
     expect complete_jobs(trace).filter(job => not scheduler.finished.has(job)) == []
   }
 }
+
+test "whichever line is silently dropped, each complete job has its true ticks" (
+  moves: [Move; 40],
+) {
+  scheduler = played(moves, to_the_end: true)
+  for at in 0..scheduler.log.size {
+    trace = pair(scheduler.log[..at] + scheduler.log[at + 1..], 0)
+    expect complete_jobs(trace).filter(job => not scheduler.finished.has(job)) == []
+    if event_in(scheduler.log[at]).verb is :pause { expect not trace.gaps.is_empty() }
+  }
+}
