@@ -12,7 +12,7 @@ It's written in Stet, whose pages are experimental, and has only been tried in C
 
 - **What are "waiting" ticks?** The four events don't say when a job became ready. So here a job waits whenever it has started and isn't running, which makes waiting the same as the spec's "paused". The export also splits it into `paused`, by a pause event, and `interrupted`, by another task.
 - **Whose events are lost in a gap?** A log doesn't say, so a gap counts for every processor.
-- **May a task resume without having paused?** Here it may only confirm that an interruption is over, or move to another processor while it's interrupted, and either can hide a lost pause (see Limits). Any other such resume is a gap. So a scheduler that shares a processor in turns has to log its pauses.
+- **May a task resume without having paused?** Here that's a gap, since it's just what a lost pause looks like. A setting in step 4 lets a resume confirm that an interruption is over, or move an interrupted task to another processor, at the price of missing some lost pauses (see Limits). Either way, a scheduler that shares a processor in turns has to log its pauses.
 
 ## Using it
 
@@ -21,7 +21,7 @@ Paste a log anywhere on the page, drop a file on it, or pick one of the three ma
 1. **Mark the fields.** Click the time, the task and the event, and a processor or a sequence number if there is one.
 2. **Map the words** to start, pause, resume and finish, or ignore them.
 3. **Unwrap the clock.** Say how times are written, and where the counter wraps.
-4. **Pair the events.** This seldom needs a change.
+4. **Pair the events.** This needs a change if the scheduler logs a switch in two lines, or a resume after each interruption.
 
 Click a job or a gap in the timeline to see its ticks and its lines. Export writes the jobs, the running intervals or the summary as CSV, with an incomplete job's timings left blank. Formats saves the four steps in this browser, for that customer's next log. The open log outlasts a reload if it fits in the tab's storage, which is about 5 MB.
 
@@ -51,7 +51,7 @@ The last three are about rows. Writing them as CSV and drawing them is only test
 
 Besides the right-hand column, that's guessing a format, the timeline and the rest of the page, and that nothing panics. Nor is it proved that a sound job does get marked complete: code that called every job incomplete would keep all of the rules above.
 
-- rules/scheduler.tests compares the pairing with a scheduler that's played tick by tick, on whole logs, with reported losses, and with switches in two lines, given enough slack and too little. It also drops each line in turn, with no slack. Every complete job then has to have its true ticks, apart from the two hidden pauses under Limits. Where no two lines share a tick, it checks just which drops make a gap.
+- rules/scheduler.tests compares the pairing with a scheduler that's played tick by tick, on whole logs, with reported losses, and with switches in two lines, given enough slack and too little. It also drops each line in turn, with no slack. Every complete job then has to have its true ticks. Where step 4 allows a resume with no pause, it excepts the two hidden pauses under Limits. Where no two lines share a tick, it checks just which drops make a gap.
 - drawn_logs.tests writes that scheduler's log as text, with a counter and sequence numbers that wrap, whole and with five kinds of loss. It compares all three exports with what the scheduler did.
 - jumbles.tests converts lines in any order, and checks the exports against those lines and against each other.
 - rules/pairing.tests goes through the table of contradictions below.
@@ -75,22 +75,22 @@ After a gap, a job is credited with nothing until its next event. A job that the
 
 ### Contradictions
 
-These are the events that a task may have next, and any other is a contradiction. "Here" is the event's processor, and "just" means within the slack of step 4, which by default is the same tick.
+These are the events that a task may have next, and any other is a contradiction. "Here" is the event's processor, and "just" means within the slack of step 4, which by default is the same tick. A resume that's marked † is only allowed if step 4 says so.
 
 | The task | May |
 |-|-|
 | Has had no event since the log began, or since the last gap | Start or resume. It may also pause or finish, if nothing is running here, or the outermost task that's here has just had an event |
 | Has finished | Start |
 | Is paused | Resume, on any processor |
-| Is running here | Pause or finish. It may also resume if it has just got the processor, which confirms that |
-| Is interrupted here | Pause or finish if it was just interrupted. Resume if each task on top of it is just about to pause or finish here |
-| Is interrupted on another processor | Resume, which moves it here |
+| Is running here | Pause or finish. It may also resume† if it has just got the processor, which confirms that |
+| Is interrupted here | Pause or finish if it was just interrupted. Resume† if each task on top of it is just about to pause or finish here |
+| Is interrupted on another processor | Resume†, which moves it here |
 | Is running on another processor | Do nothing |
 
 ## Limits
 
 - A loss that leaves none of those signs can't be seen, such as both lines of one interruption. Sequence numbers would show it.
-- Without them, a single lost pause can go unseen, and its job then has wrong ticks. That happens if its resume passes for a move to another processor, or for the return from an interruption that ends within the slack. So `0 a start`, `5 b start`, `8 b finish`, `8 a resume` looks whole, though `a` may have paused at 2.
+- Without them, if step 4 allows a resume with no pause, a single lost pause can go unseen, and its job then has wrong ticks. That happens if its resume passes for a move to another processor, or for the return from an interruption that ends within the slack. So `0 a start`, `5 b start`, `8 b finish`, `8 a resume` then looks whole, though `a` may have paused at 2.
 - The loss of a task's first start or last finish makes no gap if no job is beneath it. Its job is still incomplete.
 - A lost line can also pass for half of a switch, if it was within the slack of one. So keep the slack small.
 - Sequence numbers miss the loss of a whole cycle of them, or of all those from a round highest one up to the wrap, as when 127 is followed by 0 and the log has no 128.

@@ -52,7 +52,8 @@ pub fn convert(log: Str, format: LogFormat) -> Conversion {
   }
 
   var names = Names { tasks_migrate: format.tasks_migrate }
-  trace = pair(entries_of(lines, stamps, edit names), format.slack)
+  entries = entries_of(lines, stamps, edit names)
+  trace = pair(entries, format.slack, resumes_unpaused: format.resumes_unpaused)
   Conversion {
     lines,
     readings,

@@ -21,6 +21,7 @@ fn Customer.first_tick(self) -> Int { @layout.period - 1 - @ticks_to_wrap % 30 }
 fn Customer.format(self, slack: Size) -> LogFormat {
   var format = plain_format(more: [:processor, :sequence])
   (format.period, format.counts_down, format.slack) = (@layout.period, @counts_down, slack)
+  format.resumes_unpaused = true
   match @layout {
     :spaces => format
     :commas_in_hex => LogFormat {

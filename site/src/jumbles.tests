@@ -15,7 +15,7 @@ data Scrap { time: u8, task: Pick, word: Word, core: Bool }
 
 fn Scrap.name(self) -> Text { "t{@task % 3}" }
 
-fn expect_borne_out(job: Row, jumble: [Scrap]) {
+fn expect_borne_out(job: Row, jumble: [Scrap], resumes_unpaused: Bool) {
   // A line with neither a time nor an event word is skipped.
   lines = jumble[job.number("first_line") - 1..job.number("last_line")].filter(
     line => line.word != :ignore or line.time < period
@@ -31,7 +31,8 @@ fn expect_borne_out(job: Row, jumble: [Scrap]) {
     length += step
     if latest is :pause { paused += step }
     if line.name() == task and line.word != :ignore {
-      expect line.word != :start and (latest == :pause) == (line.word == :resume)
+      expect line.word != :start and (latest != :pause or line.word == :resume)
+      expect resumes_unpaused or latest == :pause or line.word != :resume
       latest = line.word
     }
   }
@@ -70,9 +71,10 @@ fn expect_drawable(converted: Conversion) {
   expect converted.trace.gaps.all(gap => not explain_loss(gap.loss, converted).is_empty())
 }
 
-fn expect_sound(jumble: [Scrap], slack: Size) {
+fn expect_sound(jumble: [Scrap], slack: Size, resumes_unpaused: Bool) {
   log = jumble.map(line => "{line.time} {line.name()} {line.word.name} {line.core}").join("\n")
-  converted = convert(log, LogFormat { ..plain_format(more: [:processor]), period, slack })
+  format = LogFormat { ..plain_format(more: [:processor]), period, slack, resumes_unpaused }
+  converted = convert(log, format)
   expect converted.lines.size == jumble.size
   jobs = exported(:jobs, converted)
   ticks = converted.line_ticks()
@@ -87,7 +89,7 @@ fn expect_sound(jumble: [Scrap], slack: Size) {
   }
 
   for job in jobs {
-    if job.is_complete() { expect_borne_out(job, jumble) }
+    if job.is_complete() { expect_borne_out(job, jumble, resumes_unpaused) }
   }
 
   expect_exports_agree(converted)
@@ -96,7 +98,7 @@ fn expect_sound(jumble: [Scrap], slack: Size) {
 
 test "any jumble of events has exports that its lines bear out" (jumble: List<Scrap>, slack: Pick) {
   set_time_limit(120s)
-  expect_sound(jumble, slack * 40)
+  expect_sound(jumble, slack * 40, each(false, true))
 }
 
 // A wild clock leaves few jobs complete, so this one goes forward, and losses are rare.
@@ -108,5 +110,5 @@ test "so has a jumble with a steady clock" (jumble: [Scrap; 60], slack: Pick) {
     lines.push(Scrap { ..line, time: u8(time), word, core: line.core and line.task == 5 })
   }
 
-  expect_sound(lines, slack)
+  expect_sound(lines, slack, each(false, true))
 }

@@ -39,6 +39,9 @@ pub data LogFormat {
   // If this is false, the same name on two processors means two tasks.
   tasks_migrate: Bool = true,
   slack: Tick = 0,
+  // Whether a resume may confirm the return from an interruption, or move an interrupted task.
+  // A lost pause can then pass for either.
+  resumes_unpaused: Bool = false,
 }
 
 pub LogFormat is Json

@@ -20,7 +20,9 @@ pub data Entry { place: Place, event: Event?, loss: Loss? = none }
 pub spec fn line_before(entries: [Entry], at: Int) -> Int { entries.get(at - 1)?.place.line else 0 }
 
 // The two lines of one task switch may come in either order, up to `slack` ticks apart.
-pub fn pair(entries: [Entry], slack: Tick) -> Trace {
+// A resume that has no pause before it is a gap, unless `resumes_unpaused` says that this scheduler
+// writes such lines.
+pub fn pair(entries: [Entry], slack: Tick, resumes_unpaused: Bool = false) -> Trace {
   // Wherever the log is known to have lost events, no job that's called complete reaches across.
   claim every entry in entries {
     every job in result.jobs {
@@ -42,7 +44,7 @@ pub fn pair(entries: [Entry], slack: Tick) -> Trace {
   claim every job in result.jobs { job.end.line <= line_before(entries, entries.size) }
 
   beginning = Place { line: 0, tick: entries.first()?.place.tick else 0 }
-  var system = System { ledger: Ledger(beginning), slack }, gaps = Gaps()
+  var system = System { ledger: Ledger(beginning), slack, resumes_unpaused }, gaps = Gaps()
   for at, entry in entries {
     invariant system.ledger.now.line == line_before(entries, at)
     invariant every done in 0..at {
@@ -70,6 +72,7 @@ data Sighting { place: Place, processor: Size }
 type System {
   ledger: Ledger,
   slack: Tick,
+  resumes_unpaused: Bool,
   // Each task's unfinished job.
   open_jobs: Map<Size, Size> = Map(),
   // Each task's latest event, if it has had one since the last gap.
@@ -137,6 +140,7 @@ fn System.is_possible(self, event: Event, now: Tick, later: [Entry]) -> Bool {
   is_mid_switch = is_here and now - @ledger.in_state_since(id) <= @slack
   match (event.verb, @ledger.state(id)) {
     (:resume, some(:paused)) => true
+    (:resume, _) if not @resumes_unpaused => false
     (:resume, some(:interrupted)) => not is_here or @is_handed_back(event, now, later)
     (:resume, some(:running(_))) => is_mid_switch
     (:pause | :finish, some(:running(_))) => is_here

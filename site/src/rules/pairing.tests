@@ -1,8 +1,13 @@
 import ./scripts { entries_of }
 
+// These scripts allow a resume with no pause, since that leaves the most to get wrong.
+fn paired(script: Str, slack: Tick) -> Trace {
+  pair(entries_of(script), slack, resumes_unpaused: true)
+}
+
 // Each job's task, length, running, paused and interrupted ticks.
 fn timings(script: Str, slack: Tick = 0) -> List<Text> {
-  pair(entries_of(script), slack).jobs.map(job => {
+  paired(script, slack).jobs.map(job => {
     name = Char(u8(Int('a') + job.task))
     if not job.is_complete() { return "{name} {job.status.name}" }
     "{name} {job.length()}={job.running}+{job.paused}+{job.interrupted}"
@@ -10,7 +15,7 @@ fn timings(script: Str, slack: Tick = 0) -> List<Text> {
 }
 
 fn gaps_in(script: Str) -> List<(Sign, Int, Int)> {
-  pair(entries_of(script), 0).gaps.map(gap => (gap.loss.sign, gap.from.tick, gap.to.tick))
+  paired(script, 0).gaps.map(gap => (gap.loss.sign, gap.from.tick, gap.to.tick))
 }
 
 expect timings("").is_empty()
@@ -94,7 +99,7 @@ test "an early resume needs every task on top to stop there within the slack" {
   )
   script = "{nest}, 8 a finish, {rest}"
   expect timings(script, slack: 1)[0] == "a spans_loss"
-  expect pair(entries_of(script), 1).gaps[0].loss == Loss { sign: :resumed_unpaused, line: 4 }
+  expect paired(script, 1).gaps[0].loss == Loss { sign: :resumed_unpaused, line: 4 }
 }
 
 test "an early resume stays in doubt if the stop that would explain it is lost" {
@@ -103,9 +108,10 @@ test "an early resume stays in doubt if the stop that would explain it is lost" 
 }
 
 // The events of a's, at tick 10 on processor 0, that can't come next, with a slack of 1.
-fn contradictions(script: Str) -> Text {
+fn contradictions(script: Str, resumes_unpaused: Bool = true) -> Text {
   refused = Verb.all.filter(verb => {
-    gaps = pair(entries_of("{script}, 10 a {verb.name}"), 1).gaps
+    entries = entries_of("{script}, 10 a {verb.name}")
+    gaps = pair(entries, 1, resumes_unpaused: resumes_unpaused).gaps
     gaps.any(gap => gap.loss.sign == verb.out_of_turn)
   })
 
@@ -136,4 +142,16 @@ test contradictions {
   // It's running or interrupted on another processor.
   "9 a start 1"                      => "start pause resume finish"
   "0 a start 1, 9 b start 1"         => "start pause finish"
+}
+
+test "by default, a task that's been seen may only resume if it's paused" {
+  for (script, refused) in [
+    ("", ""),
+    ("0 a start 1, 9 a pause 1", "start pause finish"),
+    ("9 a start", "start resume"),
+    ("0 a start, 2 b start, 9 b finish", "start resume"),
+    ("0 a start 1, 9 b start 1", "start pause resume finish"),
+  ] {
+    expect contradictions(script, resumes_unpaused: false) == refused
+  }
 }

@@ -152,7 +152,7 @@ fn complete_jobs(trace: Trace) -> List<Truth> {
 
 test "a whole log gives every finished job its true ticks, and has no gaps" (moves: [Move; 40]) {
   scheduler = played(moves)
-  trace = pair(scheduler.log, 0)
+  trace = pair(scheduler.log, 0, resumes_unpaused: each(false, true))
   expect trace.gaps.is_empty()
   expect complete_jobs(trace) == scheduler.finished
 }
@@ -162,7 +162,7 @@ test "switches in two lines give the true ticks, with enough slack" (
   spare: Small,
 ) {
   scheduler = switched(switches)
-  trace = pair(scheduler.log, scheduler.needed_slack + spare)
+  trace = pair(scheduler.log, scheduler.needed_slack + spare, resumes_unpaused: true)
   expect trace.gaps.is_empty()
   expect complete_jobs(trace) == scheduler.finished
 }
@@ -170,27 +170,32 @@ test "switches in two lines give the true ticks, with enough slack" (
 test "too little slack makes gaps, and no wrong ticks" (switches: [Switch; 10]) {
   scheduler = switched(switches)
   for slack in 0..scheduler.needed_slack {
-    trace = pair(scheduler.log, slack)
+    trace = pair(scheduler.log, slack, resumes_unpaused: true)
     expect not trace.gaps.is_empty()
     expect complete_jobs(trace).filter(job => not scheduler.finished.has(job)) == []
   }
 }
 
 test "a reported loss costs just the jobs that span it" (moves: [Move; 40], extra: Small) {
-  scheduler = played(moves)
+  (scheduler, resumes_unpaused) = (played(moves), each(false, true))
   for first in 0..scheduler.log.size - extra - 1 {
     next = first + extra + 1
     var log = scheduler.log[..first] + scheduler.log[next..]
     log[first].loss = Loss { sign: :reported, line: next }
     clear = scheduler.finished.filter(truth => truth.last_line <= first or truth.first_line > next)
-    expect complete_jobs(pair(log, 0)) == clear
+    expect complete_jobs(pair(log, 0, resumes_unpaused: resumes_unpaused)) == clear
   }
 }
 
+// What the pairing makes of a log that has silently lost one line.
+fn without(log: [Entry], at: Size, resumes_unpaused: Bool) -> Trace {
+  pair(log[..at] + log[at + 1..], 0, resumes_unpaused: resumes_unpaused)
+}
+
 test "when a line is silently dropped, the first gap that's found covers it" (moves: [Move; 40]) {
-  scheduler = played(moves)
+  (scheduler, resumes_unpaused) = (played(moves), each(false, true))
   for at in 0..scheduler.log.size {
-    gaps = pair(scheduler.log[..at] + scheduler.log[at + 1..], 0).gaps
+    gaps = without(scheduler.log, at, resumes_unpaused).gaps
     if gaps.first() is some(gap) { expect gap.from.line < at + 1 < gap.to.line }
   }
 }
@@ -209,7 +214,7 @@ fn next_of(events: [Event], at: Size) -> Int? {
 }
 
 // Whether the log still looks whole without this event, if no two lines share a tick.
-fn leaves_no_sign(events: [Event], at: Size) -> Bool {
+fn leaves_no_sign(events: [Event], at: Size, resumes_unpaused: Bool) -> Bool {
   Event { task, verb, processor } = events[at]
   depth = depth_after(events[..=at], processor)
   match verb {
@@ -217,6 +222,7 @@ fn leaves_no_sign(events: [Event], at: Size) -> Bool {
     :start => depth == 1 and not events[..at].any(event => event.task == task)
     :finish => depth == 0 and next_of(events, at) is none
     :resume => false
+    :pause if not resumes_unpaused => false
     // The job seems to have been interrupted, and then to have moved to the other processor.
     :pause => {
       next = next_of(events, at) else panic("every job is played to its end")
@@ -229,10 +235,10 @@ fn leaves_no_sign(events: [Event], at: Size) -> Bool {
 test "a silently dropped line makes a gap, unless the log still looks whole" (moves: [Move; 40]) {
   apart = moves.map(move => Move { ..move, delay: max(move.delay, 1) })
   log = played(apart, to_the_end: true).log
-  events = log.map(event_in)
+  (events, resumes_unpaused) = (log.map(event_in), each(false, true))
   for at in 0..log.size {
-    gaps = pair(log[..at] + log[at + 1..], 0).gaps
-    if leaves_no_sign(events, at) {
+    gaps = without(log, at, resumes_unpaused).gaps
+    if leaves_no_sign(events, at, resumes_unpaused) {
       expect gaps.is_empty()
     } else {
       expect gaps.size == 1 and gaps[0].from.line < at + 1 < gaps[0].to.line
@@ -256,10 +262,10 @@ fn is_pause_that_can_hide(log: [Entry], at: Size) -> Bool {
   })
 }
 
-test "after a silently dropped line, each complete job has its true ticks" (moves: [Move; 40]) {
+test "where a resume needs no pause, only a lost pause can leave wrong ticks" (moves: [Move; 40]) {
   scheduler = played(moves, to_the_end: true)
   for at in 0..scheduler.log.size {
-    trace = pair(scheduler.log[..at] + scheduler.log[at + 1..], 0)
+    trace = without(scheduler.log, at, true)
     if trace.gaps.is_empty() and is_pause_that_can_hide(scheduler.log, at) { continue }
     expect complete_jobs(trace).filter(job => not scheduler.finished.has(job)) == []
   }
@@ -270,7 +276,7 @@ test "whichever line is silently dropped, each complete job has its true ticks" 
 ) {
   scheduler = played(moves, to_the_end: true)
   for at in 0..scheduler.log.size {
-    trace = pair(scheduler.log[..at] + scheduler.log[at + 1..], 0)
+    trace = without(scheduler.log, at, false)
     expect complete_jobs(trace).filter(job => not scheduler.finished.has(job)) == []
     if event_in(scheduler.log[at]).verb is :pause { expect not trace.gaps.is_empty() }
   }

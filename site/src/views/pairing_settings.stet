@@ -1,4 +1,4 @@
-// The fourth step, with the two things about a customer's scheduler that its log doesn't say.
+// The fourth step, with the things about a customer's scheduler that its log doesn't say.
 import ../reading/log_format { LogFormat }
 import ../workspace
 import ./step { Step }
@@ -19,6 +19,17 @@ pub view PairingSettings() {
         on.change={workspace.set_format(LogFormat { ..@format, slack: value })}
       />
     </label>
+    <label>
+      <input
+        type="checkbox"
+        checked={@format.resumes_unpaused}
+        on.change={workspace.set_format(LogFormat { ..@format, resumes_unpaused: checked })}
+      />
+      "An interrupted task may resume without a pause"
+    </label>
+    if @format.resumes_unpaused {
+      <p class="warning">"A lost pause can then go unseen, unless the lines are numbered."</p>
+    }
     if @format.marks.has(:processor) {
       <label>
         <input

@@ -20,3 +20,11 @@ test "each processor can have its own task of the same name" {
   expect tab.texts(css(".lane.label")) == ["cpu0", "cpu1", "idle@cpu0", "idle@cpu1"]
   expect tab.is_visible("2 complete")
 }
+
+test "a resume with no pause is a gap, until the engineer says that this log has those" {
+  tab = tab_with("0 nav start\n5 irq start\n8 irq finish\n8 nav resume\n10 nav finish")
+  caution = "A lost pause can then go unseen, unless the lines are numbered."
+  expect tab.is_visible("0 complete") and not tab.is_visible(caution)
+  tab.click("An interrupted task may resume without a pause")
+  expect tab.is_visible("2 complete") and tab.is_visible(caution)
+}
