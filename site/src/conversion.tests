@@ -70,3 +70,13 @@ test "a lost pause is noticed when an interrupt wakes the task on the tick that 
   expect trace.jobs.first_where(job => job.start.line == 7)?.status == :spans_loss
   expect trace.gaps[0].loss == Loss { sign: :resumed_unpaused, line: 15 }
 }
+
+test "a job isn't timed by a reading that a fall of the clock puts in doubt" {
+  // The second line should say 1110, and then the third should say 1120.
+  log = each(
+    "1100 a start\n9110 a finish\n1120 b start\n1130 b finish",
+    "1100 a start\n1110 a finish\n120 b start\n1130 b finish",
+  )
+  jobs = convert("{log}\n1140 c start\n1150 c finish", plain_format()).trace.jobs
+  expect jobs.filter(job => job.is_complete()).map(job => job.running) == [10]
+}
