@@ -205,3 +205,33 @@ test "a loss costs the exports just the jobs that span it" (
     expect_true_exports(story, converted)
   }
 }
+
+test "a wrong time that makes the clock fall gives no complete job wrong ticks" (
+  switches: [Switch; 12],
+  wrong_time: u8,
+) {
+  scheduler = switched(switches)
+  format = LogFormat {
+    ..plain_format(more: [:processor]),
+    slack: scheduler.needed_slack,
+    resumes_unpaused: true,
+  }
+
+  truths =
+    scheduler.finished.map(job => "{job.first_line},{job.running},{job.paused},{job.interrupted}")
+  for damaged in 0..scheduler.log.size {
+    var times = scheduler.log.map(entry => entry.place.tick + 100)
+    times[damaged] = wrong_time
+    if times == times.sorted() { continue }
+    lines = List.filled_by(times.size, at => {
+      event = event_in(scheduler.log[at])
+      "{times[at]} t{event.task} {event.verb.name} c{event.processor}"
+    })
+
+    for row in exported(:jobs, convert(lines.join("\n"), format)) {
+      if row.is_complete() {
+        expect truths.has(row.text("first_line,running,paused,interrupted"))
+      }
+    }
+  }
+}
