@@ -38,7 +38,7 @@ These are proved too, for calls that return.
 | What's proved | Where the proof stops, and tests take over |
 |-|-|
 | A line that has a time or a mapped word is read as that word's event or as a loss, unless its word is to be ignored | Splitting it into fields, reading its numbers, and finding a loss phrase or a missing task, processor or sequence number |
-| No complete job reaches across a line that's read as a reported loss, as damaged or as unmapped, nor across a skipped sequence number or a fall of the clock, as the next section defines those. This is a claim on `convert`, which the page calls | Which numbers are "like 255 or 999", noticing a contradiction, and just where each gap is drawn |
+| No complete job reaches across a line that's read as a reported loss, as damaged or as unmapped, nor across a skipped sequence number or a fall of the clock, as the next section defines those. This is a claim on `convert`, which the page calls | Which numbers are "like 255 or 999", noticing a contradiction, finding the lines beside a jump, and just where each gap is drawn |
 | Unwrapped ticks never go back. Such a fall is marked as a jump, and each step that isn't so marked is the fewest ticks that take the counter from one reading to the next | That nothing else is marked as a jump, and that each event gets its own line's tick |
 | Each of a job's totals is the sum of its intervals, which cover it with no holes | Which lines belong to a job, and which job runs when |
 | The jobs' table and export have one row for each job, with its task, number, status, start, end and lines. A complete job's row has its running, paused and interrupted ticks, and running and waiting add up to its length. An incomplete job's has a reason and no timings | The reason's wording |
@@ -52,7 +52,7 @@ The last three are about rows. Writing them as CSV and drawing them is only test
 Besides the right-hand column, that's guessing a format, the timeline and the rest of the page, and that nothing panics. Nor is it proved that a sound job does get marked complete: code that called every job incomplete would keep all of the rules above.
 
 - rules/scheduler.tests compares the pairing with a scheduler that's played tick by tick, on whole logs, with reported losses, and with switches in two lines, given enough slack and too little. It also drops each line in turn, with no slack. Every complete job then has to have its true ticks. Where step 4 allows a resume with no pause, it excepts the two hidden pauses under Limits. Where no two lines share a tick, it checks just which drops make a gap.
-- drawn_logs.tests writes that scheduler's log as text, with a counter and sequence numbers that wrap, whole and with five kinds of loss. It compares all three exports with what the scheduler did.
+- drawn_logs.tests writes that scheduler's log as text, with a counter and sequence numbers that wrap, whole and with five kinds of loss. It compares all three exports with what the scheduler did. It also gives each line a wrong time that makes the clock fall.
 - jumbles.tests converts lines in any order, and checks the exports against those lines and against each other.
 - rules/pairing.tests goes through the table of contradictions below.
 
@@ -71,7 +71,7 @@ When in doubt the page marks a gap, since a job that's left out does less harm t
 | The clock falls, and either it doesn't wrap or the fall is under a sixteenth of its period, even back past 0. The jump takes no ticks | The same |
 | An event contradicts the earlier ones, as listed below | Back to that task's last line, or to the running task's if that's earlier |
 
-After a gap, a job is credited with nothing until its next event. A job that the log's beginning or end cuts off is incomplete too. A line with neither a time nor an event word is skipped, and the Lines tab shows how each line was read.
+After a gap, a job is credited with nothing until its next event. A job that the log's beginning or end cuts off is incomplete too, and so is one that starts or finishes on either of the two lines of a jump, since either time may be the wrong one. A line with neither a time nor an event word is skipped, and the Lines tab shows how each line was read.
 
 ### Contradictions
 
@@ -94,7 +94,7 @@ These are the events that a task may have next, and any other is a contradiction
 - The loss of a task's first start or last finish makes no gap if no job is beneath it. Its job is still incomplete.
 - A lost line can also pass for half of a switch, if it was within the slack of one. So keep the slack small.
 - Sequence numbers miss the loss of a whole cycle of them, or of all those from a round highest one up to the wrap, as when 127 is followed by 0 and the log has no 128.
-- A damaged time that still reads as a number is believed. If it's too high, a job that finishes on that line seems too long.
+- A damaged time that still reads as a number is believed, unless it makes the clock jump. If the counter wraps, such a time usually passes for a wrap, which adds a whole period to the jobs that are open. A capture that begins in the middle of a time is believed too.
 - A silence of over fifteen sixteenths of the period is taken for a jump. One of a whole period hides a wrap, and a reset of a wrapping counter can pass for one. If the customer logs a banner at each boot, add it to the loss phrases.
 - All processors have to share one clock and one sequence, with their lines in order. Lines that are slightly out of order become gaps.
 - A task has one job at a time.

@@ -53,7 +53,8 @@ pub fn convert(log: Str, format: LogFormat) -> Conversion {
 
   var names = Names { tasks_migrate: format.tasks_migrate }
   entries = entries_of(lines, stamps, edit names)
-  trace = pair(entries, format.slack, resumes_unpaused: format.resumes_unpaused)
+  var trace = pair(entries, format.slack, resumes_unpaused: format.resumes_unpaused)
+  trace.doubt_times(lines_beside_jumps(entries, stamps))
   Conversion {
     lines,
     readings,
@@ -189,6 +190,17 @@ fn entries_of(lines: [Line], stamps: [Stamp], edit names: Names) -> List<Entry> 
   }
 
   entries
+}
+
+// When the clock jumps, the reading before may be too high, or the one after too low.
+fn lines_beside_jumps(entries: [Entry], stamps: [Stamp]) -> Set<Int> {
+  var lines = Set<Int>()
+  for at, stamp in stamps {
+    if stamp.step is not :jumped { continue }
+    for entry in entries[at - 1..=at] { lines.add(entry.place.line) }
+  }
+
+  lines
 }
 
 fn loss_at(index: Size, sign: Sign?) -> Loss? { Loss { sign: try sign, line: index + 1 } }

@@ -95,7 +95,11 @@ fn Story.converted(self) -> Conversion {
 }
 
 fn Story.sound_jobs(self) -> List<Truth> {
-  @scheduler.finished.filter(job => job.last_line <= @from or job.first_line > @to)
+  // Neither of the readings beside a jump can be trusted.
+  margin = if @mishap is :clock_set_back { 1 } else { 0 }
+  @scheduler.finished.filter(
+    job => job.last_line <= @from - margin or job.first_line > @to + margin
+  )
 }
 
 fn Story.length(self, job: Truth) -> Int { @tick_on(job.last_line) - @tick_on(job.first_line) }

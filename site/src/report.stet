@@ -7,10 +7,11 @@ import ./rules/job { Job, Span, Status, spans_are_in_order }
 import ./rules/summary { by_task, summarize }
 
 pub table why_incomplete(status: Status) -> Str {
-  :complete   => ""
-  :spans_loss => "spans lost events"
-  :no_start   => "start not in log"
-  :no_finish  => "finish not in log"
+  :complete      => ""
+  :spans_loss    => "spans lost events"
+  :no_start      => "start not in log"
+  :no_finish     => "finish not in log"
+  :doubtful_time => "next to a clock jump"
 }
 
 // A job's `first_line` tells it from all the others, and `job` counts those of its task.

@@ -7,7 +7,7 @@ pub type State = running(processor: Size) | interrupted | paused | unknown
 // The ticks from `from` up to, but not including, `to`.
 pub data Span { state: State, from: Tick, to: Tick } where from < to
 
-pub type Status = complete | spans_loss | no_start | no_finish
+pub type Status = complete | spans_loss | no_start | no_finish | doubtful_time
 
 pub type Job {
   pub readonly task: Size,
@@ -80,3 +80,7 @@ pub fn Job.note_finish(edit self) {
 }
 
 pub fn Job.note_loss(edit self) { @status = :spans_loss }
+
+pub fn Job.note_doubtful_time(edit self) {
+  if @status == :complete { @status = :doubtful_time }
+}

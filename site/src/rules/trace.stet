@@ -60,3 +60,21 @@ pub fn Trace.new(take jobs: List<Job>, gaps: Gaps) -> Trace {
 
   Trace { jobs, gaps: gaps.all }
 }
+
+// Leaves out each job that starts or finishes on one of these lines, whose times may be wrong.
+pub fn Trace.doubt_times(edit self, lines: Set<Int>) {
+  claim @gaps == old @gaps and @jobs.size == old @jobs.size
+  claim every at, job in old @jobs {
+    marked = @jobs[at]
+    is_doubted = job.status == :complete and (lines.has(job.start.line) or lines.has(job.end.line))
+    (marked.task, marked.start, marked.end) == (job.task, job.start, job.end)
+      and marked.spans == job.spans
+      and marked.status == if is_doubted { :doubtful_time } else { job.status }
+  }
+
+  for at in 0..@jobs.size {
+    if lines.has(@jobs[at].start.line) or lines.has(@jobs[at].end.line) {
+      @jobs[at].note_doubtful_time()
+    }
+  }
+}
