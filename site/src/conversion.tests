@@ -80,3 +80,24 @@ test "a job isn't timed by a reading that a fall of the clock puts in doubt" {
   jobs = convert("{log}\n1140 c start\n1150 c finish", plain_format()).trace.jobs
   expect jobs.filter(job => job.is_complete()).map(job => job.running) == [10]
 }
+
+// Each job's running ticks, if it's complete, when the page is left to guess the format.
+fn guessed_running(log: Str) -> List<Int?> {
+  convert(log, guess_format(log)).trace.jobs.map(job => {
+    if job.is_complete() { Int(job.running) } else { none }
+  })
+}
+
+test "a time's date counts" {
+  log = "2027-01-08T10:00:00Z a start\n2027-01-09T11:00:00Z a finish\n2027-01-09T12:00:00Z b start"
+  expect guessed_running(log) == [25 * 3_600_000, none]
+}
+
+test "so do its milliseconds after a comma" {
+  log = "12:30:05,123 a start\n12:30:05,900 a finish\n12:30:06,100 b start"
+  expect guessed_running(log) == [777, none]
+}
+
+test "milliseconds aren't taken from microseconds" {
+  expect guessed_running("5us a start\n7ms a finish\n8ms b start\n9ms b finish") == [none, 1]
+}
