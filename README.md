@@ -65,7 +65,7 @@ When in doubt the page marks a gap, since a job that's left out does less harm t
 | The sign | Where the gap is |
 |-|-|
 | A line has a loss phrase, other than in an event's task name, or a word that's mapped to a loss | Between the readable lines on either side |
-| A line has an event word, but a marked field can't be read, or its time is past the wrap | The same |
+| A line has an event word, but a marked field can't be read, or its time is past the wrap, or isn't in the same unit as most of the first 300 | The same |
 | A line has a time, but its word isn't mapped yet | The same |
 | A sequence number doesn't go up by one. It may return to 0 from the log's highest, if that's like 255 or 999 | The same |
 | The clock falls, and either it doesn't wrap or the fall is under a sixteenth of its period, even back past 0. The jump takes no ticks | The same |
@@ -96,6 +96,8 @@ These are the events that a task may have next, and any other is a contradiction
 - Sequence numbers miss the loss of a whole cycle of them, or of all those from a round highest one up to the wrap, as when 127 is followed by 0 and the log has no 128.
 - A damaged time that still reads as a number is believed, unless it makes the clock jump. If the counter wraps, such a time usually passes for a wrap, which adds a whole period to the jobs that are open. A capture that begins in the middle of a time is believed too.
 - A silence of over fifteen sixteenths of the period is taken for a jump. One of a whole period hides a wrap, and a reset of a wrapping counter can pass for one. If the customer logs a banner at each boot, add it to the loss phrases.
+- A date counts only if it's part of the time's field, as in `2027-01-08T12:30:05Z`. Ticks then count from 1970, so such a clock shouldn't be set to wrap.
+- A unit after a time, such as `us`, is never converted. So `12.5ms` has to be read as "Seconds, in ticks of 1 ms", though its ticks are microseconds.
 - All processors have to share one clock and one sequence, with their lines in order. Lines that are slightly out of order become gaps.
 - A task has one job at a time.
 - A log of 100,000 lines took about two seconds to open, and one for each change of a setting. Edit log took nine.

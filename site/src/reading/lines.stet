@@ -4,6 +4,7 @@ import ../rules/clock { Tick }
 import ../rules/gaps { Sign }
 import ../rules/pairing { Verb }
 import ./log_format { LogFormat, Role }
+import ./notation { unit_of }
 import ./splitting { split }
 
 // An `ignored` line still tells the time. A `skipped` one has neither a time nor an event word.
@@ -43,17 +44,34 @@ pub fn read_lines(log: Str, format: LogFormat) -> List<Line> {
   claim every line in result { is_accounted_for(line, format) }
 
   if not format.missing_roles().is_empty() { return log.lines().map(_ => Line {}) }
-  phrases = format.phrases()
-  log.lines().map(text => read_line(text, format, phrases))
+  (phrases, unit) = (format.phrases(), usual_unit(log, format))
+  log.lines().map(text => read_line(text, format, phrases, unit))
 }
 
-fn read_line(text: Str, format: LogFormat, phrases: [Text]) -> Line {
+const sampled_times = 300
+
+// The unit that most of the log's first times have, which is often none at all.
+fn usual_unit(log: Str, format: LogFormat) -> Text {
+  var counts = Map<Text, Int>(), sampled = 0
+  for text in log.lines() {
+    time = format.text_of(:time, split(text, format.separator))
+    if format.read_time(time) is none { continue }
+    counts.get_or_insert(unit_of(time), 0) += 1
+    sampled += 1
+    if sampled == sampled_times { break }
+  }
+
+  counts.keys().max_by(unit => counts[unit]) else ""
+}
+
+fn read_line(text: Str, format: LogFormat, phrases: [Text], unit: Str) -> Line {
   claim is_accounted_for(result, format)
 
   if text.is_blank() { return Line {} }
   fields = split(text, format.separator)
+  time = format.text_of(:time, fields)
   var line = Line {
-    time: format.read_time(format.text_of(:time, fields)),
+    time: if unit_of(time) == unit { format.read_time(time) } else { none },
     sequence: format.read_sequence(format.text_of(:sequence, fields)),
     task: format.text_of(:task, fields),
     word: format.text_of(:event, fields),

@@ -1,5 +1,6 @@
 // The ways in which a log writes its times.
 import json { Json }
+import time
 import ../rules/clock { Tick }
 
 // In the last three, a time is in seconds or hh:mm:ss, and a tick is its last decimal place.
@@ -26,9 +27,25 @@ pub fn Notation.read(self, field: Str) -> Tick? {
   }
 }
 
-// The date in 2027-01-08T12:30:05Z is dropped, which leaves a counter that wraps each day.
+// The letters after a number, such as "us". `read` leaves them out, so only numbers that have the
+// same ones can be compared.
+pub fn unit_of(field: Str) -> Str {
+  text = field.trim_chars(decoration)
+  text[text.trim_end_chars(unit_letters).size..]
+}
+
+// A time with a date, such as 2027-01-08T12:30:05Z, counts from the beginning of 1970.
 fn read_seconds(text: Str, places: Int) -> Tick? {
-  (whole, decimals) = (text.cut('T').1 else text).trim_suffix("Z").cut('.')
+  (date, some(time_of_day)) = text.cut('T') else return read_clock(text, places)
+  days = if date.is_empty() { 0 } else { (try time.Date.parse(date)).day_number() }
+  midnight = try (Int(days) * 86_400).checked_mul(10.pow(places))
+  Tick.of(try midnight.checked_add(try read_clock(time_of_day, places)))
+}
+
+fn read_clock(text: Str, places: Int) -> Tick? {
+  // In a plain number, a comma may as well mark the thousands.
+  point: u8 = if text.has(':') and text.has(',') { ',' } else { '.' }
+  (whole, decimals) = text.trim_suffix("Z").cut(point)
   fraction = decimals else ""
   if fraction.size > places { return none }
   var seconds = 0

@@ -95,11 +95,17 @@ fn word_end(line: Str, start: Size) -> Size {
 
 // A colon separates words, except in a time such as 12:30:05 or a name such as Motor::step.
 fn ends_word(line: Str, at: Size) -> Bool {
+  if line[at] == ',' { return not is_decimal_comma(line, at) }
   if line[at] != ':' { return punctuation.has(line[at]) }
   is_doubled = line.get(at - 1) == ':' or line.get(at + 1) == ':'
   has_two_digits_after =
     is_digit_at(line, at + 1) and is_digit_at(line, at + 2) and not is_digit_at(line, at + 3)
   not (is_doubled or (is_digit_at(line, at - 1) and has_two_digits_after))
+}
+
+// As in 12:30:05,250.
+fn is_decimal_comma(line: Str, at: Size) -> Bool {
+  line.get(at - 3) == ':' and [-4, -2, -1, 1, 2, 3].all(offset => is_digit_at(line, at + offset))
 }
 
 fn is_digit_at(line: Str, at: Int) -> Bool { line.get(at)?.is_digit() else false }

@@ -4,6 +4,7 @@ fn texts(line: Str, separator: Separator = :punctuation) -> List<Text> {
 
 expect texts("[0x1F20] nav: START (prio 3)") == ["0x1F20", "nav", "START", "prio", "3"]
 expect texts("12:30:05.250 -> Motor::step") == ["12:30:05.250", "->", "Motor::step"]
+expect texts("12:30:05,250,nav,7,250") == ["12:30:05,250", "nav", "7", "250"]
 expect texts(`7 "main loop" größe "open`) == ["7", "main loop", "größe", "open"]
 expect texts(`7; main loop ;;"a;b"`, separator: :semicolon) == ["7", "main loop", "", "a;b"]
 expect texts("").is_empty()

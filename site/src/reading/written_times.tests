@@ -1,7 +1,8 @@
 // Writes true times in the ways that logs do. Whatever is read of them has to be as far apart as
 // they were.
 import time
-import ./guessing { guess_format }
+import ./formats { plain_format }
+import ./guessing { mark }
 import ./lines { read_lines }
 
 const new_year = 1_798_761_600_000
@@ -33,10 +34,12 @@ test "the times that are read are as far apart as the true ones" (delays: [u16; 
   }
 
   log = List
-    .filled_by(truths.size, at => "[{style.write(truths[at])}] nav {["start", "end"][at % 2]}")
+    .filled_by(truths.size, at => "[{style.write(truths[at])}] nav {["start", "finish"][at % 2]}")
     .join("\n")
+  var format = plain_format()
+  mark(edit format, :time, :position(0), log)
   var offsets = Set<Int>(), units = Set<Bool>()
-  for at, line in read_lines(log, guess_format(log)) {
+  for at, line in read_lines(log, format) {
     if line.time is some(reading) {
       // A log in whole seconds has ticks of a second.
       is_in_seconds = style is :largest_unit and truths[at] % 1000 == 0
