@@ -48,3 +48,9 @@ test "words are counted, but not those of a heading or a loss report" {
   lines = read_lines("tick task event\n1 a start\n2 a zzz\n9 were lost!\n3 b start", format)
   expect count_words(lines, format).map((word, count) => "{word} {count}") == ["start 2", "zzz 1"]
 }
+
+test "a word that's mapped to a loss counts on a line of its own" {
+  var format = plain_format()
+  format.words["OVF"] = :lost
+  expect kind("OVF", format: format) == :loss_report
+}
