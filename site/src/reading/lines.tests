@@ -54,3 +54,13 @@ test "a word that's mapped to a loss counts on a line of its own" {
   format.words["OVF"] = :lost
   expect kind("OVF", format: format) == :loss_report
 }
+
+test "a line that's cut short is a loss, as long as it still has a word that matters" {
+  (meaning, before, after) =
+    (each(log_format.Meaning.all), each("", "av ", "2 ", "? x nav "), each("", " 7"))
+  var format = plain_format()
+  format.words["word"] = meaning
+  if meaning is :ignore { return }
+  if each(false, true) { format.words[""] = :ignore }
+  expect kind("{before}word{after}", format: format).sign_of_loss() is not none
+}
