@@ -64,7 +64,7 @@ When in doubt the page marks a gap, since a job that's left out does less harm t
 
 | The sign | Where the gap is |
 |-|-|
-| A line has a loss phrase, other than in an event's task name, or a word that's mapped to a loss | Between the readable lines on either side |
+| A line has a loss phrase, other than in an event's task name, or its word is mapped to a loss. If it has no time or no word, that may be in any field | Between the readable lines on either side |
 | A line has an event word, but a marked field can't be read, or its time is past the wrap, or isn't in the same unit as most of the first 300 | The same |
 | A line has a time, but its word isn't mapped yet | The same |
 | A sequence number doesn't go up by one. It may return to 0 from the log's highest, if that's like 255 or 999 | The same |

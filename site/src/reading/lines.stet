@@ -80,9 +80,14 @@ fn read_line(text: Str, format: LogFormat, phrases: [Text], unit: Str) -> Line {
 
   line.kind = kind_of(line, format)
 
-  // A line that has lost its beginning has its event word in the wrong place.
-  if line.kind is :skipped and fields.any(field => format.words.get(field.text)?.verb is not none) {
-    line.kind = :damaged(:time)
+  // A line that has lost a field has its event word in the wrong place.
+  if line.kind is :skipped or (line.kind is :ignored and line.word.is_empty()) {
+    meanings = fields.filter_map(field => format.words.get(field.text))
+    if meanings.has(:lost) {
+      line.kind = :loss_report
+    } else if meanings.any(meaning => meaning.verb is not none) {
+      line.kind = :damaged(if line.time is none { :time } else { :event })
+    }
   }
 
   // A task may well be called overflow_isr.
