@@ -62,3 +62,11 @@ test "a dropped file is read despite noise and bare carriage returns, unless it'
   tab.drop_files(css("h1"), ["none.txt"])
   expect tab.is_visible("none.txt is empty.") and tab.is_visible("uart.txt")
 }
+
+test "a log can be typed and converted with the keyboard alone" {
+  tab = open_tab("/")
+  tab.click("Paste a log")
+  tab.type("Log text", "1 a start\n5 a finish")
+  for key in ["escape", "tab", "tab", "enter"] { tab.press(key) }
+  expect tab.is_visible("in 4 ticks")
+}
