@@ -70,3 +70,18 @@ test "a log can be typed and converted with the keyboard alone" {
   for key in ["escape", "tab", "tab", "enter"] { tab.press(key) }
   expect tab.is_visible("in 4 ticks")
 }
+
+test "in either dialog, keys reach each button and keep the text, and Escape on a button closes it" {
+  (opener, accept) = each(("Paste a log", "Convert"), ("Edit log", "Apply"))
+  tab = open_tab("/")
+  tab.click(opener)
+  tab.type("Log text", small_log)
+  tab.press("escape")
+  for button in ["Cancel", accept] {
+    tab.press("tab")
+    expect tab.is_focused(button) and tab.value("Log text") == small_log
+  }
+
+  tab.press("escape")
+  expect not tab.is_visible(accept) and tab.is_focused(opener)
+}
