@@ -117,7 +117,10 @@ view LogDialog(draft: Draft, on.close) {
         placeholder="1040 nav start"
         value={edit @text}
         on.paste={accept_if_huge(event)}
+        // Escape frees the Tab key here, so it mustn't close the dialog as well.
+        on.keydown.escape={event.prevent_default()}
       />
+      <p class="muted">"To leave the field by keyboard, press Escape and then Tab."</p>
       <footer>
         <button type="button" on.click={on.close()}>"Cancel"</button>
         <button class="primary" disabled={@text.is_blank()}>{draft.accept}</button>

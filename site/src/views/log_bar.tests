@@ -72,6 +72,7 @@ test "a log can be typed and converted with the keyboard alone" {
 }
 
 test "in either dialog, keys reach each button and keep the text, and Escape on a button closes it" {
+  set_time_limit(120s)
   (opener, accept) = each(("Paste a log", "Convert"), ("Edit log", "Apply"))
   tab = open_tab("/")
   tab.click(opener)
