@@ -86,3 +86,22 @@ test "in either dialog, keys reach each button and keep the text, and Escape on 
   tab.press("escape")
   expect not tab.is_visible(accept) and tab.is_focused(opener)
 }
+
+test "Undo brings back a log after two stray pastes" {
+  tab = tab_with(small_log)
+  for _ in 0..2 {
+    tab.paste(css("h1"), "Dear support,\nplease see the log attached.")
+  }
+
+  for _ in 0..2 { tab.click("Undo") }
+  expect tab.is_visible("12 events")
+}
+
+test "a file that's dropped during an edit doesn't give the edited log its name and format" {
+  tab = tab_with(small_log)
+  tab.add_file("uart.txt", "text/plain", "1 b start\n5 b finish".bytes)
+  tab.click("Edit log")
+  tab.drop_files("Log text", ["uart.txt"])
+  tab.click("Apply")
+  expect tab.texts(css(".log-title")) == ["Pasted log"] and tab.is_visible("2 wraps")
+}
