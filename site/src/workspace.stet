@@ -45,8 +45,8 @@ pub fn open(name: Str, text: Str) {
   @format = guess_format(@log)
 }
 
-// Replaces the text, and keeps the format.
-pub fn revise(text: Str) { @log = tidied(text) }
+// Opens a new text of that log, with the same title and format.
+pub fn revise(original: Snapshot, text: Str) { restore(Snapshot { ..original, log: tidied(text) }) }
 
 // A serial console may end its lines in any way, and a Windows editor may add a byte-order mark.
 fn tidied(text: Str) -> Text {

@@ -5,8 +5,14 @@ import ../reading/log_format { Role }
 import ../reading/splitting { Separator, split }
 import ../workspace
 import ./step { Step }
+import ./undoing
 
 const shown_lines = 4
+
+fn separate_by(separator: Separator) {
+  undoing.offer("Marked the fields afresh.")
+  workspace.separate_by(separator)
+}
 
 pub view FieldMarker() {
   <Step number={1} title="Mark the fields">
@@ -22,7 +28,7 @@ pub view FieldMarker() {
     </ul>
     <label class="setting">
       "Split lines at"
-      <select value={workspace.format.separator} on.change={workspace.separate_by(value)}>
+      <select value={workspace.format.separator} on.change={separate_by(value)}>
         for separator in Separator.all {
           <option value={separator.name}>{separator.label}</option>
         }

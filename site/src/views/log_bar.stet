@@ -8,6 +8,7 @@ import widgets/toasts
 import ../samples { Sample }
 import ../workspace
 import ./saved_formats { SavedFormats }
+import ./undoing
 
 const huge_log_bytes = 200_000
 
@@ -33,13 +34,10 @@ pub fn open_pasted(event: TextEvent) {
   if not event.in_text_field and event.text.trim().has('\n') { open_log("Pasted log", event.text) }
 }
 
-action open_log(name: Text, text: Text) {
-  restart if running
-
+fn open_log(name: Str, text: Str) {
   if text.is_blank() { return toasts.show("{name} is empty.", kind: :error) }
-  before = workspace.snapshot()
+  undoing.offer("Opened “{name}”.")
   workspace.open(name, text)
-  if await toasts.show_with_button("Opened “{name}”.", "Undo") { workspace.restore(before) }
 }
 
 pub view LogBar() {
@@ -84,12 +82,17 @@ view SampleMenu() {
 }
 
 view LogDialog(draft: Draft, on.close) {
+  // A dropped file or an Undo can change the open log behind the dialog.
+  var original = workspace.snapshot()
   var text: Text = if draft is :revision { workspace.log } else { "" }
 
   fn accept() {
     match draft {
       :new_log => open_log("Pasted log", @text)
-      :revision => workspace.revise(@text)
+      :revision => {
+        undoing.offer("Edited the log.")
+        workspace.revise(@original, @text)
+      }
     }
 
     on.close()

@@ -6,6 +6,7 @@ import widgets/menus
 import widgets/toasts
 import ../reading/log_format { LogFormat }
 import ../workspace
+import ./undoing
 
 data Library { formats: Map<Text, LogFormat> = Map() }
 Library is Json
@@ -38,7 +39,9 @@ action delete(name: Text) {
 }
 
 fn use(name: Str) {
-  workspace.set_format(@library.value.formats.get(name) else return)
+  format = @library.value.formats.get(name) else return
+  undoing.offer("Used “{name}”.")
+  workspace.set_format(format)
   menus.close_popover()
 }
 
