@@ -41,3 +41,10 @@ test "a shorter log takes the excerpt back to its top" {
   tab.paste(css("h1"), "1 a start\n5 a finish")
   expect tab.texts(css(".line-number")) == ["1", "2"] and tab.is_disabled("Later lines")
 }
+
+test "the last field that shows of a very long line can be marked" {
+  // The line is cut in the middle of 12:30, which is one field when it's whole.
+  tab = tab_with("1 a start {"x".repeat(985)} 12:30\n2 a finish")
+  mark(tab, "3 in line 1", "Task")
+  expect tab.texts(css(".marks li")).has("Task field 6")
+}
