@@ -56,6 +56,8 @@ pub fn mark(edit format: LogFormat, role: Role, locator: Locator, log: Str) {
 
 // A field is found by its name if most lines have that name, and otherwise by its position.
 pub fn locator_for(fields: [Field], at: Size, separator: Separator, log: Str) -> Locator {
+  proved require at < fields.size
+
   named = Locator.named(fields[at].name else return :position(at))
   is_common = mostly(sample_of(log), line => named.find(split(line, separator)) is not none)
   if is_common { named } else { :position(at) }
