@@ -3,7 +3,7 @@ import json { Json }
 import ./conversion { convert }
 import ./reading/guessing { guess_format }
 import ./reading/log_format { LogFormat, Meaning, Role }
-import ./reading/splitting { Separator, split }
+import ./reading/splitting { Separator }
 import ./samples { Sample }
 
 pub data Snapshot { title: Text, log: Text, format: LogFormat }
@@ -61,9 +61,9 @@ pub fn restore(earlier: Snapshot) {
 
 pub fn separate_by(separator: Separator) { guessing.separate_by(edit @format, separator, @log) }
 
-// Gives a role to the field at this position of this line, and to its like in every other line.
-pub fn mark(role: Role, line: Str, at: Size) {
-  locator = guessing.locator_for(split(line, @format.separator), at, @format.separator, @log)
+// Gives a role to the field with this position and name, and to its like in every other line.
+pub fn mark(role: Role, at: Size, name: Text?) {
+  locator = guessing.locator_for(at, name, @format.separator, @log)
   guessing.mark(edit @format, role, locator, @log)
 }
 

@@ -2,7 +2,7 @@
 import ../rules/clock { Period, Tick }
 import ./log_format { LogFormat, Role }
 import ./notation { Notation }
-import ./splitting { Field, Locator, Separator, split }
+import ./splitting { Locator, Separator, split }
 import ./vocabulary { guess_meaning }
 
 const sampled_lines = 300
@@ -55,10 +55,8 @@ pub fn mark(edit format: LogFormat, role: Role, locator: Locator, log: Str) {
 }
 
 // A field is found by its name if most lines have that name, and otherwise by its position.
-pub fn locator_for(fields: [Field], at: Size, separator: Separator, log: Str) -> Locator {
-  proved require at < fields.size
-
-  named = Locator.named(fields[at].name else return :position(at))
+pub fn locator_for(at: Size, name: Text?, separator: Separator, log: Str) -> Locator {
+  named = Locator.named(name else return :position(at))
   is_common = mostly(sample_of(log), line => named.find(split(line, separator)) is not none)
   if is_common { named } else { :position(at) }
 }

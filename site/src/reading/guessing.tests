@@ -52,9 +52,8 @@ test "a field has one role at a time" {
 
 test "a name that differs from line to line doesn't locate a field" {
   log = "t=1 a=start\nt=2 b=start\nt=3 c=start"
-  fields = split("t=1 a=start", :punctuation)
-  expect locator_for(fields, 1, :punctuation, log) == :named("t")
-  expect locator_for(fields, 3, :punctuation, log) == :position(3)
+  expect locator_for(1, "t", :punctuation, log) == :named("t")
+  expect locator_for(3, "a", :punctuation, log) == :position(3)
 }
 
 test "any text gets a guess" (log: Text) { _ = guess_format(log) }

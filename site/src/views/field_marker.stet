@@ -71,7 +71,7 @@ view Excerpt() {
 }
 
 // A field, with the punctuation that comes before it.
-data Segment { before: Text, field: Text, role: Role? }
+data Segment { before: Text, field: Text, name: Text?, role: Role? }
 
 // Returns the line's fields, and the punctuation after the last one.
 fn segments_of(line: Str) -> (List<Segment>, Text) {
@@ -79,7 +79,13 @@ fn segments_of(line: Str) -> (List<Segment>, Text) {
   var segments = List<Segment>(), end = 0
   for at, field in fields {
     role = Role.all.first_where(role => workspace.format.position_of(role, fields) == at)
-    segments.push(Segment { before: line[end..field.start], field: field.text, role })
+    segments.push(Segment {
+      before: line[end..field.start],
+      field: field.text,
+      name: field.name,
+      role,
+    })
+
     end = field.start + field.text.size
   }
 
@@ -98,7 +104,7 @@ view MarkableLine(number: Int, text: Str) {
         <FieldMenu
           segment={segment}
           aria-label="{segment.field} in line {number}"
-          on.mark={workspace.mark(value, text, at)}
+          on.mark={workspace.mark(value, at, segment.name)}
         />
       </span>
     }

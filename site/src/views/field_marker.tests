@@ -48,3 +48,9 @@ test "the last field that shows of a very long line can be marked" {
   mark(tab, "3 in line 1", "Task")
   expect tab.texts(css(".marks li")).has("Task field 6")
 }
+
+test "a field that has a name is marked by it" {
+  tab = tab_with("t=1 task=a ev=start unit=u1\nt=5 unit=u1 task=a ev=end")
+  mark(tab, "u1 in line 1", "Processor")
+  expect tab.texts(css(".marks li")).has("Processor after “unit”") and tab.is_visible("1 complete")
+}
