@@ -13,6 +13,9 @@ It's written in Stet, whose pages are experimental, and has only been tried in C
 - **What are "waiting" ticks?** The four events don't say when a job became ready. So here a job waits whenever it has started and isn't running, which makes waiting the same as the spec's "paused". The export also splits it into `paused`, by a pause event, and `interrupted`, by another task.
 - **Whose events are lost in a gap?** A log doesn't say, so a gap counts for every processor.
 - **May a task resume without having paused?** Here that's a gap, since it's just what a lost pause looks like. A setting in step 4 lets a resume confirm that an interruption is over, or move an interrupted task to another processor, at the price of missing some lost pauses (see Limits). Either way, a scheduler that shares a processor in turns has to log its pauses.
+- **Should an engineer say how long a log can be silent?** Here any step of under fifteen sixteenths of the period is believed. So with a wrapping counter, a reset or one wrong digit can add a whole period to a complete job. A setting for the longest silence would make those gaps.
+- **Should they say where the sequence numbers wrap?** Here it's guessed from the highest one, so 127 and then 0 looks whole, and so does a field that's always 0.
+- **Is a line of noise a loss?** Here a line with neither a time nor an event word is skipped, so that banners and debug prints cost no jobs. An event that's damaged in both is then only noticed if a later one contradicts it.
 
 ## Using it
 
@@ -91,6 +94,7 @@ These are the events that a task may have next, and any other is a contradiction
 
 - A loss that leaves none of those signs can't be seen, such as both lines of one interruption. Sequence numbers would show it.
 - Without them, if step 4 allows a resume with no pause, a single lost pause can go unseen, and its job then has wrong ticks. That happens if its resume passes for a move to another processor, or for the return from an interruption that ends within the slack. So `0 a start`, `5 b start`, `8 b finish`, `8 a resume` then looks whole, though `a` may have paused at 2.
+- Anything after a line's marked fields is only searched for loss phrases. So where two lines have run together, the second event can be lost silently.
 - The loss of a task's first start or last finish makes no gap if no job is beneath it. Its job is still incomplete.
 - A lost line can also pass for half of a switch, if it was within the slack of one. So keep the slack small.
 - Sequence numbers miss the loss of a whole cycle of them, or of all those from a round highest one up to the wrap, as when 127 is followed by 0 and the log has no 128.
