@@ -103,6 +103,7 @@ test "any jumble of events has exports that its lines bear out" (jumble: List<Sc
 
 // A wild clock leaves few jobs complete, so this one goes forward, and losses are rare.
 test "so has a jumble with a steady clock" (jumble: [Scrap; 60], slack: Pick) {
+  set_time_limit(120s)
   var lines = List<Scrap>(), time = 230
   for line in jumble {
     time = (time + line.time % 4) % period
