@@ -81,12 +81,14 @@ test "a job isn't timed by a reading that a fall of the clock puts in doubt" {
   expect jobs.filter(job => job.is_complete()).map(job => job.running) == [10]
 }
 
-// Each job's running ticks, if it's complete, when the page is left to guess the format.
-fn guessed_running(log: Str) -> List<Int?> {
-  convert(log, guess_format(log)).trace.jobs.map(job => {
+// Each job's running ticks, if it's complete.
+fn running(log: Str, format: LogFormat) -> List<Int?> {
+  convert(log, format).trace.jobs.map(job => {
     if job.is_complete() { Int(job.running) } else { none }
   })
 }
+
+fn guessed_running(log: Str) -> List<Int?> { running(log, guess_format(log)) }
 
 test "a time's date counts" {
   log = "2027-01-08T10:00:00Z a start\n2027-01-09T11:00:00Z a finish\n2027-01-09T12:00:00Z b start"
@@ -100,4 +102,21 @@ test "so do its milliseconds after a comma" {
 
 test "milliseconds aren't taken from microseconds" {
   expect guessed_running("5us a start\n7ms a finish\n8ms b start\n9ms b finish") == [none, 1]
+}
+
+// The fourth line should say 20800.
+const lost_digit_log = """
+  20000 nav start
+  20300 nav finish
+  20500 nav start
+  2080 nav finish
+  21000 nav start
+  21300 nav finish
+  """
+
+test "a time that has lost a digit doesn't pass for a wrap" {
+  format = LogFormat { ..plain_format(), period: 65_536 }
+  expect running(lost_digit_log, format) == [300, none, 300]
+  expect convert(lost_digit_log, format).trace.gaps.map(gap => (gap.from.line, gap.to.line))
+    == [(3, 4)]
 }
