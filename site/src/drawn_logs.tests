@@ -210,6 +210,15 @@ test "a loss costs the exports just the jobs that span it" (
   }
 }
 
+fn log_with_times(scheduler: Scheduler, times: [Int]) -> Text {
+  lines = List.filled_by(times.size, at => {
+    event = event_in(scheduler.log[at])
+    "{times[at]} t{event.task} {event.verb.name} c{event.processor}"
+  })
+
+  lines.join("\n")
+}
+
 test "a wrong time that makes the clock fall gives no complete job wrong ticks" (
   switches: [Switch; 12],
   wrong_time: u8,
@@ -227,15 +236,38 @@ test "a wrong time that makes the clock fall gives no complete job wrong ticks" 
     var times = scheduler.log.map(entry => entry.place.tick + 100)
     times[damaged] = wrong_time
     if times == times.sorted() { continue }
-    lines = List.filled_by(times.size, at => {
-      event = event_in(scheduler.log[at])
-      "{times[at]} t{event.task} {event.verb.name} c{event.processor}"
-    })
-
-    for row in exported(:jobs, convert(lines.join("\n"), format)) {
+    for row in exported(:jobs, convert(log_with_times(scheduler, times), format)) {
       if row.is_complete() {
         expect truths.has(row.text("first_line,running,paused,interrupted"))
       }
+    }
+  }
+}
+
+test "one wrong time on a wrapping counter adds no period to a complete job" (
+  switches: [Switch; 12],
+  first_reading: u8,
+  wrong_reading: u8,
+) {
+  scheduler = switched(switches)
+  format = LogFormat {
+    ..plain_format(more: [:processor]),
+    period: 256,
+    slack: scheduler.needed_slack,
+    resumes_unpaused: true,
+  }
+
+  times = scheduler.log.map(entry => entry.place.tick + first_reading)
+  for damaged in 0..times.size {
+    var readings = times.map(time => time % 256)
+    readings[damaged] = wrong_reading
+    for job in convert(log_with_times(scheduler, readings), format).trace.jobs {
+      if not job.is_complete() { continue }
+      (first, last) = (job.start.line - 1, job.end.line - 1)
+      error = job.length() - (times[last] - times[first])
+
+      // A job that starts or finishes on that line can still be out, by under half a period.
+      expect if damaged == first or damaged == last { error.abs() < 128 } else { error == 0 }
     }
   }
 }

@@ -65,6 +65,14 @@ pub fn unwrap(readings: [Tick], period: Period?) -> List<Stamp> {
       or leads_to(readings[i - 1], result[i].tick - result[i - 1].tick, readings[i], period)
   }
 
+  // One wrong reading never adds a turn: unless it makes a jump, the readings on either side of it
+  // are as far apart as they'd be without it.
+  claim every i in 2..result.size {
+    result[i - 1].step == :jumped
+      or result[i].step == :jumped
+      or leads_to(readings[i - 2], result[i].tick - result[i - 2].tick, readings[i], period)
+  }
+
   first = readings.first() else return []
   var stamps: List<Stamp> = [Stamp { tick: first, step: :steady }]
   for at in 1..readings.size {
