@@ -13,7 +13,6 @@ It's written in Stet, whose pages are experimental, and has only been tried in C
 - **What are "waiting" ticks?** The four events don't say when a job became ready. So here a job waits whenever it has started and isn't running, which makes waiting the same as the spec's "paused". The export also splits it into `paused`, by a pause event, and `interrupted`, by another task.
 - **Whose events are lost in a gap?** A log doesn't say, so a gap counts for every processor.
 - **May a task resume without having paused?** Here that's a gap, since it's just what a lost pause looks like. A setting in step 4 lets a resume confirm that an interruption is over, or move an interrupted task to another processor, at the price of missing some lost pauses (see Limits). Either way, a scheduler that shares a processor in turns has to log its pauses.
-- **Should an engineer say how long a log can be silent?** Here any step of under fifteen sixteenths of the period is believed. So with a wrapping counter, a reset or one wrong digit can add a whole period to a complete job. A setting for the longest silence would make those gaps.
 - **Should they say where the sequence numbers wrap?** Here it's guessed from the highest one, so 127 and then 0 looks whole, and so does a field that's always 0.
 - **Is a line of noise a loss?** Here a line with neither a time nor an event word is skipped, so that banners and debug prints cost no jobs. An event that's damaged in both is then only noticed if a later one contradicts it.
 
@@ -23,7 +22,7 @@ Paste a log anywhere on the page, drop a file on it, or pick one of the three ma
 
 1. **Mark the fields.** Click the time, the task and the event, and a processor or a sequence number if there is one.
 2. **Map the words** to start, pause, resume and finish, or ignore them.
-3. **Unwrap the clock.** Say how times are written, and where the counter wraps.
+3. **Unwrap the clock.** Say how times are written, where the counter wraps, and the longest silence that the log can have. That's a whole number of ticks, 1 or more, and may be left blank.
 4. **Pair the events.** This needs a change if the scheduler logs a switch in two lines, or a resume after each interruption.
 
 Click a job or a gap in the timeline to see its ticks and its lines. Export writes the jobs, the running intervals or the summary as CSV, with an incomplete job's timings left blank. Formats saves the four steps in this browser, for that customer's next log. Opening or editing a log, using a saved format and changing the separator can each be undone for ten seconds. The open log outlasts a reload if it fits in the tab's storage, which is about 5 MB.
@@ -41,8 +40,9 @@ These are proved too, for calls that return.
 | What's proved | Where the proof stops, and tests take over |
 |-|-|
 | A line that has a time or a mapped word is read as that word's event or as a loss, unless its word is to be ignored | Splitting it into fields, reading its numbers, and finding a loss phrase or a missing task, processor or sequence number |
-| No complete job reaches across a line that's read as a reported loss, as damaged or as unmapped, nor across a skipped sequence number or a fall of the clock, as the next section defines those. This is a claim on `convert`, which the page calls | Which numbers are "like 255 or 999", noticing a contradiction, finding the lines beside a jump, and just where each gap is drawn |
-| Unwrapped ticks never go back. Such a fall is marked as a jump, and each step that isn't so marked is the fewest ticks that take the counter from one reading to the next | That nothing else is marked as a jump, and that each event gets its own line's tick |
+| No complete job reaches across a line that's read as a reported loss, as damaged or as unmapped, nor across a skipped sequence number, a fall of the clock or a step that's longer than the limit in force, as the next section defines those. This is a claim on `convert`, which the page calls | Which numbers are "like 255 or 999", noticing a contradiction, finding the lines beside a jump, and just where each gap is drawn |
+| Unwrapped ticks never go back. Such a fall or step is marked as a jump, and each step that isn't so marked is the fewest ticks that take the counter from one reading to the next | That nothing else is marked as a jump, and that each event gets its own line's tick |
+| With the longest silence blank, one wrong reading never adds a period. Unless it makes a jump, the readings on either side of it are as many ticks apart as they'd be without it | That a complete job's length follows from that |
 | Each of a job's totals is the sum of its intervals, which cover it with no holes | Which lines belong to a job, and which job runs when |
 | The jobs' table and export have one row for each job, with its task, number, status, start, end and lines. A complete job's row has its running, paused and interrupted ticks, and running and waiting add up to its length. An incomplete job's has a reason and no timings | The reason's wording |
 | The intervals' export has each running interval once and nothing else, in order of time, and no tick of a processor is in two rows. An incomplete job's intervals have no count of ticks | |
@@ -55,7 +55,7 @@ The last three are about rows. Writing them as CSV and drawing them is only test
 Besides the right-hand column, that's guessing a format, the timeline and the rest of the page, and that nothing panics. Nor is it proved that a sound job does get marked complete: code that called every job incomplete would keep all of the rules above.
 
 - rules/scheduler.tests compares the pairing with a scheduler that's played tick by tick, on whole logs, with reported losses, and with switches in two lines, given enough slack and too little. It also drops each line in turn, with no slack. Every complete job then has to have its true ticks. Where step 4 allows a resume with no pause, it excepts the two hidden pauses under Limits. Where no two lines share a tick, it checks just which drops make a gap.
-- drawn_logs.tests writes that scheduler's log as text, with a counter and sequence numbers that wrap, whole and with five kinds of loss. It compares all three exports with what the scheduler did. It also gives each line a wrong time that makes the clock fall.
+- drawn_logs.tests writes that scheduler's log as text, with a counter and sequence numbers that wrap, whole and with five kinds of loss. It compares all three exports with what the scheduler did. It also gives each line a wrong time that makes the clock fall, and any wrong time on a counter that wraps.
 - jumbles.tests converts lines in any order, and checks the exports against those lines and against each other.
 - rules/pairing.tests goes through the table of contradictions below.
 
@@ -72,6 +72,7 @@ When in doubt the page marks a gap, since a job that's left out does less harm t
 | A line has a time, but its word isn't mapped yet | The same |
 | A sequence number doesn't go up by one. It may return to 0 from the log's highest, if that's like 255 or 999 | The same |
 | The clock falls, and either it doesn't wrap or the fall is under a sixteenth of its period, even back past 0. The jump takes no ticks | The same |
+| The step from one line that tells the time to the next is longer than the longest silence. If that's blank, the step is half the period or more, and a clock that never wraps has no limit. Ignored lines tell the time. This is a jump too | The same |
 | An event contradicts the earlier ones, as listed below | Back to that task's last line, or to the running task's if that's earlier |
 
 After a gap, a job is credited with nothing until its next event. A job that the log's beginning or end cuts off is incomplete too, and so is one that starts or finishes on either of the two lines of a jump, since either time may be the wrong one. A line with neither a time nor an event word is skipped, and the Lines tab shows how each line was read.
@@ -98,8 +99,8 @@ These are the events that a task may have next, and any other is a contradiction
 - The loss of a task's first start or last finish makes no gap if no job is beneath it. Its job is still incomplete.
 - A lost line can also pass for half of a switch, if it was within the slack of one. So keep the slack small.
 - Sequence numbers miss the loss of a whole cycle of them, or of all those from a round highest one up to the wrap, as when 127 is followed by 0 and the log has no 128.
-- A damaged time that still reads as a number is believed, unless it makes the clock jump. If the counter wraps, such a time usually passes for a wrap, which adds a whole period to the jobs that are open. A capture that begins in the middle of a time is believed too.
-- A silence of over fifteen sixteenths of the period is taken for a jump. One of a whole period hides a wrap, and a reset of a wrapping counter can pass for one. If the customer logs a banner at each boot, add it to the loss phrases.
+- A reset or a wrong time within the longest silence is still believed, so keep that as short as the log allows. A job that starts or finishes on such a time is out by up to that much. With a longest silence of half the period or more, a wrong time can also pass for a wrap, which adds a whole period to the jobs that are open. A capture that begins in the middle of a time is believed in the same way. If the customer logs a banner at each boot, add it to the loss phrases.
+- A real silence that's longer than the limit is taken for a jump, and so is one of over fifteen sixteenths of the period, whatever the limit. One of a whole period hides a wrap.
 - A date counts only if it's part of the time's field, as in `2027-01-08T12:30:05Z`. Ticks then count from 1970, so such a clock shouldn't be set to wrap.
 - A unit after a time, such as `us`, is never converted. So `12.5ms` has to be read as "Seconds, in ticks of 1 ms", though its ticks are microseconds.
 - All processors have to share one clock and one sequence, with their lines in order. Lines that are slightly out of order become gaps.

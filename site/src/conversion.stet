@@ -2,7 +2,7 @@
 // events.
 import ./reading/lines { Line, read_lines }
 import ./reading/log_format { LogFormat }
-import ./rules/clock { Period, Place, Stamp, Tick, goes_back }
+import ./rules/clock { Place, Stamp, Tick, must_jump }
 import ./rules/gaps { Loss, Sign }
 import ./rules/pairing { Entry, Event, line_before, pair }
 import ./rules/trace { Trace }
@@ -32,9 +32,7 @@ pub fn convert(log: Str, format: LogFormat) -> Conversion {
   // No complete job reaches across a sign of loss: it ends before that line, or starts on it or
   // later.
   claim every at, line in result.lines {
-    if is_loss(line)
-        or number_skips(result.lines, at)
-        or clock_falls(result.lines, at, format.period) {
+    if is_loss(line) or number_skips(result.lines, at) or clock_jumps(result.lines, at, format) {
       every job in result.trace.jobs {
         if job.status == :complete { job.end.line < at + 1 or at + 1 <= job.start.line }
       }
@@ -43,10 +41,10 @@ pub fn convert(log: Str, format: LogFormat) -> Conversion {
 
   lines = read_lines(log, format)
   readings = lines.filter_map(trusted_time)
-  stamps = clock.unwrap(readings, format.period)
+  stamps = clock.unwrap(readings, format.period, longest_silence: format.longest_silence)
   prove readings == lines.filter_map(time_in)
   prove every at in 0..lines.size {
-    if clock_falls(lines, at, format.period) { shows_loss(lines, stamps, at) }
+    if clock_jumps(lines, at, format) { shows_loss(lines, stamps, at) }
   } by {
     reading_of_line(lines, at)
   }
@@ -76,11 +74,12 @@ spec fn number_in(line: Line) -> Tick? {
   if time_in(line) is none { none } else { line.sequence }
 }
 
-spec fn clock_falls(lines: [Line], at: Int, period: Period?) -> Bool {
+spec fn clock_jumps(lines: [Line], at: Int, format: LogFormat) -> Bool {
   require 0 <= at < lines.size
 
   before = lines[..at].filter_map(time_in).last() else return false
-  time_in(lines[at]) is some(after) and goes_back(before, after, period)
+  time_in(lines[at]) is some(after)
+    and must_jump(before, after, format.period, format.longest_silence)
 }
 
 spec fn number_skips(lines: [Line], at: Int) -> Bool {
@@ -141,12 +140,12 @@ spec fn tells_of_loss(entries: [Entry], line: Int) -> Bool {
   }
 }
 
-// The same signs, once the falls of the clock have become jumps.
+// The same signs, once the clock's jumps have been stamped.
 spec fn shows_loss(lines: [Line], stamps: [Stamp], at: Int) -> Bool {
   require 0 <= at < lines.size
 
   stamp = stamps.get(lines[..at].filter_map(time_in).size)
-  is_jump = time_in(lines[at]) is not none and stamp?.step is some(:jumped)
+  is_jump = time_in(lines[at]) is not none and stamp?.step is some(:jumped | :too_long(_))
   is_loss(lines[at]) or number_skips(lines, at) or is_jump
 }
 
@@ -181,6 +180,7 @@ fn entries_of(lines: [Line], stamps: [Stamp], edit names: Names) -> List<Entry> 
     stamp = stamps[entries.size]
     if numbering.skips_to(line.sequence) { loss = loss else loss_at(index, :skipped_number) }
     if stamp.step is :jumped { loss = loss else loss_at(index, :clock_jump) }
+    if stamp.step is :too_long(ticks) { loss = loss else loss_at(index, :long_step(ticks)) }
     place = Place { line: index + 1, tick: stamp.tick }
     entries.push(Entry { place, event: names.event_of(line), loss: loss.take() })
   }
@@ -196,7 +196,7 @@ fn entries_of(lines: [Line], stamps: [Stamp], edit names: Names) -> List<Entry> 
 fn lines_beside_jumps(entries: [Entry], stamps: [Stamp]) -> Set<Int> {
   var lines = Set<Int>()
   for at, stamp in stamps {
-    if stamp.step is not :jumped { continue }
+    if not stamp.step.is_jump() { continue }
     for entry in entries[at - 1..=at] { lines.add(entry.place.line) }
   }
 

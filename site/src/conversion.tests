@@ -10,7 +10,7 @@ expect convert("", plain_format()).trace.jobs.is_empty()
 expect signs("events lost").is_empty()
 
 test "a job is measured across wraps, which ignored lines help to count" {
-  format = LogFormat { ..plain_format(), period: 100 }
+  format = LogFormat { ..plain_format(), period: 100, longest_silence: 70 }
   converted = convert("90 a start\n60 - ignore\n20 a finish", format)
   expect converted.trace.jobs.map(job => job.running) == [130]
   expect converted.wraps() == [100, 200]
@@ -114,9 +114,44 @@ const lost_digit_log = """
   21300 nav finish
   """
 
+fn clocked(period: Int?, longest_silence: Int?) -> LogFormat {
+  LogFormat { ..plain_format(), period, longest_silence }
+}
+
+fn gap_lines(log: Str, format: LogFormat) -> List<(Int, Int)> {
+  convert(log, format).trace.gaps.map(gap => (gap.from.line, gap.to.line))
+}
+
 test "a time that has lost a digit doesn't pass for a wrap" {
-  format = LogFormat { ..plain_format(), period: 65_536 }
+  format = clocked(65_536, none)
   expect running(lost_digit_log, format) == [300, none, 300]
-  expect convert(lost_digit_log, format).trace.gaps.map(gap => (gap.from.line, gap.to.line))
-    == [(3, 4)]
+  expect gap_lines(lost_digit_log, format) == [(3, 4)]
+  expect signs(lost_digit_log, format: format) == [(:long_step(47_116), 4)]
+}
+
+test "the longest silence can be under half the period, or over it" {
+  expect gap_lines(lost_digit_log, clocked(65_536, 1000)) == [(3, 4), (4, 5)]
+  expect running(lost_digit_log, clocked(65_536, 1000)) == [300, none, none]
+  expect gap_lines(lost_digit_log, clocked(65_536, 50_000)).is_empty()
+  expect running(lost_digit_log, clocked(65_536, 50_000)) == [300, 47_116, 300]
+}
+
+test "without one, half the period is a jump, and a clock that never wraps has no limit" {
+  expect running("0 a start\n32767 a finish", clocked(65_536, none)) == [32_767]
+  log = "0 a start\n32768 a finish"
+  expect gap_lines(log, clocked(65_536, none)) == [(1, 2)]
+  expect running(log, clocked(65_536, none)) == [none]
+  expect running(log, clocked(none, none)) == [32_768]
+}
+
+test "a step that's too long takes no ticks, and costs the jobs on both of its lines" {
+  log = "0 a start\n100 a finish\n201 a start\n210 a finish\n220 a start\n230 a finish"
+  expect gap_lines(log, clocked(none, 100)) == [(2, 3)]
+  complete = convert(log, clocked(none, 100)).trace.jobs.filter(job => job.is_complete())
+  expect complete.map(job => (job.start.tick, job.end.tick)) == [(119, 129)]
+}
+
+test "an ignored line ends a silence, and a skipped one doesn't" {
+  expect running("0 a start\n100 - ignore\n200 a finish", clocked(none, 100)) == [200]
+  expect running("0 a start\nhello\n200 a finish", clocked(none, 100)) == [none]
 }

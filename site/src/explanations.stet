@@ -12,6 +12,8 @@ pub fn explain_loss(loss: Loss, converted: Conversion) -> Text {
     :unknown_word if line.word.is_empty() => "A line has no event word"
     :unknown_word => "The word “{line.word}” isn't mapped"
     :clock_jump => "The clock jumps"
+    :long_step(ticks) =>
+      "The clock jumps by {ticks.with_commas()} ticks, which is more than “Longest silence” allows"
     :started_twice => "{line.task} starts again without having finished"
     :resumed_unpaused => "{line.task} resumes without having paused"
     :paused_while_stopped => "{line.task} pauses, but wasn't running there"

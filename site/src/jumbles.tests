@@ -4,6 +4,7 @@ import ./conversion { Conversion, convert }
 import ./explanations { explain_loss }
 import ./reading/formats { plain_format }
 import ./reading/log_format { LogFormat }
+import ./rules/clock { Silence }
 import ./sheets { Row, exported }
 import ./timeline/lanes { lanes_of }
 
@@ -15,7 +16,7 @@ data Scrap { time: u8, task: Pick, word: Word, core: Bool }
 
 fn Scrap.name(self) -> Text { "t{@task % 3}" }
 
-fn expect_borne_out(job: Row, jumble: [Scrap], resumes_unpaused: Bool) {
+fn expect_borne_out(job: Row, jumble: [Scrap], format: LogFormat) {
   // A line with neither a time nor an event word is skipped.
   lines = jumble[job.number("first_line") - 1..job.number("last_line")].filter(
     line => line.word != :ignore or line.time < period
@@ -27,12 +28,12 @@ fn expect_borne_out(job: Row, jumble: [Scrap], resumes_unpaused: Bool) {
   for at in 1..lines.size {
     line = lines[at]
     step = (Int(line.time) - lines[at - 1].time).floor_mod(period)
-    expect step <= 235 and latest != :finish
+    expect step <= 235 and step <= (format.longest_silence else 124) and latest != :finish
     length += step
     if latest is :pause { paused += step }
     if line.name() == task and line.word != :ignore {
       expect line.word != :start and (latest != :pause or line.word == :resume)
-      expect resumes_unpaused or latest == :pause or line.word != :resume
+      expect format.resumes_unpaused or latest == :pause or line.word != :resume
       latest = line.word
     }
   }
@@ -71,9 +72,16 @@ fn expect_drawable(converted: Conversion) {
   expect converted.trace.gaps.all(gap => not explain_loss(gap.loss, converted).is_empty())
 }
 
-fn expect_sound(jumble: [Scrap], slack: Size, resumes_unpaused: Bool) {
+fn expect_sound(jumble: [Scrap], slack: Size, resumes_unpaused: Bool, longest_silence: Silence?) {
   log = jumble.map(line => "{line.time} {line.name()} {line.word.name} {line.core}").join("\n")
-  format = LogFormat { ..plain_format(more: [:processor]), period, slack, resumes_unpaused }
+  format = LogFormat {
+    ..plain_format(more: [:processor]),
+    period,
+    longest_silence,
+    slack,
+    resumes_unpaused,
+  }
+
   converted = convert(log, format)
   expect converted.lines.size == jumble.size
   jobs = exported(:jobs, converted)
@@ -89,16 +97,25 @@ fn expect_sound(jumble: [Scrap], slack: Size, resumes_unpaused: Bool) {
   }
 
   for job in jobs {
-    if job.is_complete() { expect_borne_out(job, jumble, resumes_unpaused) }
+    if job.is_complete() { expect_borne_out(job, jumble, format) }
   }
 
   expect_exports_agree(converted)
   expect_drawable(converted)
 }
 
-test "any jumble of events has exports that its lines bear out" (jumble: List<Scrap>, slack: Pick) {
+test "any jumble of events has exports that its lines bear out" (
+  jumble: List<Scrap>,
+  slack: Pick,
+  silence: u8,
+) {
   set_time_limit(120s)
-  expect_sound(jumble, slack * 40, each(false, true))
+  expect_sound(
+    jumble,
+    slack * 40,
+    each(false, true),
+    each(none, some(Int(silence) + 1), some(period)),
+  )
 }
 
 // A wild clock leaves few jobs complete, so this one goes forward, and losses are rare.
@@ -111,5 +128,5 @@ test "so has a jumble with a steady clock" (jumble: [Scrap; 60], slack: Pick) {
     lines.push(Scrap { ..line, time: u8(time), word, core: line.core and line.task == 5 })
   }
 
-  expect_sound(lines, slack, each(false, true))
+  expect_sound(lines, slack, each(false, true), none)
 }

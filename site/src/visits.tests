@@ -26,6 +26,11 @@ pub fn tab_with(log: Str) -> BrowserTab {
   tab
 }
 
+pub fn set_longest_silence(tab: BrowserTab, typed: Str) {
+  tab.type("Longest silence", typed)
+  tab.press("enter")
+}
+
 // The rows of the table that's showing, with a bar between each two cells.
 pub fn table_rows(tab: BrowserTab) -> List<Text> {
   width = tab.count(css("thead th"))

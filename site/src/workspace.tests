@@ -1,12 +1,14 @@
 import test_tabs { css, open_tab }
-import ./visits { small_log, tab_with }
+import ./visits { set_longest_silence, small_log, tab_with }
 
 with test_tabs
 
 test "a log and its format outlast a reload, and stay in their own tab" {
   tab = tab_with(small_log)
   tab.click("Never")
+  set_longest_silence(tab, "45")
   tab.reload()
+  expect tab.value("Longest silence") == "45"
   expect tab.is_visible("12 events") and tab.is_visible("0 wraps")
   expect open_tab("/").is_visible("Motor controller sample")
 }

@@ -1,6 +1,6 @@
 // All that an engineer tells the page about one customer's way of writing a log.
 import json { Json }
-import ../rules/clock { Period, Tick }
+import ../rules/clock { Period, Silence, Tick }
 import ../rules/pairing { Verb }
 import ./notation { Notation }
 import ./splitting { Field, Locator, Separator }
@@ -35,6 +35,8 @@ pub data LogFormat {
   notation: Notation = :decimal,
   period: Period? = none,
   counts_down: Bool = false,
+  // A longer step of the clock is a jump. Without this, so is one of half the period or more.
+  longest_silence: Silence? = none,
   sequence_is_hex: Bool = false,
   // If this is false, the same name on two processors means two tasks.
   tasks_migrate: Bool = true,

@@ -1,5 +1,5 @@
 // The stretches of a log in which events were lost.
-import ./clock { Place }
+import ./clock { Place, Tick }
 
 // What showed that events were lost. The last four are events that contradict an earlier one.
 pub type Sign =
@@ -8,6 +8,7 @@ pub type Sign =
   | damaged_line
   | unknown_word
   | clock_jump
+  | long_step(ticks: Tick)
   | started_twice
   | resumed_unpaused
   | paused_while_stopped

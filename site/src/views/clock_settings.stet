@@ -50,6 +50,15 @@ pub view ClockSettings() {
         </button>
       }
     </div>
+    <label class="setting" data-tip="A longer step of the clock, in ticks, marks a gap.">
+      "Longest silence"
+      <input
+        inputmode="numeric"
+        placeholder={if @format.period is none { "No limit" } else { "Under half the period" }}
+        value={@format.longest_silence}
+        on.change={workspace.set_format(LogFormat { ..@format, longest_silence: value })}
+      />
+    </label>
     if workspace.converted.readings.size > 1 { <Sawtooth/> }
     if @format.period is some(period) {
       <Caution period={period}/>
@@ -67,9 +76,10 @@ pub view ClockSettings() {
 
 // A wrong period gives wrong timings and no other sign, so the page says what it has to go by.
 view Caution(period: Period) {
-  live highest = workspace.converted.readings.max() else 0
+  live readings = workspace.converted.readings
+  live highest = @readings.max() else 0
 
-  if @highest < period / 2 and workspace.converted.stamps.any(stamp => stamp.step is not :steady) {
+  if @highest < period / 2 and not @readings.is_sorted() {
     <p class="warning">
       "The counter starts over without passing {@highest.with_commas()}, so this looks too high."
     </p>
@@ -85,7 +95,9 @@ view Sawtooth() {
   live readings = workspace.converted.readings
   live ticks = workspace.converted.stamps.map(stamp => stamp.tick)
   live low = @readings.min() else 0
-  live high = @ticks.last() else 0
+
+  // A jump takes no ticks, so a reading can be above them all.
+  live high = max(@ticks.last() else 0, @readings.max() else 0)
 
   <figure>
     <svg

@@ -1,5 +1,5 @@
 import test_tabs { css }
-import ../visits { tab_with }
+import ../visits { set_longest_silence, tab_with, table_rows }
 
 with test_tabs
 
@@ -7,6 +7,7 @@ const log = "0 nav start\n90 nav pause\n5 nav resume\n80 nav finish"
 
 test "the chart shows the readings and the ticks made of them" {
   tab = tab_with(log)
+  set_longest_silence(tab, "90")
   expect tab.value("Wraps at") == "100" and tab.is_visible("in 180 ticks")
   expect tab.attribute(css("polyline.logged"), "points")
     == "0.0,100.0 33.3,50.0 66.7,97.2 100.0,55.6"
@@ -16,6 +17,7 @@ test "the chart shows the readings and the ticks made of them" {
 
 test "the period can be typed, and one that can't be is refused" {
   tab = tab_with(log)
+  set_longest_silence(tab, "90")
   for typed in ["120", "0", "abc"] {
     tab.type("Wraps at", typed)
     tab.press("enter")
@@ -33,9 +35,44 @@ test "an unlikely period is pointed out, and with none, a fall of the clock is a
 
 test "a counter can run down, or be in hexadecimal" {
   tab = tab_with(log)
+  set_longest_silence(tab, "90")
   tab.click("The counter runs down")
   expect tab.is_visible("in 120 ticks")
   tab.paste(css("h1"), "10 a start\n30 a finish")
   tab.type("Times are", "Hexadecimal ticks")
   expect tab.is_visible("in 32 ticks")
+}
+
+const silent_log = "0 a start\n100 a finish\n201 a start\n210 a finish\n220 a start\n230 a finish"
+
+test "a step that's longer than the longest silence is a gap, whose reason says so" {
+  tab = tab_with(silent_log)
+  expect tab.value("Longest silence") == "" and tab.is_visible("3 complete")
+  set_longest_silence(tab, "100")
+  expect tab.is_visible("1 complete")
+  tab.click("Gaps")
+  expect table_rows(tab)
+    == ["The clock jumps by 101 ticks, which is more than “Longest silence” allows|3|100|100"]
+  set_longest_silence(tab, "")
+  expect tab.is_visible("3 complete")
+}
+
+test "a longest silence that isn't a whole number of 1 or more is refused" {
+  tab = tab_with(silent_log)
+  set_longest_silence(tab, "100")
+  for typed in ["0", "soon", "-200", "200.5", "99999999999999999999"] {
+    set_longest_silence(tab, typed)
+    tab.click("Jobs")
+    expect tab.value("Longest silence") == "100" and tab.is_visible("1 complete")
+  }
+}
+
+test "a step that's too long stays inside the chart, and isn't taken for the counter starting over" {
+  tab = tab_with("0 a start\n10 a finish\n1000 a start")
+  tab.click("16-bit")
+  set_longest_silence(tab, "100")
+  expect tab.attribute(css("polyline.logged"), "points") == "0.0,100.0 50.0,99.0 100.0,0.0"
+  expect tab.is_visible(
+    "Check this with the customer. A silence of 65,536 ticks or more would hide a wrap."
+  )
 }

@@ -1,5 +1,5 @@
 import test_tabs { css, open_tab }
-import ../visits { small_log, tab_with }
+import ../visits { set_longest_silence, small_log, tab_with }
 
 with test_tabs
 
@@ -35,6 +35,7 @@ test "a blank log can't be converted, and a canceled one changes nothing" {
 
 test "editing a log keeps its format" {
   tab = tab_with(small_log)
+  set_longest_silence(tab, "90")
   tab.click("Edit log")
   expect tab.value("Log text") == small_log
 

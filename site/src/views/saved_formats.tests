@@ -1,5 +1,5 @@
 import test_tabs { BrowserTab, css, open_tab, wait }
-import ../visits { small_log, tab_with }
+import ../visits { set_longest_silence, small_log, tab_with }
 
 with test_tabs
 
@@ -11,7 +11,9 @@ fn save_as(tab: BrowserTab, name: Str) {
 }
 
 test "a format that's saved in one tab can be used on a log in another" {
-  save_as(tab_with(small_log), " Acme ")
+  first_tab = tab_with(small_log)
+  set_longest_silence(first_tab, "90")
+  save_as(first_tab, " Acme ")
   tab = tab_with("15 a start\n1 a finish")
   tab.click("Formats")
   tab.click("Use Acme")
@@ -40,4 +42,36 @@ test "saving over a format can be undone" {
   tab.click("Formats")
   tab.click("Use Acme")
   expect tab.value("Wraps at") == "65536"
+}
+
+test "a saved format keeps its longest silence" {
+  log = "0 a start\n100 a finish\n201 a start\n210 a finish\n220 a start\n230 a finish"
+  first_tab = tab_with(log)
+  set_longest_silence(first_tab, "100")
+  save_as(first_tab, "Acme")
+  tab = tab_with(log)
+  expect tab.is_visible("3 complete")
+  tab.click("Formats")
+  tab.click("Use Acme")
+  expect tab.value("Longest silence") == "100" and tab.is_visible("1 complete")
+}
+
+test "a format or a log that was kept before there was a longest silence opens with it blank" {
+  format = `{"separator":"punctuation","loss_phrases":"lost","notation":"decimal","period":1000,`
+    + `"marks":[["time",{"position":0}],["event",{"position":2}],["task",{"position":1}]],`
+    + `"words":{"start":"start","finish":"finish"},"counts_down":false,"sequence_is_hex":false,`
+    + `"tasks_migrate":true,"slack":0,"resumes_unpaused":false}`
+  tab = open_tab("/")
+  tab.store(:local, "formats", `{"formats":{"Acme":` + format + "}}")
+  tab.store(
+    :session,
+    "workspace",
+    `{"title":"Old","log":"0 a start\n9 a finish","format":` + format + "}",
+  )
+  tab.reload()
+  expect tab.is_visible("in 9 ticks") and tab.value("Longest silence") == ""
+  set_longest_silence(tab, "5")
+  tab.click("Formats")
+  tab.click("Use Acme")
+  expect tab.value("Wraps at") == "1000" and tab.value("Longest silence") == ""
 }
