@@ -105,6 +105,25 @@ pub fn Conversion.wraps(self) -> List<Tick> {
   ticks
 }
 
+// A step of the clock, and the line that it ends on.
+pub data Stride { ticks: Tick, line: Int }
+
+// The longest step that wasn't taken for a jump, or the first of several.
+pub fn Conversion.longest_step(self) -> Stride? {
+  var longest: Stride? = none, next = 0
+  for index, line in @lines {
+    if trusted_time(line) is none { continue }
+    if next > 0 and not @stamps[next].step.is_jump() {
+      ticks = @stamps[next].tick - @stamps[next - 1].tick
+      if ticks > (longest?.ticks else -1) { longest = Stride { ticks, line: index + 1 } }
+    }
+
+    next += 1
+  }
+
+  longest
+}
+
 // Each line's unwrapped tick, if it has one.
 pub fn Conversion.line_ticks(self) -> List<Tick?> {
   var ticks = List<Tick?>(), next = 0

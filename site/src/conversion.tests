@@ -105,7 +105,7 @@ test "milliseconds aren't taken from microseconds" {
 }
 
 // The fourth line should say 20800.
-const lost_digit_log = """
+pub const lost_digit_log = """
   20000 nav start
   20300 nav finish
   20500 nav start
@@ -154,4 +154,12 @@ test "a step that's too long takes no ticks, and costs the jobs on both of its l
 test "an ignored line ends a silence, and a skipped one doesn't" {
   expect running("0 a start\n100 - ignore\n200 a finish", clocked(none, 100)) == [200]
   expect running("0 a start\nhello\n200 a finish", clocked(none, 100)) == [none]
+}
+
+test "the longest step that's believed is the first such, and never a jump" {
+  log = "boot\n5 a start\n12 - ignore\n\n19 a finish\n90 a start"
+  expect convert(log, clocked(none, 70)).longest_step() == Stride { ticks: 7, line: 3 }
+  expect convert(log, clocked(none, 71)).longest_step() == Stride { ticks: 71, line: 6 }
+  expect convert(log, clocked(none, 6)).longest_step() is none
+  expect convert(each("", "5 a start"), plain_format()).longest_step() is none
 }

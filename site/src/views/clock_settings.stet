@@ -1,7 +1,7 @@
 // The third step, in which the engineer says how the log's clock counts.
 import ../reading/log_format { LogFormat }
 import ../reading/notation { Notation }
-import ../rules/clock { Period, Tick }
+import ../rules/clock { Period, Tick, step_limit }
 import ../workspace
 import ./step { Step }
 import ./wording { counted }
@@ -59,6 +59,7 @@ pub view ClockSettings() {
         on.change={workspace.set_format(LogFormat { ..@format, longest_silence: value })}
       />
     </label>
+    <StepLimit/>
     if workspace.converted.readings.size > 1 { <Sawtooth/> }
     if @format.period is some(period) {
       <Caution period={period}/>
@@ -72,6 +73,20 @@ pub view ClockSettings() {
       </label>
     }
   </Step>
+}
+
+// A wrong time within the limit is believed, so the page says which line is most worth a look.
+view StepLimit() {
+  <p class="muted step-limit">
+    if step_limit(workspace.format.period, workspace.format.longest_silence) is some(limit) {
+      "A step of over {counted(limit, "tick")} is a gap."
+    } else {
+      "A step has no limit."
+    }
+    if workspace.converted.longest_step() is some(step) {
+      " The longest step believed is {counted(step.ticks, "tick")}, to line {step.line}."
+    }
+  </p>
 }
 
 // A wrong period gives wrong timings and no other sign, so the page says what it has to go by.

@@ -1,4 +1,5 @@
 import test_tabs { css }
+import ../conversion { lost_digit_log }
 import ../visits { set_longest_silence, tab_with, table_rows }
 
 with test_tabs
@@ -75,4 +76,31 @@ test "a step that's too long stays inside the chart, and isn't taken for the cou
   expect tab.is_visible(
     "Check this with the customer. A silence of 65,536 ticks or more would hide a wrap."
   )
+}
+
+test "the step shows the limit in force, and the longest step that it believed" {
+  tab = tab_with(lost_digit_log)
+  tab.click("16-bit")
+  for (typed, shown) in [
+    (
+      "1000",
+      "A step of over 1,000 ticks is a gap. The longest step believed is 300 ticks, to line 2.",
+    ),
+    (
+      "50000",
+      "A step of over 50,000 ticks is a gap. The longest step believed is 47,116 ticks, to line 4.",
+    ),
+    ("1", "A step of over 1 tick is a gap."),
+    (
+      "",
+      "A step of over 32,767 ticks is a gap. The longest step believed is 18,920 ticks, to line 5.",
+    ),
+  ] {
+    set_longest_silence(tab, typed)
+    expect tab.texts(css(".step-limit")) == [shown]
+  }
+
+  tab.click("Never")
+  expect tab.texts(css(".step-limit"))
+    == ["A step has no limit. The longest step believed is 18,920 ticks, to line 5."]
 }
