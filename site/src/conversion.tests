@@ -163,3 +163,12 @@ test "the longest step that's believed is the first such, and never a jump" {
   expect convert(log, clocked(none, 6)).longest_step() is none
   expect convert(each("", "5 a start"), plain_format()).longest_step() is none
 }
+
+test "a job isn't complete if its interruption ran into one of its lines" {
+  rest = "30 nav finish\n40 nav start\n50 nav finish"
+  joined = "10 nav start 12 irq start 18 irq finish\n{rest}"
+  expect guessed_running(joined) == [none, 10]
+  expect signs(joined) == [(:damaged_line, 1)]
+  expect guessed_running("10 nav start prio 3\n{rest}") == [20, 10]
+  expect signs("10 nav start prio 3\n{rest}").is_empty()
+}
