@@ -44,6 +44,7 @@ table Mishap     | sign: Sign {
   time_damaged   | :damaged_line
   word_damaged   | :unknown_word
   clock_set_back | :clock_jump
+  lines_joined   | :damaged_line
 }
 
 // The log's entries from `from` up to `to` are lost, which may be none of them.
@@ -72,6 +73,12 @@ fn Story.line(self, at: Size) -> Text {
   mishap = if @from <= at < @to { some(@mishap) } else { none }
   if mishap is some(:numbers_skip | :clock_set_back) { return "" }
   if mishap is some(:reported) { return "*** buffer overflow ***" }
+  if mishap is some(:lines_joined) {
+    if at > @from { return "" }
+    whole = Story { ..self, to: @from }
+    return List.filled_by(@to - @from, offset => whole.line(at + offset)).join(" ")
+  }
+
   set_back = if @mishap is :clock_set_back and at >= @to { 1 } else { 0 }
   count = (@tick_on(at + 1) - set_back).floor_mod(layout.period)
   reading = if @customer.counts_down { layout.period - 1 - count } else { count }
@@ -202,6 +209,8 @@ test "a loss costs the exports just the jobs that span it" (
   from = places[place % places.size]
   to = min(from + 1 + extra, size - 1)
   for mishap in Mishap.all {
+    // It takes two lines to run together.
+    if mishap is :lines_joined and to - from < 2 { continue }
     story = Story { scheduler, customer, mishap, from, to }
     converted = story.converted()
     expect converted.trace.gaps.map(gap => (gap.loss.sign, gap.from.line, gap.to.line))
