@@ -39,7 +39,7 @@ These are proved too, for calls that return.
 
 | What's proved | Where the proof stops, and tests take over |
 |-|-|
-| A line that has a time or a mapped word is read as that word's event or as a loss, unless its word is to be ignored | Splitting it into fields, reading its numbers, and finding a loss phrase or a missing task, processor or sequence number |
+| A line that has a time or a mapped word is read as that word's event or as a loss, unless its word is to be ignored | Splitting it into fields, reading its numbers, and finding a loss phrase, a second event or a missing task, processor or sequence number |
 | No complete job reaches across a line that's read as a reported loss, as damaged or as unmapped, nor across a skipped sequence number, a fall of the clock or a step that's longer than the limit in force, as the next section defines those. This is a claim on `convert`, which the page calls | Which numbers are "like 255 or 999", noticing a contradiction, finding the lines beside a jump, and just where each gap is drawn |
 | Unwrapped ticks never go back. Such a fall or step is marked as a jump, and each step that isn't so marked is the fewest ticks that take the counter from one reading to the next | That nothing else is marked as a jump, and that each event gets its own line's tick |
 | With the longest silence blank, one wrong reading never adds a period. Unless it makes a jump, the readings on either side of it are as many ticks apart as they'd be without it | That a complete job's length follows from that |
@@ -55,7 +55,7 @@ The last three are about rows. Writing them as CSV and drawing them is only test
 Besides the right-hand column, that's guessing a format, the timeline and the rest of the page, and that nothing panics. Nor is it proved that a sound job does get marked complete: code that called every job incomplete would keep all of the rules above.
 
 - rules/scheduler.tests compares the pairing with a scheduler that's played tick by tick, on whole logs, with reported losses, and with switches in two lines, given enough slack and too little. It also drops each line in turn, with no slack. Every complete job then has to have its true ticks. Where step 4 allows a resume with no pause, it excepts the two hidden pauses under Limits. Where no two lines share a tick, it checks just which drops make a gap.
-- drawn_logs.tests writes that scheduler's log as text, with a counter and sequence numbers that wrap, whole and with five kinds of loss. It compares all three exports with what the scheduler did. It also gives each line a wrong time that makes the clock fall, and any wrong time on a counter that wraps.
+- drawn_logs.tests writes that scheduler's log as text, with a counter and sequence numbers that wrap, whole and with six kinds of loss. It compares all three exports with what the scheduler did. It also gives each line a wrong time that makes the clock fall, and any wrong time on a counter that wraps.
 - jumbles.tests converts lines in any order, and checks the exports against those lines and against each other.
 - rules/pairing.tests goes through the table of contradictions below.
 
@@ -69,6 +69,7 @@ When in doubt the page marks a gap, since a job that's left out does less harm t
 |-|-|
 | A line has a loss phrase, other than in an event's task name, or its word is mapped to a loss. If it has no time or no word, that may be in any field | Between the readable lines on either side |
 | A line has an event word, but a marked field can't be read, or its time is past the wrap, or isn't in the same unit as most of the first 300 | The same |
+| An event's line is damaged by a second event: a field past the usual number, other than a marked one, is a word mapped to start, pause, resume or finish. The usual number is the commonest among the first 300 event lines, and the smaller on a tie | The same |
 | A line has a time, but its word isn't mapped yet | The same |
 | A sequence number doesn't go up by one. It may return to 0 from the log's highest, if that's like 255 or 999 | The same |
 | The clock falls, and either it doesn't wrap or the fall is under a sixteenth of its period, even back past 0. The jump takes no ticks | The same |
@@ -95,7 +96,7 @@ These are the events that a task may have next, and any other is a contradiction
 
 - A loss that leaves none of those signs can't be seen, such as both lines of one interruption. Sequence numbers would show it.
 - Without them, if step 4 allows a resume with no pause, a single lost pause can go unseen, and its job then has wrong ticks. That happens if its resume passes for a move to another processor, or for the return from an interruption that ends within the slack. So `0 a start`, `5 b start`, `8 b finish`, `8 a resume` then looks whole, though `a` may have paused at 2.
-- Anything after a line's marked fields is only searched for loss phrases. So where two lines have run together, the second event can be lost silently.
+- Where two lines have run together, the second event is still lost silently if the first line is an ignored one, or if the second's word isn't mapped to an event, is glued to another field, or falls within the usual number of fields. That happens when the first line was cut short, or when joined lines are the commonest. And a remark past the usual fields that has an event word, such as `until finish`, makes a needless gap.
 - The loss of a task's first start or last finish makes no gap if no job is beneath it. Its job is still incomplete.
 - A lost line can also pass for half of a switch, if it was within the slack of one. So keep the slack small.
 - Sequence numbers miss the loss of a whole cycle of them, or of all those from a round highest one up to the wrap, as when 127 is followed by 0 and the log has no 128.

@@ -64,7 +64,9 @@ pub fn convert(log: Str, format: LogFormat) -> Conversion {
 }
 
 // These say what the signs of loss are, as README.md does. Of the code, they only use `is_round`.
-spec fn is_loss(line: Line) -> Bool { line.kind is :loss_report | :unknown_word | :damaged(_) }
+spec fn is_loss(line: Line) -> Bool {
+  line.kind is :loss_report | :unknown_word | :damaged(_) | :joined
+}
 
 spec fn time_in(line: Line) -> Tick? {
   if line.kind is :event(_) | :ignored { line.time } else { none }

@@ -29,5 +29,6 @@ pub fn explain_kind(kind: Kind) -> Text {
     :loss_report => "Lost: reported"
     :unknown_word => "Lost: word not mapped"
     :damaged(role) => "Lost: unreadable {role.name}"
+    :joined => "Lost: damaged by a second event"
   }
 }

@@ -8,7 +8,15 @@ import ./notation { unit_of }
 import ./splitting { split }
 
 // An `ignored` line still tells the time. A `skipped` one has neither a time nor an event word.
-pub type Kind = event(Verb) | ignored | skipped | loss_report | unknown_word | damaged(Role)
+// A `joined` one is an event's line that's damaged by having another run into it.
+pub type Kind =
+  | event(Verb)
+  | ignored
+  | skipped
+  | loss_report
+  | unknown_word
+  | damaged(Role)
+  | joined
 
 pub data Line {
   kind: Kind = :skipped,
@@ -17,13 +25,14 @@ pub data Line {
   task: Text = "",
   word: Text = "",
   processor: Text = "",
+  field_count: Size = 0,
 }
 
 pub fn Kind.sign_of_loss(self) -> Sign? {
   match self {
     :loss_report => :reported
     :unknown_word => :unknown_word
-    :damaged(_) => :damaged_line
+    :damaged(_) | :joined => :damaged_line
     :event(_) | :ignored | :skipped => none
   }
 }
@@ -35,7 +44,7 @@ spec fn is_accounted_for(line: Line, format: LogFormat) -> Bool {
     :event(verb) => meaning?.verb == verb and line.time is not none
     :ignored => meaning is some(:ignore) and line.time is not none
     :skipped => line.time is none and (line.word.is_empty() or meaning is none | some(:ignore))
-    :loss_report | :unknown_word | :damaged(_) => true
+    :loss_report | :unknown_word | :damaged(_) | :joined => true
   }
 }
 
@@ -45,10 +54,37 @@ pub fn read_lines(log: Str, format: LogFormat) -> List<Line> {
 
   if not format.missing_roles().is_empty() { return log.lines().map(_ => Line {}) }
   (phrases, unit) = (format.phrases(), usual_unit(log, format))
-  log.lines().map(text => read_line(text, format, phrases, unit))
+  texts = log.lines()
+  var lines = texts.map(text => read_line(text, format, phrases, unit))
+  usual = usual_field_count(lines)
+  for at, text in texts {
+    if lines[at].kind is not :event(_) or lines[at].field_count <= usual { continue }
+    if has_extra_event(text, usual, format) { lines[at].kind = :joined }
+  }
+
+  lines
 }
 
 const sampled_times = 300
+const sampled_events = 300
+
+// The commonest among the first events' lines, and the smaller on a tie.
+fn usual_field_count(lines: [Line]) -> Size {
+  events = lines.filter_map(line => if line.kind is :event(_) { line.field_count } else { none })
+  sample = events[..min(events.size, sampled_events)]
+  sample.max_by(count => (sample.count(other => other == count), -count)) else 0
+}
+
+// Whether a field past the usual ones, other than a marked one, is an event's word.
+fn has_extra_event(text: Str, usual: Size, format: LogFormat) -> Bool {
+  fields = split(text, format.separator)
+  for at in usual..fields.size {
+    if format.words.get(fields[at].text)?.verb is none { continue }
+    if not Role.all.any(role => format.position_of(role, fields) == at) { return true }
+  }
+
+  false
+}
 
 // The unit that most of the log's first times have, which is often none at all.
 fn usual_unit(log: Str, format: LogFormat) -> Text {
@@ -76,6 +112,7 @@ fn read_line(text: Str, format: LogFormat, phrases: [Text], unit: Str) -> Line {
     task: format.text_of(:task, fields),
     word: format.text_of(:event, fields),
     processor: format.text_of(:processor, fields),
+    field_count: fields.size,
   }
 
   line.kind = kind_of(line, format)

@@ -64,3 +64,38 @@ test "a line that's cut short is a loss, as long as it still has a word that mat
   if each(false, true) { format.words[""] = :ignore }
   expect kind("{before}word{after}", format: format).sign_of_loss() is not none
 }
+
+// How a line is read after two that have the usual three fields.
+fn kind_among_others(text: Str) -> Kind {
+  read_lines("1 a start\n2 a finish\n{text}", plain_format())[2].kind
+}
+
+test "an event's line is damaged by an event word past the usual fields, and by nothing else" {
+  word = each("start", "pause", "resume", "finish")
+  expect kind_among_others("3 b start {each("", "4 c ")}{word}") == :joined
+  expect kind_among_others("3 b start {each("prio 3", "ignore", "restart")}") == :event(:start)
+  expect kind_among_others("3 b ignore 4 c {word}") == :ignored
+}
+
+test "an event word does no harm in a marked field, or among the usual ones" {
+  var format = plain_format()
+  for role in [Role.time, Role.task, Role.event] { format.marks[role] = :named(role.name) }
+  log =
+    "time=1 task=a event=start\ntime=2 task=a event=finish\ncode=7 time=3 event=start task=pause"
+  expect read_lines(log, format)[2].kind == :event(:start)
+  expect read_lines("{log} event=finish", format)[2].kind == :joined
+  expect kind("1 a start until finish") == :event(:start)
+}
+
+fn joined_count(log: Str) -> Int {
+  read_lines(log, plain_format()).count(line => line.kind is :joined)
+}
+
+test "the usual number of fields is the commonest in the first 300 events, or the smaller of two" {
+  (short, long) = ("1 a start\n", "1 a start then finish\n")
+  expect joined_count(each(short + long, long + short)) == 1
+  expect joined_count(short + long.repeat(2)) == 0
+  expect joined_count("1 a ignore\nboot is done\n".repeat(200) + short + long.repeat(2)) == 0
+  expect joined_count(long.repeat(150) + short.repeat(150) + long.repeat(50)) == 200
+  expect joined_count(short.repeat(149) + long.repeat(151) + short.repeat(50)) == 0
+}

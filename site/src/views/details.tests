@@ -81,3 +81,15 @@ test "each line is listed with how it was read" {
     "12|90 nav finish|Event: finish|190",
   ]
 }
+
+test "lines that ran together are listed as damaged" {
+  tab = tab_with(
+    "10 nav start 12 irq start 18 irq finish\n30 nav finish\n40 nav start\n50 nav finish"
+  )
+  expect table_rows(tab) == ["nav|1|1|10|10.0|10|0.0|0|10"]
+  tab.click("Gaps")
+  expect table_rows(tab) == ["An event's line is damaged|1|30|30"]
+  tab.click("Lines")
+  expect table_rows(tab)[0]
+    == "1|10 nav start 12 irq start 18 irq finish|Lost: damaged by a second event|"
+}
