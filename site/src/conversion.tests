@@ -172,3 +172,12 @@ test "a job isn't complete if its interruption ran into one of its lines" {
   expect guessed_running("10 nav start prio 3\n{rest}") == [20, 10]
   expect signs("10 nav start prio 3\n{rest}").is_empty()
 }
+
+test "sequence numbers that are all 0 aren't trusted" {
+  format = plain_format(more: [:sequence])
+  zeros = "100 nav start 0\n105 nav finish 0\n110 nav start 0\n130 nav finish 0"
+  expect gap_lines(zeros, format) == [(1, 2), (2, 3), (3, 4)]
+  expect running(zeros, format) == [none, none]
+  wrapping = "100 nav start 254\n105 nav finish 255\n110 nav start 0\n130 nav finish 1"
+  expect gap_lines(wrapping, format).is_empty() and running(wrapping, format) == [5, 20]
+}
