@@ -90,7 +90,8 @@ spec fn number_skips(lines: [Line], at: Int) -> Bool {
   before = lines[..at].filter_map(number_in).last() else return false
   after = number_in(lines[at]) else return false
   is_highest = every number in lines.filter_map(number_in) { number <= before }
-  after != before + 1 and not (after == 0 and is_highest and is_round(before))
+  starts_over = after == 0 and after != before and is_highest and is_round(before)
+  after != before + 1 and not starts_over
 }
 
 pub fn Conversion.first_tick(self) -> Tick { @stamps.first()?.tick else 0 }
