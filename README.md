@@ -13,7 +13,7 @@ It's written in Stet, whose pages are experimental, and has only been tried in C
 - **What are "waiting" ticks?** The four events don't say when a job became ready. So here a job waits whenever it has started and isn't running, which makes waiting the same as the spec's "paused". The export also splits it into `paused`, by a pause event, and `interrupted`, by another task.
 - **Whose events are lost in a gap?** A log doesn't say, so a gap counts for every processor.
 - **May a task resume without having paused?** Here that's a gap, since it's just what a lost pause looks like. A setting in step 4 lets a resume confirm that an interruption is over, or move an interrupted task to another processor, at the price of missing some lost pauses (see Limits). Either way, a scheduler that shares a processor in turns has to log its pauses.
-- **Should they say where the sequence numbers wrap?** Here it's guessed from the highest one, so 127 and then 0 looks whole, and so does a field that's always 0.
+- **Should they say where the sequence numbers wrap?** Here it's guessed from the highest one, so 127 and then 0 looks whole.
 - **Is a line of noise a loss?** Here a line with neither a time nor an event word is skipped, so that banners and debug prints cost no jobs. An event that's damaged in both is then only noticed if a later one contradicts it.
 
 ## Using it
@@ -71,7 +71,7 @@ When in doubt the page marks a gap, since a job that's left out does less harm t
 | A line has an event word, but a marked field can't be read, or its time is past the wrap, or isn't in the same unit as most of the first 300 | The same |
 | An event's line is damaged by a second event: a field past the usual number, other than a marked one, is a word mapped to start, pause, resume or finish. The usual number is the commonest among the first 300 event lines, and the smaller on a tie | The same |
 | A line has a time, but its word isn't mapped yet | The same |
-| A sequence number doesn't go up by one. It may return to 0 from the log's highest, if that's like 255 or 999 | The same |
+| A sequence number doesn't go up by one. It may return to 0 from the log's highest, if that's like 255 or 999, but no number may come twice in a row | The same |
 | The clock falls, and either it doesn't wrap or the fall is under a sixteenth of its period, even back past 0. The jump takes no ticks | The same |
 | The step from one line that tells the time to the next is longer than the longest silence. If that's blank, the step is half the period or more, and a clock that never wraps has no limit. Ignored lines tell the time. This is a jump too | The same |
 | An event contradicts the earlier ones, as listed below | Back to that task's last line, or to the running task's if that's earlier |

@@ -245,6 +245,7 @@ fn Numbering.skips_to(edit self, next: Tick?) -> Bool {
 }
 
 fn is_round(number: Tick) -> Bool {
+  if number == 0 { return false }
   number.count_ones() == number.bit_width() or "{number}".bytes.all(digit => digit == '9')
 }
 

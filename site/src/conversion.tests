@@ -53,7 +53,7 @@ test "sequence numbers may only go up by one, or start over from a round highest
 }
 
 expect List.filled_by(1100, n => n).filter(n => is_round(n))
-  == [0, 1, 3, 7, 9, 15, 31, 63, 99, 127, 255, 511, 999, 1023]
+  == [1, 3, 7, 9, 15, 31, 63, 99, 127, 255, 511, 999, 1023]
 
 test "one name on two processors is one task or two, as the format says" {
   log = "0 idle start 0\n1 idle start 1\n5 idle finish 0\n9 idle finish 1"
