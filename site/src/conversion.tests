@@ -181,3 +181,10 @@ test "sequence numbers that are all 0 aren't trusted" {
   wrapping = "100 nav start 254\n105 nav finish 255\n110 nav start 0\n130 nav finish 1"
   expect gap_lines(wrapping, format).is_empty() and running(wrapping, format) == [5, 20]
 }
+
+test "a log whose first task is called tick or core has its jobs" {
+  (heading, task) = each(("", "tick"), ("tick task event\n", "tick"), ("", "core"))
+  log = "{heading}100 {task} start\n105 {task} finish\n110 nav start\n130 nav finish"
+  expect guessed_running(log) == [5, 20]
+  expect convert(log, guess_format(log)).tasks == [task, "nav"]
+}
