@@ -57,3 +57,41 @@ test "a name that differs from line to line doesn't locate a field" {
 }
 
 test "any text gets a guess" (log: Text) { _ = guess_format(log) }
+
+const headings =
+  "t ts time tick ticks timestamp task thread name ev evt event cpu core processor seq sequence"
+
+// Each has TASK for its first task.
+const layouts = [
+  "100 TASK start\n105 TASK finish\n110 nav start\n130 nav finish",
+  "TASK;100;Anfang\nnav;105;Anfang\nnav;110;Ende\nTASK;130;Ende",
+  "[0x3A00] TASK: AN\n[0x3A10] TASK: AUS\n[0x3B00] nav: AN\n[0x3B10] nav: AUS",
+  "FFAB TASK start\nFFB0 TASK finish\nFFC1 nav start\nFFD2 nav finish",
+  "12:30:05.100 TASK start\n12:30:05.200 TASK finish\n12:30:06.000 nav start",
+  "#1 <100> TASK start\n#2 <105> TASK finish\n#3 <110> nav start\n#4 <130> nav finish",
+  "t=100 TASK start\nt=105 TASK finish\nt=110 nav start\nt=130 nav finish",
+  "100 cpu0 TASK start\n105 cpu1 nav start\n110 cpu0 TASK finish\n130 cpu1 imu finish",
+  "90 TASK start\n85 TASK finish\n70 nav start\n60 nav finish",
+  "tick task event\n100 TASK start\n105 TASK finish\n110 nav start\n130 nav finish",
+  "booting up now\n100 7 start TASK\n105 7 finish TASK\n110 7 start nav\n130 7 finish nav",
+]
+
+test "a first task that's called like a heading is guessed as any other would be" {
+  (layout, task) = (each(layouts), each(headings.words().list()))
+  usual = guess_format(layout.replace("TASK", "logger"))
+  expect guess_format(layout.replace("TASK", each(task, task.upper_ascii()[..]))) == usual
+}
+
+test "a heading marks its columns, even if some of it would read as a number" {
+  (more, cell) = each(("", ""), (" a0", " 7"), (" cnt", " 7"), (" wait", " 7"), ("", " 7"))
+  log = "core task tick event{more}\n0 1 100 go{cell}\n0 2 100 go{cell}\n1 1 100 go{cell}"
+  expect marks(guess_format(log)) == "field 3, field 2, field 4, field 1, -"
+}
+
+test "a first value such as core0 is a processor, unless that would leave no task" {
+  name = each("cpu0", "CPU1", "core0", "core1")
+  expect marks(guess_format("100 {name} nav start\n105 dsp imu start\n110 dsp imu finish"))
+    == "field 1, field 3, field 4, field 2, -"
+  expect marks(guess_format("100 {name} start\n105 {name} finish\n110 nav start"))
+    == "field 1, field 2, field 3, -, -"
+}
