@@ -106,6 +106,7 @@ These are the events that a task may have next, and any other is a contradiction
 - A unit after a time, such as `us`, is never converted. So `12.5ms` has to be read as "Seconds, in ticks of 1 ms", though its ticks are microseconds.
 - All processors have to share one clock and one sequence, with their lines in order. Lines that are slightly out of order become gaps.
 - A task has one job at a time.
+- The guess only takes a line for a heading if it has no number in it. In a log with over three fields, it takes one that begins with `cpu0`, `cpu1`, `core0` or `core1` for the processor, even if that's a task's name.
 - A log of 100,000 lines took about two seconds to open, and one for each change of a setting. Edit log took nine.
 
 ## The code

@@ -2,13 +2,14 @@
 import ../rules/clock { Period, Tick }
 import ./log_format { LogFormat, Role }
 import ./notation { Notation }
-import ./splitting { Locator, Separator, split }
+import ./splitting { Field, Locator, Separator, split }
 import ./vocabulary { guess_meaning }
 
 const sampled_lines = 300
 const sampled_fields = 40
 
-// One field's values in the sampled lines. Its `hint` is its name, or else what may be its heading.
+// One field's values in the sampled lines. Its `hint` is its name, or else its heading if it has
+// one.
 data Column { locator: Locator, hint: Text, values: List<Text> }
 
 pub fn guess_format(log: Str) -> LogFormat {
@@ -80,13 +81,14 @@ fn is_delimited(line: Str, delimiter: Separator) -> Bool {
 }
 
 fn columns_of(lines: [Str], separator: Separator) -> List<Column> {
-  var named = Map<Text, List<Text>>(), placed = Map<Size, List<Text>>()
+  var named = Map<Text, List<Text>>(), placed = Map<Size, List<Text>>(), headed = Set<Size>()
   rows = lines.map(line => split(line, separator)).filter(fields => fields.size >= 3)
   for fields in rows {
     for at, field in fields[..min(fields.size, sampled_fields)] {
       if field.name is some(name) {
         named.get_or_insert(name, []).push(field.text)
       } else if fields.get(at + 1)?.name is none {
+        if not placed.has(at) and is_heading(fields) { headed.add(at) }
         placed.get_or_insert(at, []).push(field.text)
       }
     }
@@ -94,7 +96,7 @@ fn columns_of(lines: [Str], separator: Separator) -> List<Column> {
 
   columns = placed.map((at, values) => Column {
     locator: :position(at),
-    hint: values[0].lower_ascii(),
+    hint: if headed.has(at) { values[0].lower_ascii() } else { "" },
     values,
   })
     + named.map((name, values) => Column {
@@ -104,6 +106,16 @@ fn columns_of(lines: [Str], separator: Separator) -> List<Column> {
     })
 
   columns.filter(column => column.values.size * 2 > rows.size)
+}
+
+// A task may well be called tick, so a line is only taken for a heading if it has no number in it.
+// Headings such as a0 and cnt read as hexadecimal, so those only count beside an event's word.
+fn is_heading(fields: [Field]) -> Bool {
+  has_event = fields.any(field => guess_meaning(field.text) is not none)
+  not fields.any(field => {
+    is_number = Notation.all.any(notation => notation.read(field.text) is not none)
+    is_number and (has_event or field.text[0] is not 'a'..='z' | 'A'..='Z')
+  })
 }
 
 table role_hinted(hint: Str) -> Role? {
@@ -122,7 +134,8 @@ fn likeliest(role: Role, columns: [Column]) -> Column? {
 
   rising = columns.filter(column => column.rises())
   match role {
-    :processor => none
+    // The time, the task and the event need a column each.
+    :processor => columns.first_where(column => columns.size > 3 and column.begins_as_processors())
     // If only one column rises, it's the time.
     :sequence => rising.first_where(column => rising.size > 1 and column.counts_lines())
     :time => rising.max_by(column => column.variety())
@@ -135,6 +148,10 @@ fn likeliest(role: Role, columns: [Column]) -> Column? {
 fn Column.variety(self) -> Int { Set.of(@values).size }
 
 fn Column.known_words(self) -> Int { @values.count(value => guess_meaning(value) is not none) }
+
+fn Column.begins_as_processors(self) -> Bool {
+  @locator is :position(_) and @values[0].lower_ascii() is "cpu0" | "core0" | "cpu1" | "core1"
+}
 
 fn Column.is_wordy(self) -> Bool {
   @variety() > 1 and mostly(@values, value => value.to_float() is none)
