@@ -21,3 +21,17 @@ test "a log that can't be kept still converts, and an earlier one doesn't come b
   tab.reload()
   expect tab.is_visible("Motor controller sample")
 }
+
+const warning =
+  "This log is too large to keep, so a reload will lose it. Formats can save its setup."
+
+test "the page warns while the open log isn't kept" {
+  tab = open_tab("/")
+  expect not tab.is_visible(warning)
+  tab.set_storage_full(true)
+  tab.paste(css("h1"), small_log)
+  expect tab.is_visible("12 events") and tab.is_visible(warning)
+  tab.set_storage_full(false)
+  tab.paste(css("h1"), "{small_log}\n70 irq start")
+  expect tab.is_visible("13 events") and not tab.is_visible(warning)
+}
