@@ -35,3 +35,24 @@ test "the page warns while the open log isn't kept" {
   tab.paste(css("h1"), "{small_log}\n70 irq start")
   expect tab.is_visible("13 events") and not tab.is_visible(warning)
 }
+
+type Change = paste | setting | undo
+
+test "after any change, the page warns just when a reload would lose its work" {
+  set_time_limit(120s)
+  (change, was_full, is_full) = (each(Change.all), each(false, true), each(false, true))
+  tab = tab_with(small_log)
+  tab.set_storage_full(was_full)
+  tab.paste(css("h1"), "1 a start\n5 a finish")
+  tab.set_storage_full(is_full)
+  match change {
+    :paste => tab.paste(css("h1"), "1 a start\n9 a finish")
+    :setting => set_longest_silence(tab, "3")
+    :undo => tab.click("Undo")
+  }
+
+  (stages, has_warned) = (tab.texts(css(".stages dd")), tab.is_visible(warning))
+  tab.reload()
+  expect has_warned == is_full
+  expect has_warned == (tab.texts(css(".stages dd")) != stages)
+}
