@@ -25,7 +25,7 @@ Paste a log anywhere on the page, drop a file on it, or pick one of the three ma
 3. **Unwrap the clock.** Say how times are written, where the counter wraps, and the longest silence that the log can have. That's a whole number of ticks, 1 or more, and may be left blank. The step shows the limit in force, and the longest step that it believed, with its line.
 4. **Pair the events.** This needs a change if the scheduler logs a switch in two lines, or a resume after each interruption.
 
-Click a job or a gap in the timeline to see its ticks and its lines. Export writes the jobs, the running intervals or the summary as CSV, with an incomplete job's timings left blank. Formats saves the four steps in this browser, for that customer's next log. Opening or editing a log, using a saved format and changing the separator can each be undone for ten seconds. The open log outlasts a reload if it fits in the tab's storage, which is about 5 MB.
+Click a job or a gap in the timeline to see its ticks and its lines. Export writes the jobs, the running intervals or the summary as CSV, with an incomplete job's timings left blank. Formats saves the four steps in this browser, for that customer's next log. Opening or editing a log, using a saved format and changing the separator can each be undone for ten seconds. The open log outlasts a reload if it fits in the tab's storage, which is about 5 MB. While it doesn't, the page warns that a reload will lose it.
 
 ## The rules, and what's proved
 

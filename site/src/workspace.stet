@@ -20,11 +20,15 @@ pub var format = @on_arrival.format
 pub live log_lines = @log.lines().map(line => "{line}")
 pub live converted = convert(@log, @format)
 
+// Whether the open log and its format would come back after a reload.
+pub var is_kept = true
+
 // A customer's log outlasts a reload, but not its tab.
 task keep_for_reload {
   restart on @title, @log, @format
 
-  if not Storage.set(:session, storage_key, json.encode(snapshot())) {
+  @is_kept = Storage.set(:session, storage_key, json.encode(snapshot()))
+  if not @is_kept {
     // This one is too large, and an earlier log mustn't come back in its place.
     _ = Storage.set(:session, storage_key, none)
   }

@@ -28,6 +28,8 @@ h1 :global(svg) {
   color: var(--muted-foreground);
 }
 
+.alert { margin: 0; padding-inline: 1.25rem; border-radius: 0 }
+
 .sample { display: grid; padding-block: 0.25rem; text-align: start }
 
 .log-dialog {

@@ -64,6 +64,11 @@ pub view LogBar() {
       </button>
     </div>
   </header>
+  if not workspace.is_kept {
+    <p class="alert warning" role="alert">
+      "This log is too large to keep, so a reload will lose it. Formats can save its setup."
+    </p>
+  }
   if @draft is some(draft) { <LogDialog draft={draft} on.close={@draft = none}/> }
 }
 
