@@ -50,16 +50,6 @@ pub view ClockSettings() {
         </button>
       }
     </div>
-    <label class="setting" data-tip="A longer step of the clock, in ticks, marks a gap.">
-      "Longest silence"
-      <input
-        inputmode="numeric"
-        placeholder={if @format.period is none { "No limit" } else { "Under half the period" }}
-        value={@format.longest_silence}
-        on.change={workspace.set_format(LogFormat { ..@format, longest_silence: value })}
-      />
-    </label>
-    <StepLimit/>
     if workspace.converted.readings.size > 1 { <Sawtooth/> }
     if @format.period is some(period) {
       <Caution period={period}/>
@@ -72,6 +62,16 @@ pub view ClockSettings() {
         "The counter runs down"
       </label>
     }
+    <label class="setting" data-tip="A longer step of the clock, in ticks, marks a gap.">
+      "Longest silence"
+      <input
+        inputmode="numeric"
+        placeholder={if @format.period is none { "No limit" } else { "Under half the period" }}
+        value={@format.longest_silence}
+        on.change={workspace.set_format(LogFormat { ..@format, longest_silence: value })}
+      />
+    </label>
+    <StepLimit/>
   </Step>
 }
 
