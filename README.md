@@ -8,14 +8,6 @@ It's written in Stet, whose pages are experimental, and has only been tried in C
     stet test           # the page tests need Chromium
     stet prove
 
-## Open questions about the spec
-
-- **What are "waiting" ticks?** The four events don't say when a job became ready. So here a job waits whenever it has started and isn't running, which makes waiting the same as the spec's "paused". The export also splits it into `paused`, by a pause event, and `interrupted`, by another task.
-- **Whose events are lost in a gap?** A log doesn't say, so a gap counts for every processor.
-- **May a task resume without having paused?** Here that's a gap, since it's just what a lost pause looks like. A setting in step 4 lets a resume confirm that an interruption is over, or move an interrupted task to another processor, at the price of missing some lost pauses (see Limits). Either way, a scheduler that shares a processor in turns has to log its pauses.
-- **Should they say where the sequence numbers wrap?** Here it's guessed from the highest one, so 127 and then 0 looks whole.
-- **Is a line of noise a loss?** Here a line with neither a time nor an event word is skipped, so that banners and debug prints cost no jobs. An event that's damaged in both is then only noticed if a later one contradicts it.
-
 ## Using it
 
 Paste a log anywhere on the page, drop a file on it, or pick one of the three made-up samples. The page guesses the format, and you check it in four steps.
@@ -26,6 +18,8 @@ Paste a log anywhere on the page, drop a file on it, or pick one of the three ma
 4. **Pair the events.** This needs a change if the scheduler logs a switch in two lines, or a resume after each interruption.
 
 Click a job or a gap in the timeline to see its ticks and its lines. Export writes the jobs, the running intervals or the summary as CSV, with an incomplete job's timings left blank. Formats saves the four steps in this browser, for that customer's next log. Opening or editing a log, using a saved format and changing the separator can each be undone for ten seconds. The open log outlasts a reload if it fits in the tab's storage, which is about 5 MB. While it doesn't, the page warns that a reload will lose it.
+
+A job **waits** while it's paused or interrupted, since the four events don't say when it became ready. That's the spec's "paused". The export also splits it into `paused`, by a pause event, and `interrupted`, by another task.
 
 ## The rules, and what's proved
 
@@ -41,7 +35,7 @@ These are proved too, for calls that return.
 |-|-|
 | A line that has a time or a mapped word is read as that word's event or as a loss, unless its word is to be ignored | Splitting it into fields, reading its numbers, and finding a loss phrase, a second event or a missing task, processor or sequence number |
 | No complete job reaches across a line that's read as a reported loss, as damaged or as unmapped, nor across a skipped sequence number, a fall of the clock or a step that's longer than the limit in force, as the next section defines those. This is a claim on `convert`, which the page calls | Which numbers are "like 255 or 999", noticing a contradiction, finding the lines beside a jump, and just where each gap is drawn |
-| Unwrapped ticks never go back. Such a fall or step is marked as a jump, and each step that isn't so marked is the fewest ticks that take the counter from one reading to the next | That nothing else is marked as a jump, and that each event gets its own line's tick |
+| Unwrapped ticks never go back. Such a fall or step is marked as a jump, and each step that isn't so marked is the fewest ticks that take the counter from one reading to the next | That nothing else is marked as a jump, the length that a gap's reason gives, and that each event gets its own line's tick |
 | With the longest silence blank, one wrong reading never adds a period. Unless it makes a jump, the readings on either side of it are as many ticks apart as they'd be without it | That a complete job's length follows from that |
 | Each of a job's totals is the sum of its intervals, which cover it with no holes | Which lines belong to a job, and which job runs when |
 | The jobs' table and export have one row for each job, with its task, number, status, start, end and lines. A complete job's row has its running, paused and interrupted ticks, and running and waiting add up to its length. An incomplete job's has a reason and no timings | The reason's wording |
@@ -63,7 +57,7 @@ A few conditions are checked at run time wherever the compiler can't prove them,
 
 ## What counts as lost events
 
-When in doubt the page marks a gap, since a job that's left out does less harm than a wrong one.
+When in doubt the page marks a gap, since a job that's left out does less harm than a wrong one. A log doesn't say whose events were lost, so a gap counts for every processor.
 
 | The sign | Where the gap is |
 |-|-|
@@ -76,11 +70,11 @@ When in doubt the page marks a gap, since a job that's left out does less harm t
 | The step from one line that tells the time to the next is longer than the longest silence. If that's blank, the step is half the period or more, and a clock that never wraps has no limit. Ignored lines tell the time. This is a jump too | The same |
 | An event contradicts the earlier ones, as listed below | Back to that task's last line, or to the running task's if that's earlier |
 
-After a gap, a job is credited with nothing until its next event. A job that the log's beginning or end cuts off is incomplete too, and so is one that starts or finishes on either of the two lines of a jump, since either time may be the wrong one. A line with neither a time nor an event word is skipped, and the Lines tab shows how each line was read.
+After a gap, a job is credited with nothing until its next event. A job that the log's beginning or end cuts off is incomplete too, and so is one that starts or finishes on either of the two lines of a jump, since either time may be the wrong one. A line with neither a time nor an event word is skipped, so that banners and debug prints cost no jobs. The Lines tab shows how each line was read.
 
 ### Contradictions
 
-These are the events that a task may have next, and any other is a contradiction. "Here" is the event's processor, and "just" means within the slack of step 4, which by default is the same tick. A resume that's marked † is only allowed if step 4 says so.
+These are the events that a task may have next, and any other is a contradiction. "Here" is the event's processor, and "just" means within the slack of step 4, which by default is the same tick. A resume that's marked † has no pause before it, which is just what a lost pause looks like, so it's only allowed if step 4 says so.
 
 | The task | May |
 |-|-|
@@ -96,17 +90,19 @@ These are the events that a task may have next, and any other is a contradiction
 
 - A loss that leaves none of those signs can't be seen, such as both lines of one interruption. Sequence numbers would show it.
 - Without them, if step 4 allows a resume with no pause, a single lost pause can go unseen, and its job then has wrong ticks. That happens if its resume passes for a move to another processor, or for the return from an interruption that ends within the slack. So `0 a start`, `5 b start`, `8 b finish`, `8 a resume` then looks whole, though `a` may have paused at 2.
-- Where two lines have run together, the second event is still lost silently if the first line is an ignored one, or if the second's word isn't mapped to an event, is glued to another field, or falls within the usual number of fields. That happens when the first line was cut short, or when joined lines are the commonest. And a remark past the usual fields that has an event word, such as `until finish`, makes a needless gap.
+- Where two lines have run together, the second event is still lost silently if the first line is an ignored one, or if the second's word isn't mapped to an event, is glued to another field, or falls within the usual number of fields. It can fall there when the first line was cut short, or when joined lines are the commonest. And a remark past the usual fields that has an event word, such as `until finish`, makes a needless gap.
+- A scheduler that shares a processor in turns has to log its pauses, or its log gets gaps, whatever step 4 says.
+- An event that's damaged in both its time and its word is skipped as noise, and only noticed if a later one contradicts it.
 - The loss of a task's first start or last finish makes no gap if no job is beneath it. Its job is still incomplete.
 - A lost line can also pass for half of a switch, if it was within the slack of one. So keep the slack small.
-- Sequence numbers miss the loss of a whole cycle of them, or of all those from a round highest one up to the wrap, as when 127 is followed by 0 and the log has no 128.
-- A reset or a wrong time within the longest silence is still believed, so keep that as short as the log allows. A job that starts or finishes on such a time is out by up to that much. With a longest silence of half the period or more, a wrong time can also pass for a wrap, which adds a whole period to the jobs that are open. A capture that begins in the middle of a time is believed in the same way. If the customer logs a banner at each boot, add it to the loss phrases.
+- Where sequence numbers wrap is guessed from the highest one, with no setting. So they miss the loss of a whole cycle of them, or of all those from a round highest one up to the wrap, as when 127 is followed by 0 and the log has no 128.
+- A reset or a wrong time within the longest silence is still believed, so keep that as short as the log allows. The jobs that it times are then complete, with wrong ticks. With a longest silence of half the period or more, a wrong time can also pass for a wrap, which adds a whole period to the jobs that are open. A capture that begins in the middle of a time is believed in the same way. If the customer logs a banner at each boot, add it to the loss phrases.
 - A real silence that's longer than the limit is taken for a jump, and so is one of over fifteen sixteenths of the period, whatever the limit. One of a whole period hides a wrap.
 - A date counts only if it's part of the time's field, as in `2027-01-08T12:30:05Z`. Ticks then count from 1970, so such a clock shouldn't be set to wrap.
 - A unit after a time, such as `us`, is never converted. So `12.5ms` has to be read as "Seconds, in ticks of 1 ms", though its ticks are microseconds.
 - All processors have to share one clock and one sequence, with their lines in order. Lines that are slightly out of order become gaps.
 - A task has one job at a time.
-- The guess only takes a line for a heading if it has no number in it. In a log with over three fields, it takes one that begins with `cpu0`, `cpu1`, `core0` or `core1` for the processor, even if that's a task's name.
+- The guess only takes a line for a heading if it has no number in it. In a log with over three fields, it takes a field whose first value is `cpu0`, `cpu1`, `core0` or `core1` for the processor, even if that's a task's name.
 - A log of 100,000 lines took about two seconds to open, and one for each change of a setting. Edit log took nine.
 
 ## The code
