@@ -10,16 +10,38 @@ It's written in Stet, whose pages are experimental, and has only been tried in C
 
 ## Using it
 
-Paste a log anywhere on the page, drop a file on it, or pick one of the three made-up samples. The page guesses the format, and you check it in four steps.
+Paste a log anywhere on the page, drop a file on it, or pick one of the four made-up samples. The page guesses the format, and you check it in five steps.
 
 1. **Mark the fields.** Click the time, the task and the event, and a processor or a sequence number if there is one.
-2. **Map the words** to start, pause, resume and finish, or ignore them.
+2. **Map the words** to ready, start, pause, resume and finish, or ignore them. A log needn't have ready lines.
 3. **Unwrap the clock.** Say how times are written, where the counter wraps, and the longest silence that the log can have. That's a whole number of ticks, 1 or more, and may be left blank. The step shows the limit in force, and the longest step that it believed, with its line.
 4. **Pair the events.** This needs a change if the scheduler logs a switch in two lines, or a resume after each interruption.
+5. **Set the deadlines.** A task's deadline is a whole number of ticks, 1 or more, or blank for none. Anything else is refused, and the deadline stays.
 
-Click a job or a gap in the timeline to see its ticks and its lines. Export writes the jobs, the running intervals or the summary as CSV, with an incomplete job's timings left blank. Formats saves the four steps in this browser, for that customer's next log. Opening or editing a log, using a saved format and changing the separator can each be undone for ten seconds. The open log outlasts a reload if it fits in the tab's storage, which is about 5 MB. While it doesn't, the page warns that a reload will lose it.
+Click a job or a gap in the timeline to see its ticks and its lines. Export writes the jobs, the running intervals or the summary as CSV, with an incomplete job's timings left blank. Formats saves the five steps in this browser, for that customer's next log. A format keeps its deadlines by task name, even for tasks that the open log lacks. Opening or editing a log, using a saved format and changing the separator can each be undone for ten seconds. The open log outlasts a reload if it fits in the tab's storage, which is about 5 MB. While it doesn't, the page warns that a reload will lose it.
 
-A job **waits** while it's paused or interrupted, since the four events don't say when it became ready. That's the spec's "paused". The export also splits it into `paused`, by a pause event, and `interrupted`, by another task.
+A job **waits** while it's paused or interrupted. That's the spec's "paused". The export also splits it into `paused`, by a pause event, and `interrupted`, by another task. The time before its start is its delay, and no part of its length.
+
+## Responses and deadlines
+
+A **ready** line says that a task has been asked to run. It's an event's line, so it can be damaged or run into another. For the pairing it only tells the time: it takes no processor, opens no job and contradicts nothing.
+
+- A ready that comes while its task is paused is only a wake-up, and belongs to no job. A task counts as paused from a pause to its next start, resume or finish, even across a gap.
+- A job's ready is its task's first other ready line, on any processor, after the previous job's first line and before this job's start. It may come while that previous job is unfinished. For a task's first job, the search begins with the log. If step 4 makes one name on two processors two tasks, each has only its own processor's ready lines.
+- A ready that's still waiting when the log ends makes no job. The Summary names its task and line, but a task with no job gets no row.
+- A job's **delay** runs from its ready to its start, and its **response** from its ready to its finish.
+- A job has those only if it's complete, has a ready, and no gap lies between its task's previous start and its own finish, since such a gap may hide an earlier ready. If the log has no earlier start of that task, any gap before the finish counts. Otherwise its ready, delay and response are blank, and inspecting it says why.
+
+If its task has a deadline, a job has a verdict.
+
+| The job | Its verdict |
+|-|-|
+| Has a response that's at most the deadline | met |
+| Has a longer response | missed |
+| Has no response, but is complete, and its length alone is longer than the deadline | missed |
+| Any other | unknown |
+
+The jobs' export ends with `ready`, `delay`, `response`, `deadline` and `verdict`, and the summary's with `most_delay`, `most_response`, `deadline`, `met`, `missed` and `unknown`. Without a deadline, that column and those after it are blank. The tables show these where there's something to show.
 
 ## The rules, and what's proved
 
@@ -63,11 +85,11 @@ When in doubt the page marks a gap, since a job that's left out does less harm t
 |-|-|
 | A line has a loss phrase, other than in an event's task name, or its word is mapped to a loss. If it has no time or no word, that may be in any field | Between the readable lines on either side |
 | A line has an event word, but a marked field can't be read, or its time is past the wrap, or isn't in the same unit as most of the first 300 | The same |
-| An event's line is damaged by a second event: a field past the usual number, other than a marked one, is a word mapped to start, pause, resume or finish. The usual number is the commonest among the first 300 event lines, and the smaller on a tie | The same |
+| An event's line is damaged by a second event: a field past the usual number, other than a marked one, is a word mapped to ready, start, pause, resume or finish. The usual number is the commonest among the first 300 event lines, and the smaller on a tie. Ready lines aren't counted for that, so that a sound one can't change how another line is read | The same |
 | A line has a time, but its word isn't mapped yet | The same |
 | A sequence number doesn't go up by one. It may return to 0 from the log's highest, if that's like 255 or 999, but no number may come twice in a row | The same |
 | The clock falls, and either it doesn't wrap or the fall is under a sixteenth of its period, even back past 0. The jump takes no ticks | The same |
-| The step from one line that tells the time to the next is longer than the longest silence. If that's blank, the step is half the period or more, and a clock that never wraps has no limit. Ignored lines tell the time. This is a jump too | The same |
+| The step from one line that tells the time to the next is longer than the longest silence. If that's blank, the step is half the period or more, and a clock that never wraps has no limit. Ignored lines and ready lines tell the time. This is a jump too | The same |
 | An event contradicts the earlier ones, as listed below | Back to that task's last line, or to the running task's if that's earlier |
 
 After a gap, a job is credited with nothing until its next event. A job that the log's beginning or end cuts off is incomplete too, and so is one that starts or finishes on either of the two lines of a jump, since either time may be the wrong one. A line with neither a time nor an event word is skipped, so that banners and debug prints cost no jobs. The Lines tab shows how each line was read.
@@ -102,6 +124,10 @@ These are the events that a task may have next, and any other is a contradiction
 - A unit after a time, such as `us`, is never converted. So `12.5ms` has to be read as "Seconds, in ticks of 1 ms", though its ticks are microseconds.
 - All processors have to share one clock and one sequence, with their lines in order. Lines that are slightly out of order become gaps.
 - A task has one job at a time.
+- A lost ready can go unseen, since it contradicts nothing. Its job then has no response, or one that's too short if a later ready takes its place. Sequence numbers would show it.
+- A request for the next job that comes during a pause passes for a wake-up. That job then has no response, or one that's too short.
+- A scheduler that queues several requests gets responses that are too short, since a job never gets a ready from before the previous job's start. In each of these three cases, a late job can be called met.
+- Once a word is mapped to ready, a banner that has it, such as `system ready`, reads as a damaged event and makes a gap.
 - The guess only takes a line for a heading if it has no number in it. In a log with over three fields, it takes a field whose first value is `cpu0`, `cpu1`, `core0` or `core1` for the processor, even if that's a task's name.
 - A log of 100,000 lines took about two seconds to open, and one for each change of a setting. Edit log took nine.
 
