@@ -69,7 +69,7 @@ spec fn is_loss(line: Line) -> Bool {
 }
 
 spec fn time_in(line: Line) -> Tick? {
-  if line.kind is :event(_) | :ignored { line.time } else { none }
+  if line.kind is :event(_) | :ready | :ignored { line.time } else { none }
 }
 
 spec fn number_in(line: Line) -> Tick? {
@@ -143,7 +143,7 @@ pub fn Conversion.line_ticks(self) -> List<Tick?> {
 }
 
 fn trusted_time(line: Line) -> Tick? {
-  if line.kind is :event(_) | :ignored { line.time } else { none }
+  if line.kind is :event(_) | :ready | :ignored { line.time } else { none }
 }
 
 // A line's reading comes right after those of the lines before it.

@@ -24,6 +24,7 @@ pub fn explain_loss(loss: Loss, converted: Conversion) -> Text {
 pub fn explain_kind(kind: Kind) -> Text {
   match kind {
     :event(verb) => "Event: {verb.name}"
+    :ready => "Event: ready"
     :ignored => "Ignored"
     :skipped => "Skipped: no time"
     :loss_report => "Lost: reported"

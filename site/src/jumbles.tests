@@ -11,10 +11,14 @@ import ./timeline/lanes { lanes_of }
 const period = 250
 
 type Pick = Int where 0 <= it <= 5
-type Word = start | pause | resume | finish | ignore | lost
+type Word = start | pause | resume | finish | ignore | lost | ready
 data Scrap { time: u8, task: Pick, word: Word, core: Bool }
 
 fn Scrap.name(self) -> Text { "t{@task % 3}" }
+
+fn log_of(jumble: [Scrap]) -> Text {
+  jumble.map(line => "{line.time} {line.name()} {line.word.name} {line.core}").join("\n")
+}
 
 fn expect_borne_out(job: Row, jumble: [Scrap], format: LogFormat) {
   // A line with neither a time nor an event word is skipped.
@@ -31,7 +35,7 @@ fn expect_borne_out(job: Row, jumble: [Scrap], format: LogFormat) {
     expect step <= 235 and step <= (format.longest_silence else 124) and latest != :finish
     length += step
     if latest is :pause { paused += step }
-    if line.name() == task and line.word != :ignore {
+    if line.name() == task and line.word is not :ignore | :ready {
       expect line.word != :start and (latest != :pause or line.word == :resume)
       expect format.resumes_unpaused or latest == :pause or line.word != :resume
       latest = line.word
@@ -72,8 +76,19 @@ fn expect_drawable(converted: Conversion) {
   expect converted.trace.gaps.all(gap => not explain_loss(gap.loss, converted).is_empty())
 }
 
+fn expect_paired_as_if_ignored(jumble: [Scrap], format: LogFormat, converted: Conversion) {
+  plain = jumble.map(line => {
+    if line.word is :ready and line.time < period { Scrap { ..line, word: :ignore } } else { line }
+  })
+
+  other = convert(log_of(plain), format)
+  expect (converted.tasks, converted.processors) == (other.tasks, other.processors)
+  expect converted.trace.gaps == other.trace.gaps
+  expect converted.trace.jobs.map(job => (job.task, job.start, job.end, job.status, job.spans))
+    == other.trace.jobs.map(job => (job.task, job.start, job.end, job.status, job.spans))
+}
+
 fn expect_sound(jumble: [Scrap], slack: Size, resumes_unpaused: Bool, longest_silence: Silence?) {
-  log = jumble.map(line => "{line.time} {line.name()} {line.word.name} {line.core}").join("\n")
   format = LogFormat {
     ..plain_format(more: [:processor]),
     period,
@@ -82,12 +97,12 @@ fn expect_sound(jumble: [Scrap], slack: Size, resumes_unpaused: Bool, longest_si
     resumes_unpaused,
   }
 
-  converted = convert(log, format)
+  converted = convert(log_of(jumble), format)
   expect converted.lines.size == jumble.size
   jobs = exported(:jobs, converted)
   ticks = converted.line_ticks()
   for at, line in jumble {
-    if line.word is :ignore | :lost or line.time >= period { continue }
+    if line.word is :ignore | :lost | :ready or line.time >= period { continue }
     own = jobs.filter(job => job.text("task") == line.name())
     expect own.count(job => job.number("first_line") <= at + 1 <= job.number("last_line")) > 0
     if line.word is :start {
@@ -102,6 +117,7 @@ fn expect_sound(jumble: [Scrap], slack: Size, resumes_unpaused: Bool, longest_si
 
   expect_exports_agree(converted)
   expect_drawable(converted)
+  expect_paired_as_if_ignored(jumble, format, converted)
 }
 
 test "any jumble of events has exports that its lines bear out" (

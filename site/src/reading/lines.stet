@@ -11,6 +11,7 @@ import ./splitting { split }
 // A `joined` one is an event's line that's damaged by having another run into it.
 pub type Kind =
   | event(Verb)
+  | ready
   | ignored
   | skipped
   | loss_report
@@ -28,12 +29,14 @@ pub data Line {
   field_count: Size = 0,
 }
 
+pub fn Kind.is_event(self) -> Bool { self is :event(_) | :ready }
+
 pub fn Kind.sign_of_loss(self) -> Sign? {
   match self {
     :loss_report => :reported
     :unknown_word => :unknown_word
     :damaged(_) | :joined => :damaged_line
-    :event(_) | :ignored | :skipped => none
+    :event(_) | :ready | :ignored | :skipped => none
   }
 }
 
@@ -42,6 +45,7 @@ spec fn is_accounted_for(line: Line, format: LogFormat) -> Bool {
   meaning = format.words.get(line.word)
   match line.kind {
     :event(verb) => meaning?.verb == verb and line.time is not none
+    :ready => meaning is some(:ready) and line.time is not none
     :ignored => meaning is some(:ignore) and line.time is not none
     :skipped => line.time is none and (line.word.is_empty() or meaning is none | some(:ignore))
     :loss_report | :unknown_word | :damaged(_) | :joined => true
@@ -58,7 +62,7 @@ pub fn read_lines(log: Str, format: LogFormat) -> List<Line> {
   var lines = texts.map(text => read_line(text, format, phrases, unit))
   usual = usual_field_count(lines)
   for at, text in texts {
-    if lines[at].kind is not :event(_) or lines[at].field_count <= usual { continue }
+    if not lines[at].kind.is_event() or lines[at].field_count <= usual { continue }
     if has_extra_event(text, usual, format) { lines[at].kind = :joined }
   }
 
@@ -68,7 +72,8 @@ pub fn read_lines(log: Str, format: LogFormat) -> List<Line> {
 const sampled_times = 300
 const sampled_events = 300
 
-// The commonest among the first events' lines, and the smaller on a tie.
+// The commonest among the first events' lines, and the smaller on a tie. Ready lines don't count,
+// or a sound one could change how another line is read, and so how the jobs are paired.
 fn usual_field_count(lines: [Line]) -> Size {
   events = lines.filter_map(line => if line.kind is :event(_) { line.field_count } else { none })
   sample = events[..min(events.size, sampled_events)]
@@ -79,7 +84,7 @@ fn usual_field_count(lines: [Line]) -> Size {
 fn has_extra_event(text: Str, usual: Size, format: LogFormat) -> Bool {
   fields = split(text, format.separator)
   for at in usual..fields.size {
-    if format.words.get(fields[at].text)?.verb is none { continue }
+    if format.words.get(fields[at].text)?.is_event() != true { continue }
     if not Role.all.any(role => format.position_of(role, fields) == at) { return true }
   }
 
@@ -122,13 +127,13 @@ fn read_line(text: Str, format: LogFormat, phrases: [Text], unit: Str) -> Line {
     meanings = fields.filter_map(field => format.words.get(field.text))
     if meanings.has(:lost) {
       line.kind = :loss_report
-    } else if meanings.any(meaning => meaning.verb is not none) {
+    } else if meanings.any(meaning => meaning.is_event()) {
       line.kind = :damaged(if line.time is none { :time } else { :event })
     }
   }
 
   // A task may well be called overflow_isr.
-  remarks = if line.kind is :event(_) and format.position_of(:task, fields) is some(at) {
+  remarks = if line.kind.is_event() and format.position_of(:task, fields) is some(at) {
     task = fields[at]
     "{text[..task.start]} {text[task.start + task.text.size..]}".lower_ascii()
   } else {
@@ -142,6 +147,10 @@ fn read_line(text: Str, format: LogFormat, phrases: [Text], unit: Str) -> Line {
 fn kind_of(line: Line, format: LogFormat) -> Kind {
   meaning = format.words.get(line.word)
   if meaning is some(:lost) { return :loss_report }
+  if meaning is some(:ready) {
+    return :damaged(unreadable_role(line, format) else return :ready)
+  }
+
   if meaning?.verb is some(verb) {
     return :damaged(unreadable_role(line, format) else return :event(verb))
   }

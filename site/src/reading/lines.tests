@@ -71,10 +71,21 @@ fn kind_among_others(text: Str) -> Kind {
 }
 
 test "an event's line is damaged by an event word past the usual fields, and by nothing else" {
-  word = each("start", "pause", "resume", "finish")
+  word = each("ready", "start", "pause", "resume", "finish")
   expect kind_among_others("3 b start {each("", "4 c ")}{word}") == :joined
   expect kind_among_others("3 b start {each("prio 3", "ignore", "restart")}") == :event(:start)
   expect kind_among_others("3 b ignore 4 c {word}") == :ignored
+}
+
+test "a ready line is an event's line, so it can be damaged or run into another" {
+  expect kind("12 {each("nav", "overflow_isr")} ready") == :ready
+  expect kind(each("?? nav ready", "av ready")) == :damaged(:time)
+  expect kind(`12 "" ready`) == :damaged(:task)
+  expect kind("12 nav ready", format: plain_format(more: [:processor])) == :damaged(:processor)
+  expect kind("12 nav ready x", format: plain_format(more: [:sequence])) == :damaged(:sequence)
+  expect kind("12 nav ready (2 dropped)") == :loss_report
+  expect kind_among_others("3 b ready 4 c {each("start", "ready")}") == :joined
+  expect kind_among_others("3 b ready prio 3") == :ready
 }
 
 test "an event word does no harm in a marked field, or among the usual ones" {
@@ -98,4 +109,9 @@ test "the usual number of fields is the commonest in the first 300 events, or th
   expect joined_count("1 a ignore\nboot is done\n".repeat(200) + short + long.repeat(2)) == 0
   expect joined_count(long.repeat(150) + short.repeat(150) + long.repeat(50)) == 200
   expect joined_count(short.repeat(149) + long.repeat(151) + short.repeat(50)) == 0
+}
+
+test "ready lines don't change the usual number of fields" {
+  expect joined_count("1 a ready\n".repeat(3) + "1 a start then finish") == 0
+  expect joined_count("1 a ready by irq 3\n".repeat(3) + "1 a start\n2 a finish 3 b start") == 1
 }

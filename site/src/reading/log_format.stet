@@ -16,6 +16,7 @@ pub table Role | label: Str  | is_required: Bool {
 pub Role is Json
 
 pub table Meaning | label: Str         | verb: Verb? {
+  ready           | "Ready"            | none
   start           | "Start"            | :start
   pause           | "Pause"            | :pause
   resume          | "Resume"           | :resume
@@ -25,6 +26,9 @@ pub table Meaning | label: Str         | verb: Verb? {
 }
 
 pub Meaning is Json
+
+// A ready is an event too, but it has no verb, since the pairing takes nothing from it.
+pub fn Meaning.is_event(self) -> Bool { self is :ready or @verb is not none }
 
 pub data LogFormat {
   separator: Separator = :punctuation,

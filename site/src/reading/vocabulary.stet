@@ -2,13 +2,14 @@
 import ./log_format { Meaning }
 
 table usual_meaning(word: Str) -> Meaning? {
+  "ready" or "activate" or "activated" => :ready
   "start" or "started" or "begin" or "enter" or "entry" or "->" => :start
   "pause" or "paused" or "suspend" or "suspended" or "block" or "blocked" => :pause
   "preempt" or "preempted" or "wait" or "yield" or "sleep" => :pause
   "resume" or "resumed" or "wake" or "continue" => :resume
   "finish" or "finished" or "end" or "exit" or "leave" or "done" or "<-" => :finish
-  "stop" or "complete" or "completed" => :finish
-  else                                => none
+  "stop" or "complete" or "completed"  => :finish
+  else                                 => none
 }
 
 const joiners = ascii_set("_-.")
@@ -20,5 +21,6 @@ pub fn guess_meaning(word: Str) -> Meaning? {
 }
 
 expect guess_meaning("TASK_START") == :start
+expect guess_meaning(each("ready", "Activate", "TASK_ACTIVATED")) == :ready
 expect guess_meaning("<-") == :finish
 expect guess_meaning("restart") is none

@@ -12,7 +12,7 @@ pub view Stages() {
   <dl class="stages">
     <Stage
       name="Read"
-      figure={counted(@lines.count(line => line.kind is :event(_)), "event")}
+      figure={counted(@lines.count(line => line.kind.is_event()), "event")}
       note="from {counted(@lines.size, "line")}"
     />
     <Stage

@@ -1,6 +1,6 @@
 import test_tabs { css }
 import ../samples { Sample }
-import ../visits { tab_with }
+import ../visits { tab_with, table_rows }
 
 with test_tabs
 
@@ -34,4 +34,13 @@ test "a customer's own phrase marks a gap" {
   tab.type("Phrases for a loss", "lost, puffer voll")
   tab.press("enter")
   expect tab.is_visible("1 gap") and tab.is_visible("0 complete")
+}
+
+test "a word is guessed to mean ready, or can be mapped to it" {
+  tab = tab_with("0 nav activate\n2 nav start\n3 irq bereit\n5 nav finish")
+  expect tab.value("Meaning of activate") == "ready" and tab.is_visible("1 gap")
+  tab.type("Meaning of bereit", "Ready")
+  expect tab.is_visible("4 events") and tab.is_visible("0 gaps") and tab.is_visible("1 job")
+  tab.click("Lines")
+  expect table_rows(tab)[2] == "3|3 irq bereit|Event: ready|3"
 }
