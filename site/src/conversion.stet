@@ -1,10 +1,11 @@
-// Runs the stages in order: read the lines, unwrap the clock, find what's lost, and pair the
-// events.
+// Runs the stages in order: read the lines, unwrap the clock, find what's lost, pair the events,
+// and find each job's ready.
 import ./reading/lines { Line, read_lines }
 import ./reading/log_format { LogFormat }
 import ./rules/clock { Place, Stamp, Tick, must_jump }
 import ./rules/gaps { Loss, Sign }
 import ./rules/pairing { Entry, Event, line_before, pair }
+import ./rules/requests { Cue, StillReady, find_requests }
 import ./rules/trace { Trace }
 
 pub type Conversion {
@@ -16,6 +17,7 @@ pub type Conversion {
   pub readonly tasks: List<Text>,
   pub readonly processors: List<Text>,
   pub readonly trace: Trace,
+  pub readonly still_ready: List<StillReady>,
 }
   // The exports tell tasks and processors apart by name alone.
   claim are_distinct(@tasks) and are_distinct(@processors)
@@ -53,6 +55,8 @@ pub fn convert(log: Str, format: LogFormat) -> Conversion {
   entries = entries_of(lines, stamps, edit names)
   var trace = pair(entries, format.slack, resumes_unpaused: format.resumes_unpaused)
   trace.doubt_times(lines_beside_jumps(entries, stamps))
+  requests = find_requests(cues_of(entries, lines, format.tasks_migrate))
+  trace.note_requests(requests.leads)
   Conversion {
     lines,
     readings,
@@ -60,6 +64,7 @@ pub fn convert(log: Str, format: LogFormat) -> Conversion {
     tasks: names.tasks.keys(),
     processors: names.processors.keys(),
     trace,
+    still_ready: requests.still_ready,
   }
 }
 
@@ -225,6 +230,14 @@ fn lines_beside_jumps(entries: [Entry], stamps: [Stamp]) -> Set<Int> {
   lines
 }
 
+fn cues_of(entries: [Entry], lines: [Line], tasks_migrate: Bool) -> List<Cue> {
+  entries.filter_map(entry => {
+    line = lines[entry.place.line - 1]
+    if not line.kind.is_event() { return none }
+    Cue { place: entry.place, task: task_name(line, tasks_migrate), verb: entry.event?.verb }
+  })
+}
+
 fn loss_at(index: Size, sign: Sign?) -> Loss? { Loss { sign: try sign, line: index + 1 } }
 
 // Follows the lines' sequence numbers.
@@ -258,13 +271,16 @@ type Names {
 
 fn Names.event_of(edit self, line: Line) -> Event? {
   :event(verb) = line.kind else return none
-  task = if @tasks_migrate or line.processor.is_empty() {
+  task = task_name(line, @tasks_migrate)
+  Event { task: id_of(edit @tasks, task), verb, processor: id_of(edit @processors, line.processor) }
+}
+
+fn task_name(line: Line, tasks_migrate: Bool) -> Text {
+  if tasks_migrate or line.processor.is_empty() {
     line.task
   } else {
     "{line.task}@{line.processor}"
   }
-
-  Event { task: id_of(edit @tasks, task), verb, processor: id_of(edit @processors, line.processor) }
 }
 
 fn id_of(edit ids: Map<Text, Size>, name: Str) -> Size {

@@ -5,6 +5,7 @@ import ./explanations { explain_loss }
 import ./reading/formats { plain_format }
 import ./reading/log_format { LogFormat }
 import ./rules/clock { Silence }
+import ./rules/requests { StillReady }
 import ./sheets { Row, exported }
 import ./timeline/lanes { lanes_of }
 
@@ -88,6 +89,47 @@ fn expect_paired_as_if_ignored(jumble: [Scrap], format: LogFormat, converted: Co
     == other.trace.jobs.map(job => (job.task, job.start, job.end, job.status, job.spans))
 }
 
+// The numbers of the lines between two, on which the task has this word and a time that can be
+// read.
+fn lines_with(jumble: [Scrap], task: Str, words: [Word], after: Int, before: Int) -> List<Int> {
+  List.filled_by(jumble.size, at => at + 1).filter(number => {
+    line = jumble[number - 1]
+    after < number < before and line.name() == task and words.has(line.word) and line.time < period
+  })
+}
+
+// A slow model of README.md's rule: the task's first ready since its previous job's first line,
+// other than a wake-up.
+fn modeled_ready(jumble: [Scrap], converted: Conversion, task: Str, before: Int) -> Int? {
+  previous = converted.trace.jobs.last_where(
+    job => converted.tasks[job.task] == task and job.start.line < before
+  )
+  lines_with(jumble, task, [:ready], previous?.start.line else 0, before).first_where(ready => {
+    latest = lines_with(jumble, task, [:start, :pause, :resume, :finish], 0, ready).last()
+    not (latest is some(number) and jumble[number - 1].word is :pause)
+  })
+}
+
+fn expect_readies_as_modeled(jumble: [Scrap], converted: Conversion) {
+  ticks = converted.line_ticks()
+  for job in converted.trace.jobs {
+    task = converted.tasks[job.task]
+    since = lines_with(jumble, task, [:start], 0, job.start.line).last() else 0
+    is_sure = job.is_complete()
+      and converted.trace.gaps.all(gap => gap.to.line <= since or job.end.line <= gap.from.line)
+    ready = if is_sure { modeled_ready(jumble, converted, task, job.start.line) } else { none }
+    expect job.ready()?.line == ready
+    if ready is some(line) { expect job.ready()?.tick == ticks[line - 1] }
+  }
+
+  waiting = ["t0", "t1", "t2"].filter_map(task => StillReady {
+    task,
+    line: try modeled_ready(jumble, converted, task, jumble.size + 1),
+  })
+
+  expect converted.still_ready == waiting.sorted_by(one => one.line)
+}
+
 fn expect_sound(jumble: [Scrap], slack: Size, resumes_unpaused: Bool, longest_silence: Silence?) {
   format = LogFormat {
     ..plain_format(more: [:processor]),
@@ -118,6 +160,7 @@ fn expect_sound(jumble: [Scrap], slack: Size, resumes_unpaused: Bool, longest_si
   expect_exports_agree(converted)
   expect_drawable(converted)
   expect_paired_as_if_ignored(jumble, format, converted)
+  expect_readies_as_modeled(jumble, converted)
 }
 
 test "any jumble of events has exports that its lines bear out" (
@@ -145,4 +188,29 @@ test "so has a jumble with a steady clock" (jumble: [Scrap; 60], slack: Pick) {
   }
 
   expect_sound(lines, slack, each(false, true), none)
+}
+
+// Contradictions leave few jobs a response, so here each task only does what it may, on a processor
+// of its own, between readies that come at any time.
+test "so have two tasks that keep to their turns" (jumble: [Scrap; 60]) {
+  set_time_limit(120s)
+  var lines = List<Scrap>(), time = 230, latest = [Word.finish, Word.pause]
+  for line in jumble {
+    time = (time + line.time % 4) % period
+    task = line.task % 2
+    word: Word = match (line.word, latest[task]) {
+      (:ready | :ignore, _) => :ready
+      (:lost, _) if line.time % 8 == 7 => :lost
+      (_, :finish) => :start
+      (_, :pause) => :resume
+      (:pause | :resume, _) => :pause
+      else => :finish
+    }
+
+    if word is not :ready | :lost { latest[task] = word }
+    core = if word is :ready { line.core } else { task == 1 }
+    lines.push(Scrap { time: u8(time), task, word, core })
+  }
+
+  expect_sound(lines, 0, false, none)
 }

@@ -26,12 +26,20 @@ pub fn Gap.falls_between(self, first_line: Int, last_line: Int) -> Bool {
 }
 
 pub type Gaps { pub readonly all: List<Gap> = [] }
-  // They're in order, and no two overlap.
-  claim every later in 0..@all.size {
-    every earlier in 0..later { @all[earlier].to.line <= @all[later].from.line }
-  }
+  claim are_in_order(@all)
 
-pub fn Gaps.new() -> Gaps { Gaps {} }
+// They're in order, and no two overlap.
+pub spec fn are_in_order(gaps: [Gap]) -> Bool {
+  every later in 0..gaps.size {
+    every earlier in 0..later { gaps[earlier].to.line <= gaps[later].from.line }
+  }
+}
+
+pub fn Gaps.new(all: [Gap] = []) -> Gaps {
+  proved require are_in_order(all)
+
+  Gaps { all }
+}
 
 pub fn Gaps.add(edit self, gap: Gap) {
   require if @all.last() is some(last) { last.to.line <= gap.from.line }

@@ -9,6 +9,9 @@ pub data Span { state: State, from: Tick, to: Tick } where from < to
 
 pub type Status = complete | spans_loss | no_start | no_finish | doubtful_time
 
+// The ready line that asked for a job. It's `in_doubt` if a gap may hide an earlier one.
+pub type Request = seen(Place) | unseen | in_doubt
+
 pub type Job {
   pub readonly task: Size,
   pub readonly start: Place,
@@ -21,7 +24,9 @@ pub type Job {
   pub readonly running: Tick = 0,
   pub readonly paused: Tick = 0,
   pub readonly interrupted: Tick = 0,
+  pub readonly request: Request = :unseen,
 }
+  claim if @request is :seen(ready) { ready.line < @start.line and ready.tick <= @start.tick }
   // The spans follow one another from the job's start to its end, with no holes.
   claim every span in @spans { @start.tick <= span.from and span.to <= @end.tick }
   claim @start.tick == (@spans.first()?.from else @end.tick)
@@ -50,6 +55,14 @@ pub proof fn spans_are_in_order(job: Job, later: Int) {
 pub fn Job.length(self) -> Int { @end.tick - @start.tick }
 pub fn Job.waiting(self) -> Int { @paused + @interrupted }
 pub fn Job.is_complete(self) -> Bool { @status == :complete }
+
+// These three are none unless the job is complete and its ready was seen.
+pub fn Job.ready(self) -> Place? {
+  if @is_complete() and @request is :seen(ready) { ready } else { none }
+}
+
+pub fn Job.delay(self) -> Int? { @start.tick - (try @ready()).tick }
+pub fn Job.response(self) -> Int? { @end.tick - (try @ready()).tick }
 
 // Without `has_start`, the job is first seen in the middle of its run.
 pub fn Job.new(task: Size, at: Place, has_start: Bool) -> Job {
@@ -83,4 +96,10 @@ pub fn Job.note_loss(edit self) { @status = :spans_loss }
 
 pub fn Job.note_doubtful_time(edit self) {
   if @status == :complete { @status = :doubtful_time }
+}
+
+pub fn Job.note_request(edit self, request: Request) {
+  require if request is :seen(ready) { ready.line < @start.line and ready.tick <= @start.tick }
+
+  @request = request
 }

@@ -11,6 +11,7 @@ pub type Ledger {
   holders: Map<Size, Size> = Map(),
 }
   claim share_no_tick(@jobs)
+  claim every job in @jobs { job.request is :unseen }
   claim every job in @jobs { job.end.tick <= @now.tick and job.end.line <= @now.line }
   claim every id, job in @jobs {
     if job.state is some(:running(processor)) { @holders.get(processor) == id }

@@ -1,0 +1,125 @@
+// Goes from a log's text to each job's ready, delay and response.
+import ./conversion { Conversion, convert }
+import ./reading/formats { plain_format }
+import ./reading/guessing { guess_format }
+import ./reading/log_format { LogFormat }
+import ./rules/requests { StillReady }
+
+pub const nav_log = """
+  0 nav ready
+  4 nav start
+  6 irq start
+  8 irq finish
+  12 nav finish
+  20 nav ready
+  21 nav start
+  26 nav finish
+  """
+
+pub const overrun_log = """
+  0 a ready
+  1 a start
+  10 a ready
+  20 a ready
+  25 a finish
+  25 a start
+  28 a finish
+  29 a start
+  31 a finish
+  """
+
+pub const cut_off_log = """
+  0 a ready
+  2 a resume
+  5 a finish
+  20 a ready
+  22 a start
+  25 a finish
+  30 b ready
+  40 a ready
+  41 a start
+  """
+
+pub fn log_with_loss(middle: Str = "events lost\n10 a ready") -> Text {
+  "0 a ready\n1 a start\n3 a finish\n{middle}\n12 a start\n15 a finish\n"
+    + "20 a ready\n21 a start\n24 a finish"
+}
+
+fn pasted(log: Str) -> Conversion {
+  lines = log.replace(" / ", "\n")
+  convert(lines, guess_format(lines))
+}
+
+// Each job's ready, and its response as its delay, running and waiting ticks, or why it has none.
+fn responses(converted: Conversion) -> List<Text> {
+  converted.trace.jobs.map(job => {
+    if not job.is_complete() {
+      return if job.ready() is none { "incomplete" } else { "?" }
+    }
+
+    (some(ready), some(delay), some(response)) =
+      (job.ready(), job.delay(), job.response()) else return job.request.name
+    "at {ready.tick}: {response}={delay}+{job.running}+{job.waiting()}"
+  })
+}
+
+test "a response runs from the ready to the finish" {
+  converted = pasted(nav_log)
+  expect converted.trace.gaps.is_empty() and converted.still_ready.is_empty()
+  expect responses(converted) == ["at 0: 12=4+6+2", "unseen", "at 20: 6=1+5+0"]
+}
+
+test "a job takes the first ready since the previous one's start, and the others are dropped" {
+  converted = pasted(overrun_log)
+  expect converted.trace.gaps.is_empty() and converted.still_ready.is_empty()
+  expect responses(converted) == ["at 0: 25=1+24+0", "at 10: 18=15+3+0", "unseen"]
+}
+
+test "a ready during a pause is only a wake-up" {
+  first = "0 a ready / 2 a start / 5 a pause / 9 a ready"
+  log = "{first} / 11 a resume / 14 a finish / 30 a ready / 33 a start / 35 a finish"
+  expect responses(pasted(log)) == ["at 0: 14=2+6+6", "at 30: 5=3+2+0"]
+  expect pasted(first).still_ready.is_empty()
+}
+
+test "a ready during an interruption asks for the next job" {
+  log = "0 a start / 1 b start / 2 a ready / 3 b finish / 4 a finish / 6 a start / 7 a finish"
+  expect responses(pasted(log)) == ["unseen", "unseen", "at 2: 5=4+1+0"]
+}
+
+test "a gap since the previous start may hide an earlier ready" {
+  middle = each("events lost\n10 a ready", "10 a ready\nevents lost", "?? a ready\n10 a ready")
+  expect responses(pasted(log_with_loss(middle: middle)))
+    == ["at 0: 3=1+2+0", "in_doubt", "at 20: 4=1+3+0"]
+}
+
+test "if the previous job has no start, a gap counts as far back as the one that has" {
+  rest = "2 a resume / 5 a finish / 20 a ready / 22 a start / 25 a finish"
+  expect responses(pasted("{each("", "0 a start / 1 a finish / ")}events lost / {rest}")).last()
+    == "in_doubt"
+  expect responses(pasted("events lost / 1 a start / 1 a pause / {rest}")).last()
+    == "at 20: 5=2+3+0"
+}
+
+test "a ready beside a jump of the clock gives no response" {
+  log = each("90 a ready / 10 b ignore", "90 b ignore / 10 a ready").replace(" / ", "\n")
+  expect responses(convert("{log}\n12 a start\n15 a finish", plain_format())) == ["in_doubt"]
+}
+
+test "a ready counts across a wrap, and from another processor if its task is the same there" {
+  log = "250 a ready c0\n252 b start c1\n4 b finish c1\n4 a start c1\n10 a finish c1"
+  format = LogFormat { ..plain_format(more: [:processor]), period: 256 }
+  converted = convert(log, format)
+  expect converted.trace.jobs[0].running == 8 and converted.processors == ["c1"]
+  expect responses(converted) == ["unseen", "at 250: 16=10+6+0"]
+  pinned = convert(log, LogFormat { ..format, tasks_migrate: false })
+  expect responses(pinned) == ["unseen", "unseen"]
+  expect pinned.still_ready == [StillReady { task: "a@c0", line: 1 }]
+}
+
+test "an incomplete job uses up its ready, and one that's still waiting makes no job" {
+  converted = pasted(cut_off_log)
+  expect converted.trace.gaps.is_empty() and converted.tasks == ["a"]
+  expect responses(converted) == ["incomplete", "at 20: 5=2+3+0", "incomplete"]
+  expect converted.still_ready == [StillReady { task: "b", line: 7 }]
+}
