@@ -3,6 +3,7 @@
 import csv
 import fields
 import ./conversion { Conversion }
+import ./rules/deadlines { Deadline, Deadlines, Verdict, deserves, judge }
 import ./rules/job { Job, Span, Status, spans_are_in_order }
 import ./rules/summary { by_task, summarize }
 
@@ -29,6 +30,11 @@ pub data JobRow {
   first_line: Int,
   last_line: Int,
   reason: Text,
+  ready: Int?,
+  delay: Int?,
+  response: Int?,
+  deadline: Deadline?,
+  verdict: Verdict?,
 }
 
 JobRow is csv.Csv
@@ -59,13 +65,39 @@ spec fn is_row_of(row: JobRow, job: Job) -> Bool {
     }
 }
 
+spec fn has_response_of(row: JobRow, job: Job) -> Bool {
+  if job.status == :complete and job.request is :seen(ready) {
+    row.ready == some(Int(ready.tick))
+      and row.delay == some(row.start - ready.tick)
+      and row.response == some(row.end - ready.tick)
+  } else {
+    row.ready is none and row.delay is none and row.response is none
+  }
+}
+
+spec fn has_verdict_of(row: JobRow, job: Job) -> Bool {
+  deadline = row.deadline else return row.verdict is none
+  row.verdict is some(verdict) and deserves(job, deadline, verdict)
+}
+
+// Whoever reads a row finds that its response adds up, and that it's only met by one that's in
+// time.
+spec fn bears_itself_out(row: JobRow) -> Bool {
+  response = row.response else return row.verdict != some(Verdict.met)
+  (some(delay), some(running), some(waiting)) =
+    (row.delay, row.running, row.waiting) else return false
+  delay + running + waiting == response
+    and (row.verdict == some(Verdict.met))
+      == (row.deadline is some(deadline) and response <= deadline)
+}
+
 spec fn number_of(jobs: [Job], at: Int) -> Int {
   require 0 <= at < jobs.size
 
   jobs[..at].count(earlier => earlier.task == jobs[at].task) + 1
 }
 
-pub fn job_rows(converted: Conversion) -> List<JobRow> {
+pub fn job_rows(converted: Conversion, deadlines: Deadlines) -> List<JobRow> {
   spec jobs = converted.trace.jobs
   claim result.size == jobs.size
   claim every at, row in result {
@@ -74,6 +106,14 @@ pub fn job_rows(converted: Conversion) -> List<JobRow> {
       and row.job == number_of(jobs, at)
   }
 
+  claim every at, row in result {
+    has_response_of(row, jobs[at])
+      and row.deadline == deadlines.get(row.task)
+      and has_verdict_of(row, jobs[at])
+  }
+
+  claim every row in result { bears_itself_out(row) }
+
   var counts = List.filled(converted.tasks.size, 0), rows = List<JobRow>()
   for at, job in converted.trace.jobs {
     invariant every task, count in counts {
@@ -81,14 +121,17 @@ pub fn job_rows(converted: Conversion) -> List<JobRow> {
     }
 
     counts[job.task] += 1
-    rows.push(job_row(job, converted.tasks[job.task], counts[job.task]))
+    name = converted.tasks[job.task]
+    rows.push(job_row(job, name, counts[job.task], deadlines.get(name)))
   }
 
   rows
 }
 
-fn job_row(job: Job, task: Str, number: Int) -> JobRow {
+fn job_row(job: Job, task: Str, number: Int, deadline: Deadline?) -> JobRow {
   claim is_row_of(result, job) and result.task == task and result.job == number
+  claim has_response_of(result, job) and result.deadline == deadline and has_verdict_of(result, job)
+  claim bears_itself_out(result)
 
   JobRow {
     task,
@@ -104,6 +147,11 @@ fn job_row(job: Job, task: Str, number: Int) -> JobRow {
     first_line: job.start.line,
     last_line: job.end.line,
     reason: why_incomplete(job.status),
+    ready: job.ready()?.tick,
+    delay: job.delay(),
+    response: job.response(),
+    deadline,
+    verdict: deadline.map(ticks => judge(job, ticks)),
   }
 }
 
@@ -168,7 +216,7 @@ fn interval_rows(converted: Conversion) -> List<IntervalRow> {
   }
 
   var intervals = List<IntervalRow>()
-  for at, row in job_rows(converted) {
+  for at, row in job_rows(converted, Map()) {
     invariant lists_up_to(intervals, at, 0, converted)
 
     job = converted.trace.jobs[at]
@@ -230,6 +278,12 @@ pub data TaskRow {
   mean_waiting: F64?,
   most_waiting: Int?,
   longest: Int?,
+  most_delay: Int?,
+  most_response: Int?,
+  deadline: Deadline?,
+  met: Int?,
+  missed: Int?,
+  unknown: Int?,
 }
 
 TaskRow is csv.Csv
@@ -249,6 +303,15 @@ spec fn sums_up(row: TaskRow, jobs: [Job]) -> Bool {
     and is_mean(row.mean_waiting, waiting)
     and is_most(row.most_waiting, waiting)
     and is_most(row.longest, whole.map(job => job.end.tick - job.start.tick))
+    and is_most(row.most_delay, jobs.filter_map(job => job.delay()))
+    and is_most(row.most_response, jobs.filter_map(job => job.response()))
+}
+
+spec fn counts_verdicts(row: TaskRow, jobs: [Job]) -> Bool {
+  deadline = row.deadline else return row.met is none and row.missed is none and row.unknown is none
+  row.met == some(jobs.count(job => deserves(job, deadline, :met)))
+    and row.missed == some(jobs.count(job => deserves(job, deadline, :missed)))
+    and row.unknown == some(jobs.count(job => deserves(job, deadline, :unknown)))
 }
 
 spec fn is_least(cell: Int?, values: [Int]) -> Bool {
@@ -269,20 +332,26 @@ spec fn is_mean(cell: F64?, values: [Int]) -> Bool {
     and identical(mean, F64(total) / F64(values.size))
 }
 
-pub fn task_rows(converted: Conversion) -> List<TaskRow> {
+pub fn task_rows(converted: Conversion, deadlines: Deadlines) -> List<TaskRow> {
   claim result.size == converted.tasks.size
   claim every job in converted.trace.jobs { job.task < result.size }
   claim every task, row in result {
     row.task == converted.tasks[task]
       and sums_up(row, converted.trace.jobs.filter(job => job.task == task))
+      and row.deadline == deadlines.get(row.task)
+      and counts_verdicts(row, converted.trace.jobs.filter(job => job.task == task))
   }
 
   groups = by_task(converted.trace.jobs, converted.tasks.size)
-  List.filled_by(groups.size, task => task_row(groups[task], converted.tasks[task]))
+  List.filled_by(groups.size, task => {
+    name = converted.tasks[task]
+    task_row(groups[task], name, deadlines.get(name))
+  })
 }
 
-fn task_row(jobs: [Job], task: Str) -> TaskRow {
+fn task_row(jobs: [Job], task: Str, deadline: Deadline?) -> TaskRow {
   claim sums_up(result, jobs) and result.task == task
+  claim result.deadline == deadline and counts_verdicts(result, jobs)
 
   summed = summarize(jobs)
   TaskRow {
@@ -296,7 +365,18 @@ fn task_row(jobs: [Job], task: Str) -> TaskRow {
     mean_waiting: summed.waiting?.mean(),
     most_waiting: summed.waiting?.most,
     longest: summed.length?.most,
+    most_delay: summed.delay?.most,
+    most_response: summed.response?.most,
+    deadline,
+    met: count_of(:met, jobs, deadline),
+    missed: count_of(:missed, jobs, deadline),
+    unknown: count_of(:unknown, jobs, deadline),
   }
+}
+
+fn count_of(verdict: Verdict, jobs: [Job], deadline: Deadline?) -> Int? {
+  ticks = try deadline
+  jobs.count(job => judge(job, ticks) == verdict)
 }
 
 pub table Export | label: Str {
@@ -305,11 +385,11 @@ pub table Export | label: Str {
   summary        | "Summary by task"
 }
 
-pub fn Export.write(self, converted: Conversion) -> Text {
+pub fn Export.write(self, converted: Conversion, deadlines: Deadlines) -> Text {
   match self {
-    :jobs => as_csv(job_rows(converted))
+    :jobs => as_csv(job_rows(converted, deadlines))
     :intervals => as_csv(interval_rows(converted))
-    :summary => as_csv(task_rows(converted))
+    :summary => as_csv(task_rows(converted, deadlines))
   }
 }
 

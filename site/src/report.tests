@@ -15,15 +15,16 @@ const log = """
   """
 
 fn written(kind: Export, text: Str = log) -> List<Text> {
-  kind.write(convert(text, plain_format(more: [:processor]))).lines().map(line => "{line}")
+  kind.write(convert(text, plain_format(more: [:processor])), Map()).lines().map(line => "{line}")
 }
 
 test "the jobs' export has each one's waiting and running ticks, unless it's incomplete" {
   expect written(:jobs) == [
-    "task,job,status,start,end,length,running,waiting,paused,interrupted,first_line,last_line,reason",
-    "nav,1,complete,10,31,21,11,10,7,3,1,6,",
-    "irq,1,complete,12,15,3,3,0,0,0,2,3,",
-    "nav,2,incomplete,40,90,,,,,,7,10,spans lost events",
+    "task,job,status,start,end,length,running,waiting,paused,interrupted,first_line,last_line,reason"
+      + ",ready,delay,response,deadline,verdict",
+    "nav,1,complete,10,31,21,11,10,7,3,1,6,,,,,,",
+    "irq,1,complete,12,15,3,3,0,0,0,2,3,,,,,,",
+    "nav,2,incomplete,40,90,,,,,,7,10,spans lost events,,,,,",
   ]
 }
 
@@ -38,5 +39,13 @@ test "the intervals' export is in order of time" {
   ]
 }
 
-expect written(:summary)[1..] == ["nav,1,1,11,11,11,11,10,10,21", "irq,1,0,3,3,3,3,0,0,3"]
+test "the summary's export has a row for each task" {
+  expect written(:summary) == [
+    "task,complete,left_out,total_running,least_running,mean_running,most_running,mean_waiting,"
+      + "most_waiting,longest,most_delay,most_response,deadline,met,missed,unknown",
+    "nav,1,1,11,11,11,11,10,10,21,,,,,,",
+    "irq,1,0,3,3,3,3,0,0,3,,,,,,",
+  ]
+}
+
 expect written(:jobs, text: `1 "=cmd()" start c0`)[1].starts_with(`"'=cmd()",`)

@@ -1,9 +1,12 @@
-// Goes from a log's text to each job's ready, delay and response.
+// Goes from a log's text to each job's ready, delay, response and verdict.
 import ./conversion { Conversion, convert }
 import ./reading/formats { plain_format }
 import ./reading/guessing { guess_format }
 import ./reading/log_format { LogFormat }
+import ./report { Export }
+import ./rules/deadlines { Deadline, Deadlines }
 import ./rules/requests { StillReady }
+import ./sheets { exported }
 
 pub const nav_log = """
   0 nav ready
@@ -122,4 +125,49 @@ test "an incomplete job uses up its ready, and one that's still waiting makes no
   expect converted.trace.gaps.is_empty() and converted.tasks == ["a"]
   expect responses(converted) == ["incomplete", "at 20: 5=2+3+0", "incomplete"]
   expect converted.still_ready == [StillReady { task: "b", line: 7 }]
+}
+
+// The cells that an export has under these headings, when one task has a deadline.
+fn cells(kind: Export, headings: Str, log: Str, task: Str, deadline: Deadline) -> List<Text> {
+  var deadlines: Deadlines = Map()
+  deadlines[task] = deadline
+  exported(kind, pasted(log), deadlines: deadlines).map(row => row.text(headings))
+}
+
+fn verdicts(log: Str, task: Str, deadline: Deadline) -> List<Text> {
+  cells(:jobs, "verdict", log, task, deadline)
+}
+
+test verdicts {
+  nav_log, "absent", 1 => ["", "", ""]
+  nav_log, "nav", 12   => ["met", "", "met"]
+  nav_log, "nav", 11   => ["missed", "", "met"]
+  nav_log, "irq", 2    => ["", "unknown", ""]
+  nav_log, "irq", 1    => ["", "missed", ""]
+  overrun_log, "a", 20 => ["missed", "met", "unknown"]
+  cut_off_log, "a", 5  => ["unknown", "met", "unknown"]
+  cut_off_log, "a", 1  => ["unknown", "missed", "unknown"]
+}
+
+test "a job whose ready is in doubt is only missed if its length alone is too long" {
+  middle = each("events lost\n10 a ready", "10 a ready\nevents lost", "?? a ready\n10 a ready")
+  expect verdicts(log_with_loss(middle: middle), "a", 4) == ["met", "unknown", "met"]
+  expect verdicts(log_with_loss(middle: middle), "a", 2) == ["missed", "missed", "missed"]
+}
+
+test "the exports have the responses, and a deadline's columns only for the task that has one" {
+  expect cells(:jobs, "ready,delay,response,deadline,verdict", nav_log, "nav", 11)
+    == ["0,4,12,11,missed", ",,,,", "20,1,6,11,met"]
+  summed = "most_delay,most_response,deadline,met,missed,unknown"
+  expect cells(:summary, summed, nav_log, "nav", 11) == ["4,12,11,1,1,0", ",,,,,"]
+  expect cells(:summary, summed, nav_log, "irq", 2) == ["4,12,,,,", ",,2,0,0,1"]
+  expect cells(:summary, summed, overrun_log, "a", 20) == ["15,25,20,1,1,1"]
+  expect cells(:summary, summed, cut_off_log, "a", 5) == ["2,5,5,1,0,2"]
+}
+
+test "a deadline doesn't affect the pairing" (deadline: Deadline) {
+  log = each(nav_log, overrun_log, cut_off_log, log_with_loss()[..])
+  var format = guess_format(log)
+  for task in ["nav", "irq", "a", "b"] { format.deadlines[task] = deadline }
+  expect convert(log, format) == pasted(log)
 }

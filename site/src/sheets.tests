@@ -2,11 +2,15 @@
 import csv
 import ./conversion { Conversion }
 import ./report { Export }
+import ./rules/deadlines { Deadlines }
 
 pub type Row { cells: Map<Text, Text> }
 
-pub fn exported(kind: Export, converted: Conversion) -> List<Row> {
-  lines = csv.rows(kind.write(converted), ',') catch _ { panic("an export isn't valid CSV") }
+pub fn exported(kind: Export, converted: Conversion, deadlines: Deadlines = Map()) -> List<Row> {
+  lines = csv.rows(kind.write(converted, deadlines), ',') catch _ {
+    panic("an export isn't valid CSV")
+  }
+
   lines[1..].map(line => {
     var cells = Map<Text, Text>()
     for at, heading in lines[0] { cells[heading] = line[at] }

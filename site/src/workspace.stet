@@ -18,7 +18,11 @@ pub var log = @on_arrival.log
 pub var format = @on_arrival.format
 
 pub live log_lines = @log.lines().map(line => "{line}")
-pub live converted = convert(@log, @format)
+
+// The conversion isn't told the deadlines, so they can't affect it, and changing one doesn't redo
+// it.
+live format_to_convert = LogFormat { ..@format, deadlines: Map() }
+pub live converted = convert(@log, @format_to_convert)
 
 // Whether the open log and its format would come back after a reload.
 pub var is_kept = true

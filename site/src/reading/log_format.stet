@@ -1,6 +1,7 @@
 // All that an engineer tells the page about one customer's way of writing a log.
 import json { Json }
 import ../rules/clock { Period, Silence, Tick }
+import ../rules/deadlines { Deadlines }
 import ../rules/pairing { Verb }
 import ./notation { Notation }
 import ./splitting { Field, Locator, Separator }
@@ -48,6 +49,8 @@ pub data LogFormat {
   // Whether a resume may confirm the return from an interruption, or move an interrupted task.
   // A lost pause can then pass for either.
   resumes_unpaused: Bool = false,
+  // These may be for tasks that the open log lacks.
+  deadlines: Deadlines = Map(),
 }
 
 pub LogFormat is Json

@@ -23,13 +23,15 @@ fn spread(values: [Int]) -> Spread? {
   }
 }
 
-// The spreads are none if no job is complete.
+// A spread is none if no job has that timing.
 pub data Summary {
   complete: Int,
   left_out: Int,
   running: Spread?,
   waiting: Spread?,
   length: Spread?,
+  delay: Spread?,
+  response: Spread?,
 }
 
 // Sums up one task's jobs.
@@ -39,6 +41,8 @@ pub fn summarize(jobs: [Job]) -> Summary {
   claim is_spread_of(result.running, whole.map(job => Int(job.running)))
   claim is_spread_of(result.waiting, whole.map(job => job.paused + job.interrupted))
   claim is_spread_of(result.length, whole.map(job => job.end.tick - job.start.tick))
+  claim is_spread_of(result.delay, jobs.filter_map(job => job.delay()))
+  claim is_spread_of(result.response, jobs.filter_map(job => job.response()))
 
   complete = jobs.filter(job => job.is_complete())
   Summary {
@@ -47,6 +51,8 @@ pub fn summarize(jobs: [Job]) -> Summary {
     running: spread(complete.map(job => Int(job.running))),
     waiting: spread(complete.map(job => job.waiting())),
     length: spread(complete.map(job => job.length())),
+    delay: spread(jobs.filter_map(job => job.delay())),
+    response: spread(jobs.filter_map(job => job.response())),
   }
 }
 

@@ -11,9 +11,18 @@ test "a job that spans lost events is in no figure, however long it seems" {
     running: Spread { least: 4, most: 7, total: 11, count: 2 },
     waiting: Spread { least: 0, most: 3, total: 3, count: 2 },
     length: Spread { least: 4, most: 10, total: 14, count: 2 },
+    delay: none,
+    response: none,
   }
 
   expect summaries[0].running?.mean() == 5.5
-  expect summaries[1]
-    == Summary { complete: 0, left_out: 1, running: none, waiting: none, length: none }
+  expect summaries[1] == Summary {
+    complete: 0,
+    left_out: 1,
+    running: none,
+    waiting: none,
+    length: none,
+    delay: none,
+    response: none,
+  }
 }

@@ -57,13 +57,13 @@ view ExportMenu() {
 
 fn download(kind: Export) {
   name = "{workspace.title.cut_last('.').0} {kind.name}.csv".replace(" ", "-")
-  Files.download(File([kind.write(workspace.converted)], name))
+  Files.download(File([kind.write(workspace.converted, workspace.format.deadlines)], name))
 }
 
 action copy_jobs() {
   skip if running
 
-  if await Clipboard.write(Export.jobs.write(workspace.converted)) {
+  if await Clipboard.write(Export.jobs.write(workspace.converted, workspace.format.deadlines)) {
     toasts.show("Copied the jobs as CSV.", kind: :success)
   } else {
     toasts.show("This browser wouldn't copy them.", kind: :error)

@@ -32,12 +32,13 @@ test "the jobs are downloaded or copied as CSV" {
   tab.click("Export")
   tab.click("Copy the jobs")
   rows = [
-    "task,job,status,start,end,length,running,waiting,paused,interrupted,first_line,last_line,reason",
-    "nav,1,complete,60,110,50,24,26,20,6,2,7,",
-    "irq,1,complete,70,76,6,6,0,0,0,3,4,",
-    "nav,2,incomplete,140,190,,,,,,8,12,spans lost events",
-    "irq,2,complete,150,160,10,10,0,0,0,9,10,",
-    "nav,3,complete,230,260,30,30,0,0,0,13,14,",
+    "task,job,status,start,end,length,running,waiting,paused,interrupted,first_line,last_line,reason"
+      + ",ready,delay,response,deadline,verdict",
+    "nav,1,complete,60,110,50,24,26,20,6,2,7,,,,,,",
+    "irq,1,complete,70,76,6,6,0,0,0,3,4,,,,,,",
+    "nav,2,incomplete,140,190,,,,,,8,12,spans lost events,,,,,",
+    "irq,2,complete,150,160,10,10,0,0,0,9,10,,,,,,",
+    "nav,3,complete,230,260,30,30,0,0,0,13,14,,,,,,",
     "",
   ].join("\r\n")
   expect tab.downloads().map(file => (file.name, file.text())) == [("Pasted-log-jobs.csv", rows)]
@@ -52,7 +53,7 @@ test "the intervals and the summary are downloaded too" {
   }
 
   first_rows = tab.downloads().map(file => "{file.text().lines()[1]}")
-  expect first_rows == [",60,70,10,nav,1,complete", "nav,2,1,54,24,27,30,13,26,50"]
+  expect first_rows == [",60,70,10,nav,1,complete", "nav,2,1,54,24,27,30,13,26,50,,,,,,"]
 }
 
 test "each gap is listed with what gave it away" {

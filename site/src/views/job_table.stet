@@ -22,7 +22,7 @@ pub view JobTable() {
     column("paused", "Paused", hidden: true),
     column("interrupted", "Interrupted", hidden: true),
   ]
-  live rows = job_rows(workspace.converted)
+  live rows = job_rows(workspace.converted, workspace.format.deadlines)
   live table = data_table.table(@rows, row => "{row.first_line}", @columns, default_sort: "start")
 
   <DataTable table={@table} label="All jobs" cards={false}>

@@ -17,7 +17,7 @@ pub view SummaryTable() {
     column("most_waiting", "Max wait"),
     column("longest", "Longest"),
   ]
-  live rows = task_rows(workspace.converted)
+  live rows = task_rows(workspace.converted, workspace.format.deadlines)
   live table = data_table.table(@rows, row => row.task, @columns)
 
   <data_table.Table table={@table} label="Summary by task" class="pin-first" cards={false}>
