@@ -3,6 +3,7 @@ import ../reading/log_format { LogFormat }
 import ../reading/notation { Notation }
 import ../rules/clock { Period, Tick, step_limit }
 import ../workspace
+import ./number_field { NumberField }
 import ./step { Step }
 import ./wording { counted }
 
@@ -32,11 +33,12 @@ pub view ClockSettings() {
     </label>
     <label class="setting">
       "Wraps at"
-      <input
-        inputmode="numeric"
+      <NumberField
+        title="Wraps at"
+        number={@format.period}
+        least={2}
         placeholder="Never"
-        value={@format.period}
-        on.change={set_period(value)}
+        on.accept={set_period(value)}
       />
     </label>
     <div class="segmented" role="group" aria-label="Usual counters">
@@ -64,11 +66,12 @@ pub view ClockSettings() {
     }
     <label class="setting" data-tip="A longer step of the clock, in ticks, marks a gap.">
       "Longest silence"
-      <input
-        inputmode="numeric"
+      <NumberField
+        title="Longest silence"
+        number={@format.longest_silence}
+        least={1}
         placeholder={if @format.period is none { "No limit" } else { "Under half the period" }}
-        value={@format.longest_silence}
-        on.change={workspace.set_format(LogFormat { ..@format, longest_silence: value })}
+        on.accept={workspace.set_format(LogFormat { ..@format, longest_silence: value })}
       />
     </label>
     <StepLimit/>

@@ -1,6 +1,7 @@
 // The fourth step, with the things about a customer's scheduler that its log doesn't say.
 import ../reading/log_format { LogFormat }
 import ../workspace
+import ./number_field { NumberField }
 import ./step { Step }
 
 pub view PairingSettings() {
@@ -13,10 +14,12 @@ pub view PairingSettings() {
     </p>
     <label class="setting">
       "Slack, in ticks"
-      <input
-        inputmode="numeric"
-        value={@format.slack}
-        on.change={workspace.set_format(LogFormat { ..@format, slack: value })}
+      <NumberField
+        title="Slack, in ticks"
+        number={@format.slack}
+        least={0}
+        may_be_blank={false}
+        on.accept={if value is some(slack) { workspace.set_format(LogFormat { ..@format, slack }) }}
       />
     </label>
     <label>
