@@ -4,6 +4,7 @@ import extra/panes { Pane, Panes }
 import widgets/toasts
 import widgets/tooltips
 import ./views/clock_settings { ClockSettings }
+import ./views/deadline_settings { DeadlineSettings }
 import ./views/details { Details }
 import ./views/field_marker { FieldMarker }
 import ./views/inspector { Inspector }
@@ -56,7 +57,7 @@ view Page() {
 }
 
 view Setup() {
-  <div class="setup"><FieldMarker/><WordMapper/><ClockSettings/><PairingSettings/></div>
+  <div class="setup"><FieldMarker/><WordMapper/><ClockSettings/><PairingSettings/><DeadlineSettings/></div>
 }
 
 view Results() {

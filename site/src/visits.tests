@@ -31,6 +31,11 @@ pub fn set_longest_silence(tab: BrowserTab, typed: Str) {
   tab.press("enter")
 }
 
+pub fn set_deadline(tab: BrowserTab, task: Str, typed: Str) {
+  tab.type("Deadline of {task}", typed)
+  tab.press("enter")
+}
+
 // The rows of the table that's showing, with a bar between each two cells.
 pub fn table_rows(tab: BrowserTab) -> List<Text> {
   width = tab.count(css("thead th"))

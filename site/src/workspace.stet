@@ -4,6 +4,7 @@ import ./conversion { convert }
 import ./reading/guessing { guess_format }
 import ./reading/log_format { LogFormat, Meaning, Role }
 import ./reading/splitting { Separator }
+import ./rules/deadlines { Deadline }
 import ./samples { Sample }
 
 pub data Snapshot { title: Text, log: Text, format: LogFormat }
@@ -82,6 +83,14 @@ pub fn map_word(word: Str, meaning: Meaning?) {
     @format.words[word] = chosen
   } else {
     _ = @format.words.swap_remove(word)
+  }
+}
+
+pub fn set_deadline(task: Str, deadline: Deadline?) {
+  if deadline is some(ticks) {
+    @format.deadlines[task] = ticks
+  } else {
+    _ = @format.deadlines.swap_remove(task)
   }
 }
 

@@ -53,7 +53,7 @@ pub view SavedFormats() {
     <div class="stack">
       if @names.is_empty() {
         <p class="muted">
-          "Save the four steps under a customer's name, and use them on their next log."
+          "Save the five steps under a customer's name, and use them on their next log."
         </p>
       }
       for name in @names {

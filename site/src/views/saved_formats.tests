@@ -1,5 +1,5 @@
 import test_tabs { BrowserTab, css, open_tab, wait }
-import ../visits { set_longest_silence, small_log, tab_with }
+import ../visits { set_deadline, set_longest_silence, small_log, tab_with }
 
 with test_tabs
 
@@ -56,7 +56,7 @@ test "a saved format keeps its longest silence" {
   expect tab.value("Longest silence") == "100" and tab.is_visible("1 complete")
 }
 
-test "a format or a log that was kept before there was a longest silence opens with it blank" {
+test "a format or a log that was kept before the longest silence and deadlines opens with them blank" {
   format = `{"separator":"punctuation","loss_phrases":"lost","notation":"decimal","period":1000,`
     + `"marks":[["time",{"position":0}],["event",{"position":2}],["task",{"position":1}]],`
     + `"words":{"start":"start","finish":"finish"},"counts_down":false,"sequence_is_hex":false,`
@@ -70,8 +70,11 @@ test "a format or a log that was kept before there was a longest silence opens w
   )
   tab.reload()
   expect tab.is_visible("in 9 ticks") and tab.value("Longest silence") == ""
+  expect tab.value("Deadline of a") == ""
   set_longest_silence(tab, "5")
+  set_deadline(tab, "a", "5")
   tab.click("Formats")
   tab.click("Use Acme")
   expect tab.value("Wraps at") == "1000" and tab.value("Longest silence") == ""
+  expect tab.value("Deadline of a") == ""
 }
