@@ -12,7 +12,7 @@ Snapshot is Json
 
 const storage_key = "workspace"
 
-var on_arrival = kept_snapshot() else first_sample()
+var on_arrival = kept_snapshot() else snapshot_of(Sample.motor)
 
 pub var title = @on_arrival.title
 pub var log = @on_arrival.log
@@ -43,9 +43,8 @@ fn kept_snapshot() -> Snapshot? {
   json.try_decode<Snapshot>(try Storage.get(:session, storage_key))
 }
 
-fn first_sample() -> Snapshot {
-  sample = Sample.motor
-  Snapshot { title: sample.log_title(), log: sample.text, format: guess_format(sample.text) }
+fn snapshot_of(sample: Sample) -> Snapshot {
+  Snapshot { title: sample.log_title(), log: sample.text, format: sample.format() }
 }
 
 pub fn open(name: Str, text: Str) {
@@ -53,6 +52,8 @@ pub fn open(name: Str, text: Str) {
   @log = tidied(text)
   @format = guess_format(@log)
 }
+
+pub fn open_sample(sample: Sample) { restore(snapshot_of(sample)) }
 
 // Opens a new text of that log, with the same title and format.
 pub fn revise(original: Snapshot, text: Str) { restore(Snapshot { ..original, log: tidied(text) }) }

@@ -1,4 +1,4 @@
-import test_tabs { BrowserTab, css }
+import test_tabs { BrowserTab, css, open_tab }
 import ../responses { cut_off_log, nav_log, overrun_log }
 import ../visits { set_deadline, tab_with }
 
@@ -60,4 +60,14 @@ test "a task that's only ready can have a deadline, and so can one of any name" 
   set_deadline(tab, "__proto__", "9223372036854775807")
   tab.reload()
   expect tab.value("Deadline of __proto__") == "9223372036854775807"
+}
+
+test "a sample opens with a deadline and a missed job, and the next log has neither" {
+  tab = open_tab("/")
+  tab.click("Samples")
+  tab.click("Brake unit")
+  expect tab.value("Deadline of brake_loop") == "2500" and tab.is_visible("0 gaps")
+  expect verdicts(tab).count(verdict => verdict == "missed") == 1
+  tab.paste(css("h1"), nav_log)
+  expect tab.texts(css(".deadline > span")) == ["nav", "irq"]
 }

@@ -40,6 +40,11 @@ fn open_log(name: Str, text: Str) {
   workspace.open(name, text)
 }
 
+fn open_sample(sample: Sample) {
+  undoing.offer("Opened “{sample.log_title()}”.")
+  workspace.open_sample(sample)
+}
+
 pub view LogBar() {
   var draft: Draft? = none
 
@@ -76,10 +81,7 @@ view SampleMenu() {
   <menus.Menu class="ghost">
     view label() { "Samples" <Icon name={icons.chevron_down}/> }
     for sample in Sample.all {
-      <menus.MenuItem
-        aria-label={sample.title}
-        on.click={open_log(sample.log_title(), sample.text)}
-      >
+      <menus.MenuItem aria-label={sample.title} on.click={open_sample(sample)}>
         <span class="sample">{sample.title}<small class="muted">{sample.about}</small></span>
       </menus.MenuItem>
     }
