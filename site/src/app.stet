@@ -10,6 +10,7 @@ import ./views/field_marker { FieldMarker }
 import ./views/inspector { Inspector }
 import ./views/log_bar { LogBar }
 import ./views/pairing_settings { PairingSettings }
+import ./views/response_table { StillReadyList }
 import ./views/stages { Stages }
 import ./views/timeline { Timeline }
 import ./views/word_mapper { WordMapper }
@@ -57,7 +58,9 @@ view Page() {
 }
 
 view Setup() {
-  <div class="setup"><FieldMarker/><WordMapper/><ClockSettings/><PairingSettings/><DeadlineSettings/></div>
+  <div class="setup">
+    <FieldMarker/><WordMapper/><ClockSettings/><PairingSettings/><DeadlineSettings/>
+  </div>
 }
 
 view Results() {
@@ -65,6 +68,7 @@ view Results() {
     <Stages/>
     if workspace.converted.trace.jobs.is_empty() {
       <div class="empty"><h2>"No jobs yet"</h2><p>{next_step()}</p></div>
+      <StillReadyList/>
     } else {
       <Timeline/>
       <Inspector/>

@@ -32,7 +32,7 @@ pub fn choose_nothing() { @choice = none }
 pub fn look_at_choice() {
   if @chosen_job is some(index) {
     job = @converted_trace.jobs[index]
-    look_at(@whole.around(job.start.tick, job.end.tick))
+    look_at(@whole.around((job.ready() else job.start).tick, job.end.tick))
   } else if @chosen_gap is some(index) {
     gap = @converted_trace.gaps[index]
     look_at(@whole.around(gap.from.tick, gap.to.tick))

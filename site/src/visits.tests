@@ -37,8 +37,8 @@ pub fn set_deadline(tab: BrowserTab, task: Str, typed: Str) {
 }
 
 // The rows of the table that's showing, with a bar between each two cells.
-pub fn table_rows(tab: BrowserTab) -> List<Text> {
-  width = tab.count(css("thead th"))
-  cells = tab.texts(css("tbody td:not([colspan])"))
+pub fn table_rows(tab: BrowserTab, within: Str = "") -> List<Text> {
+  width = tab.count(css("{within} thead th"))
+  cells = tab.texts(css("{within} tbody td:not([colspan])"))
   List.filled_by(cells.size / width, row => cells[row * width..(row + 1) * width].join("|"))
 }

@@ -1,5 +1,6 @@
 import test_tabs { css }
-import ../visits { small_log, tab_with, table_rows }
+import ../responses { nav_log }
+import ../visits { set_deadline, small_log, tab_with, table_rows }
 
 with test_tabs
 
@@ -22,6 +23,41 @@ test "the jobs' table has each one's running and waiting ticks" {
     "nav #2|Incomplete: spans lost events|140|||",
     "irq #2|Complete|150|10|10|0",
     "nav #3|Complete|230|30|30|0",
+  ]
+}
+
+test "the jobs' table gains responses, and then verdicts that it can be filtered by" {
+  tab = tab_with(nav_log)
+  tab.click("Jobs")
+  expect table_rows(tab)
+    == ["nav #1|Complete|4|8|6|2|4|12", "irq #1|Complete|6|2|2|0||", "nav #2|Complete|21|5|5|0|1|6"]
+  set_deadline(tab, "nav", "11")
+  expect table_rows(tab) == [
+    "nav #1|Complete|Missed|4|8|6|2|4|12|11",
+    "irq #1|Complete||6|2|2|0|||",
+    "nav #2|Complete|Met|21|5|5|0|1|6|11",
+  ]
+  tab.click("Filter by Verdict")
+  tab.click(css("label", text: "Missed 1"))
+  tab.press("escape")
+  expect table_rows(tab) == ["nav #1|Complete|Missed|4|8|6|2|4|12|11"]
+
+  // The filter goes with its column.
+  set_deadline(tab, "nav", "")
+  expect table_rows(tab).size == 3
+}
+
+test "the downloads have the deadlines that are set" {
+  tab = tab_with(nav_log)
+  set_deadline(tab, "nav", "11")
+  for item in ["Jobs (CSV)", "Summary by task (CSV)"] {
+    tab.click("Export")
+    tab.click(item)
+  }
+
+  expect tab.downloads().map(file => "{file.text().lines()[1]}") == [
+    "nav,1,complete,4,12,8,6,2,0,2,2,5,,0,4,12,11,missed",
+    "nav,2,0,11,5,5.5,6,1,2,8,4,12,11,1,1,0",
   ]
 }
 

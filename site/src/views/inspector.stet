@@ -4,10 +4,12 @@ import extra/code_view
 import ../attention
 import ../explanations { explain_loss }
 import ../report { why_incomplete }
+import ../rules/deadlines { Deadline, judge }
 import ../rules/gaps { Gap }
 import ../rules/job { Job }
 import ../workspace
 import ./task_name { TaskName, task_colors }
+import ./verdict_badge { VerdictBadge }
 import ./wording { counted }
 
 const most_lines = 500
@@ -15,7 +17,9 @@ const most_lines = 500
 pub view Inspector() {
   if attention.chosen_job is some(index) {
     job = workspace.converted.trace.jobs[index]
-    <Frame first_line={job.start.line} last_line={job.end.line}><JobFacts job={job}/></Frame>
+    <Frame first_line={(job.ready() else job.start).line} last_line={job.end.line}>
+      <JobFacts job={job}/>
+    </Frame>
   } else if attention.chosen_gap is some(index) {
     gap = workspace.converted.trace.gaps[index]
     <Frame first_line={max(gap.from.line, 1)} last_line={gap.to.line}><GapFacts gap={gap}/></Frame>
@@ -56,6 +60,46 @@ view JobFacts(job: Job) {
     <Breakdown job={job}/>
   } else {
     <p class="danger">"Incomplete: {why_incomplete(job.status)}. It's left out of the summary."</p>
+  }
+  <Response job={job}/>
+  if workspace.format.deadlines.get(workspace.converted.tasks[job.task]) is some(deadline) {
+    <p><VerdictBadge verdict={judge(job, deadline)}/>" {why_judged(job, deadline)}"</p>
+  }
+}
+
+view Response(job: Job) {
+  if job.ready() is some(ready)
+      and job.delay() is some(delay)
+      and job.response() is some(response) {
+    <p class="muted">"Ready at tick {ready.tick.with_commas()}, on line {ready.line}"</p>
+    <p class="sum">
+      <Term ticks={delay} name="delay"/>" + "
+      <Term ticks={job.running} name="running"/>" + "
+      <Term ticks={job.waiting()} name="waiting"/>" = "
+      <Term ticks={response} name="response"/>
+    </p>
+  } else {
+    <p class="muted">"It has no response, since {why_no_response(job)}."</p>
+  }
+}
+
+fn why_no_response(job: Job) -> Str {
+  if not job.is_complete() {
+    "it's incomplete"
+  } else if job.request is :in_doubt {
+    "a gap before its start may hide its ready, or an earlier one"
+  } else {
+    "no ready line asked for it"
+  }
+}
+
+fn why_judged(job: Job, deadline: Deadline) -> Text {
+  limit = "the deadline of {counted(deadline, "tick")}"
+  match judge(job, deadline) {
+    :met => "Its response is within {limit}."
+    :missed if job.response() is none => "Its length alone is over {limit}."
+    :missed => "Its response is over {limit}."
+    :unknown => "It may or may not have kept to {limit}."
   }
 }
 

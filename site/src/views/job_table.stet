@@ -4,16 +4,30 @@ import ../attention
 import ../report { job_rows }
 import ../workspace
 import ./task_name { TaskName }
+import ./verdict_badge { VerdictBadge }
 
 fn show_job(first_line: Int) {
   attention.choose_job(first_line)
   attention.look_at_choice()
 }
 
+// A column is left out while it would be blank for want of ready lines or of deadlines.
+fn has_something(field: Str, has_responses: Bool, has_deadlines: Bool) -> Bool {
+  match field {
+    "ready" | "delay" | "response" => has_responses
+    "deadline" | "verdict" => has_deadlines
+    else => true
+  }
+}
+
 pub view JobTable() {
+  live rows = job_rows(workspace.converted, workspace.format.deadlines)
+  live has_responses = @rows.any(row => row.response is not none)
+  live has_deadlines = @rows.any(row => row.deadline is not none)
   live columns = [
     column("task", "Task", filter: true),
     column("status", "Status", filter: true, also_shows: ["reason"]),
+    column("verdict", "Verdict", filter: true),
     column("start", "Start"),
     column("end", "End", hidden: true),
     column("length", "Length"),
@@ -21,11 +35,14 @@ pub view JobTable() {
     column("waiting", "Waiting"),
     column("paused", "Paused", hidden: true),
     column("interrupted", "Interrupted", hidden: true),
-  ]
-  live rows = job_rows(workspace.converted, workspace.format.deadlines)
+    column("ready", "Ready", hidden: true),
+    column("delay", "Delay"),
+    column("response", "Response"),
+    column("deadline", "Deadline"),
+  ].filter(one => has_something(one.field, @has_responses, @has_deadlines))
   live table = data_table.table(@rows, row => "{row.first_line}", @columns, default_sort: "start")
 
-  <DataTable table={@table} label="All jobs" cards={false}>
+  <DataTable table={@table} label="All jobs" class="jobs" cards={false}>
     view cell(row, field) {
       match field {
         "task" => <button
@@ -40,6 +57,7 @@ pub view JobTable() {
         } else {
           <span class="badge danger">"Incomplete: {row.reason}"</span>
         }
+        "verdict" => if row.verdict is some(verdict) { <VerdictBadge verdict={verdict}/> }
         else => "{@table.cell_text(row, field).with_commas()}"
       }
     }

@@ -3,6 +3,7 @@ import extra/data_table { column }
 import ../attention
 import ../report { TaskRow, task_rows }
 import ../workspace
+import ./response_table { ResponseTable, StillReadyList }
 import ./task_name { TaskName }
 
 pub view SummaryTable() {
@@ -20,6 +21,8 @@ pub view SummaryTable() {
   live rows = task_rows(workspace.converted, workspace.format.deadlines)
   live table = data_table.table(@rows, row => row.task, @columns)
 
+  <StillReadyList/>
+  <ResponseTable tasks={@rows}/>
   <data_table.Table table={@table} label="Summary by task" class="pin-first" cards={false}>
     view cell(row, field) {
       match field {
