@@ -1,4 +1,5 @@
 import test_tabs { css, open_tab }
+import ./visits { set_deadline }
 
 with test_tabs
 
@@ -45,6 +46,22 @@ test "the page fits a phone" {
     tab.click(name)
     expect not tab.overflows_horizontally(css("html"))
   }
+}
+
+test "on a phone, a job's timings and verdict are in sight, and its start isn't" {
+  tab = open_tab("/")
+  tab.paste(css("h1"), "700 current_loop ready\n704 current_loop start\n717 current_loop finish")
+  set_deadline(tab, "current_loop", "16")
+  tab.click("Jobs")
+  expect tab.is_visible(css("td", text: "704"))
+  tab.resize(390, 800)
+  expect tab.is_visible("Missed") and not tab.is_visible(css("td", text: "704"))
+  expect tab.texts(css("td"))
+    == ["current_loop #1", "Complete", "Missed", "13", "13", "0", "4", "17", "16"]
+  expect not tab.overflows_horizontally(css(".jobs"))
+
+  // The dot and the name are on one line.
+  expect tab.bounding_box(css("td .task-name")).height < 20.0
 }
 
 test "random clicking and typing breaks nothing" {

@@ -27,8 +27,8 @@ pub view JobTable() {
   live columns = [
     column("task", "Task", filter: true),
     column("status", "Status", filter: true, also_shows: ["reason"]),
-    column("verdict", "Verdict", filter: true),
-    column("start", "Start"),
+    column("verdict", "Verdict", filter: true, cell_class: "card-top"),
+    column("start", "Start", cell_class: "wide-only"),
     column("end", "End", hidden: true),
     column("length", "Length"),
     column("running", "Running"),
@@ -42,7 +42,7 @@ pub view JobTable() {
   ].filter(one => has_something(one.field, @has_responses, @has_deadlines))
   live table = data_table.table(@rows, row => "{row.first_line}", @columns, default_sort: "start")
 
-  <DataTable table={@table} label="All jobs" class="jobs" cards={false}>
+  <DataTable table={@table} label="All jobs" class="jobs">
     view cell(row, field) {
       match field {
         "task" => <button

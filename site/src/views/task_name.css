@@ -1,9 +1,13 @@
+/* The dot is drawn in the name's padding, so a line can't break between them. */
+.task-name { position: relative; padding-inline-start: 1.05rem }
+
 .task-name::before {
   content: "";
-  display: inline-block;
+  position: absolute;
+  inset-inline-start: 0;
+  top: calc(0.6em - 0.3rem);
   width: 0.6rem;
   height: 0.6rem;
-  margin-inline-end: 0.45rem;
   border-radius: 0.15rem;
   background: var(--task);
 }
