@@ -7,7 +7,7 @@
   --mono: ui-monospace, "SF Mono", "Cascadia Mono", Menlo, "DejaVu Sans Mono", monospace;
 }
 
-/* The tasks' colors. None is red, which is kept for lost events. */
+/* The tasks' colors. None is red, which is kept for lost events and missed deadlines. */
 .task-0 { --task: light-dark(#2f74e0, #66a0f7) }
 .task-1 { --task: light-dark(#0f9a84, #35c9b0) }
 .task-2 { --task: light-dark(#d08700, #f0b440) }

@@ -5,6 +5,7 @@ import ./explanations { explain_loss }
 import ./reading/formats { plain_format }
 import ./reading/log_format { LogFormat }
 import ./rules/clock { Silence }
+import ./rules/deadlines { Deadlines }
 import ./rules/requests { StillReady }
 import ./sheets { Row, exported }
 import ./timeline/lanes { lanes_of }
@@ -69,8 +70,12 @@ fn expect_exports_agree(converted: Conversion) {
 
 // The timeline finds what's in view by binary search, so it relies on this order.
 fn expect_drawable(converted: Conversion) {
-  for lane in lanes_of(converted) {
-    for at in 1..lane.pieces.size { expect lane.pieces[at - 1].to <= lane.pieces[at].from }
+  var deadlines: Deadlines = Map()
+  for task in converted.tasks { deadlines[task] = 3 }
+  for lane in lanes_of(converted, deadlines) {
+    for pieces in [lane.pieces, lane.delays, lane.misses] {
+      for at in 1..pieces.size { expect pieces[at - 1].to <= pieces[at].from }
+    }
   }
 
   expect converted.wraps() == converted.wraps().sorted()

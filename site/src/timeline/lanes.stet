@@ -2,15 +2,18 @@
 // view.
 import ../conversion { Conversion }
 import ../rules/clock { Tick }
+import ../rules/deadlines { Deadlines, judge }
 import ../rules/job { Job, State }
 import ./viewport { Viewport }
 
-// A bar's thickness, in pixels, tells the states apart without relying on color.
-pub table Look | label: Str    | thickness: Int {
-  running      | "Running"     | 18
-  interrupted  | "Interrupted" | 10
-  paused       | "Paused"      | 2
-  unknown      | "Unknown"     | 2
+// A bar's top and thickness, in pixels, tell the looks apart without relying on color.
+pub table Look | label: Str    | top: Int | thickness: Int {
+  running      | "Running"     | 5        | 18
+  interrupted  | "Interrupted" | 9        | 10
+  paused       | "Paused"      | 13       | 2
+  unknown      | "Unknown"     | 13       | 2
+  delayed      | "Delay"       | 23       | 4
+  missed       | "Missed"      | 2        | 2
 }
 
 pub table look_of(state: State) -> Look {
@@ -23,10 +26,18 @@ pub table look_of(state: State) -> Look {
 // `job` is a position in the trace's jobs.
 pub data Piece { from: Tick, to: Tick, look: Look, job: Size, task: Size, is_complete: Bool }
 
-// A lane's pieces are in order and don't overlap. A processor's lane has no task.
-pub data Lane { label: Text, task: Size?, pieces: List<Piece> = [] }
+// In each list, the pieces are in order and don't overlap. A processor's lane has no task.
+pub data Lane {
+  label: Text,
+  task: Size?,
+  pieces: List<Piece> = [],
+  // These go below the bars, since a job can be delayed while the one before it runs.
+  delays: List<Piece> = [],
+  // These go above them, and are thinned out separately, so that no crowd of jobs can hide one.
+  misses: List<Piece> = [],
+}
 
-pub fn lanes_of(converted: Conversion) -> List<Lane> {
+pub fn lanes_of(converted: Conversion, deadlines: Deadlines) -> List<Lane> {
   var processors =
     converted.processors.map(name => Lane { label: processor_label(name), task: none })
   var tasks =
@@ -40,6 +51,15 @@ pub fn lanes_of(converted: Conversion) -> List<Lane> {
       piece = piece_of(id, job, span.from, span.to, look_of(span.state))
       tasks[job.task].pieces.push(piece)
       if span.state is :running(processor) { processors[processor].pieces.push(piece) }
+    }
+
+    if job.ready() is some(ready) and ready.tick < job.start.tick {
+      tasks[job.task].delays.push(piece_of(id, job, ready.tick, job.start.tick, :delayed))
+    }
+
+    if deadlines.get(converted.tasks[job.task]) is some(deadline)
+        and judge(job, deadline) is :missed {
+      tasks[job.task].misses.push(piece_of(id, job, job.start.tick, job.end.tick, :missed))
     }
   }
 
@@ -61,10 +81,22 @@ pub fn processor_label(name: Str) -> Text {
   }
 }
 
+// A missed job's mark hangs this many pixels from the top of its lane.
+pub const mark_height = 12
+
+// What a press is meant for, when it's `depth` pixels below the lane's top.
+pub fn Lane.piece_near(self, viewport: Viewport, position: F64, reach: F64, depth: Int) -> Piece? {
+  miss = nearest_of(@misses, viewport, position, reach)
+  delay = nearest_of(@delays, viewport, position, reach)
+  if depth < mark_height and miss is not none { return miss }
+  if depth >= Look.delayed.top and delay is not none { return delay }
+  nearest_of(@pieces, viewport, position, reach) else delay
+}
+
 // The piece at a position, or else the nearest one that's within reach of it.
-pub fn Lane.piece_near(self, viewport: Viewport, position: F64, reach: F64) -> Piece? {
-  next = @pieces.partition_point(piece => viewport.position(piece.to) < position)
-  near = @pieces[max(next - 1, 0)..min(next + 1, @pieces.size)]
+fn nearest_of(pieces: [Piece], viewport: Viewport, position: F64, reach: F64) -> Piece? {
+  next = pieces.partition_point(piece => viewport.position(piece.to) < position)
+  near = pieces[max(next - 1, 0)..min(next + 1, pieces.size)]
   nearest = try near.min_by(piece => distance(piece, viewport, position))
   if distance(nearest, viewport, position) <= reach { nearest } else { none }
 }

@@ -1,10 +1,13 @@
 import ../conversion { convert }
 import ../reading/formats { plain_format }
+import ../responses { overrun_log }
 
 const log = "0 nav start 1\n10 irq start 1\n20 irq finish 1\n30 nav pause 1\n60 nav resume 0\n100 nav finish 0"
 const whole = Viewport.whole(0, 100)
 
-fn example() -> List<Lane> { lanes_of(convert(log, plain_format(more: [:processor]))) }
+fn example() -> List<Lane> {
+  lanes_of(convert(log, plain_format(more: [:processor])), Map())
+}
 
 test "a processor's lane has what ran there, and a task's has each state of its jobs" {
   drawn = example().map(lane => {
@@ -21,9 +24,22 @@ test "a processor's lane has what ran there, and a task's has each state of its 
 
 test "a press finds the piece under it, or one that it just missed" {
   lane = example()[1]
-  expect lane.piece_near(whole, 0.11, 0.02)?.from == 10
-  expect lane.piece_near(whole, 0.31, 0.02)?.from == 20
-  expect lane.piece_near(whole, 0.4, 0.02) is none
+  expect lane.piece_near(whole, 0.11, 0.02, 14)?.from == 10
+  expect lane.piece_near(whole, 0.31, 0.02, 14)?.from == 20
+  expect lane.piece_near(whole, 0.4, 0.02, 14) is none
+}
+
+test "a press below the bars finds a delay, and one above them finds a missed job" {
+  var deadlines: Deadlines = Map()
+  deadlines["a"] = 20
+  lane = lanes_of(convert(overrun_log, plain_format()), deadlines)[1]
+  for (position, depth, job, look) in [
+    (0.15, 14, 0, Look.running), (0.15, 25, 1, Look.delayed), (0.15, 3, 0, Look.missed),
+    (0.26, 14, 1, Look.running), (0.26, 3, 0, Look.missed), (0.3, 3, 2, Look.running),
+  ] {
+    found = lane.piece_near(whole, position, 0.02, depth)
+    expect found?.job == job and found?.look == look
+  }
 }
 
 test "bars are cut at the viewport's edges" {

@@ -30,6 +30,7 @@ header {
 .legend svg { width: 14px; height: 28px }
 .legend .hatched { width: 14px; height: 18px }
 .legend .dashed { height: 18px }
+.legend .look-delayed { translate: 0 -4px }
 
 .chart {
   display: grid;
@@ -93,6 +94,10 @@ header {
 
 rect { fill: var(--task) }
 .look-interrupted, .look-unknown { fill-opacity: 0.35 }
+.look-delayed { fill-opacity: 0.6 }
+.look-missed, .miss-mark { fill: var(--destructive) }
+.miss-mark { stroke: var(--card); stroke-width: 2px; paint-order: stroke }
+.miss-mark, svg.lane { overflow: visible }
 .dimmed { opacity: 0.3 }
 rect.incomplete { fill: light-dark(#a3aab5, #646b76) }
 

@@ -2,7 +2,7 @@
 import icons { Icon }
 import extra/gestures { Motion }
 import ../attention
-import ../timeline/lanes { Lane, Look, Piece, bars, lanes_of }
+import ../timeline/lanes { Lane, Look, Piece, bars, lanes_of, mark_height }
 import ../workspace
 import ./task_name { TaskName, task_colors }
 import ./wording { counted }
@@ -10,7 +10,7 @@ import ./wording { counted }
 const lane_height = 28
 const reach_in_pixels = 6.0
 
-live lanes = lanes_of(workspace.converted)
+live lanes = lanes_of(workspace.converted, workspace.format.deadlines)
 live wraps = workspace.converted.wraps()
 
 pub view Timeline() {
@@ -34,6 +34,7 @@ pub view Timeline() {
 fn describe(piece: Piece) -> Text {
   what = "{workspace.converted.tasks[piece.task]}: {piece.look.name}"
   when = "from {piece.from.with_commas()} to {piece.to.with_commas()}"
+  if piece.look is :missed { return "{what} its deadline, in the job {when}" }
   "{what} {when} ({if piece.is_complete { counted(piece.to - piece.from, "tick") } else { "incomplete job" }})"
 }
 
@@ -46,20 +47,25 @@ view Legend() {
       <svg aria-hidden="true"><Shape look={:running} class="incomplete" width="100%"/></svg>
       "Incomplete"
     </li>
+    if @lanes.any(lane => not lane.delays.is_empty()) {
+      <li>
+        <svg aria-hidden="true"><Shape look={:delayed} width="100%"/></svg>{Look.delayed.label}
+      </li>
+    }
+    if @lanes.any(lane => not lane.misses.is_empty()) {
+      <li><svg aria-hidden="true"><MissMark x="50%" y="8"/></svg>{Look.missed.label}</li>
+    }
     <li><span class="hatched"></span>"Events lost"</li>
     <li><span class="dashed"></span>"Wrap"</li>
   </ul>
 }
 
 view Shape(look: Look, ...rect) {
-  <rect
-    class="look-{look.name}"
-    y={(lane_height - look.thickness) / 2}
-    height={look.thickness}
-    rx="1"
-    ...
-  />
+  <rect class="look-{look.name}" y={look.top} height={look.thickness} rx="1" .../>
 }
+
+// It's the same size at any zoom.
+view MissMark(...svg) {<svg class="miss-mark" ...><path d="M-6 0H6L0 {mark_height}Z"/></svg>}
 
 view ZoomButtons() {
   live viewport = attention.viewport
@@ -119,8 +125,10 @@ fn follow(motion: Motion, width: F64) {
 }
 
 fn piece_under(pointer: PointerEvent) -> Piece? {
-  lane = try @lanes.get(try (pointer.y / F64(lane_height)).floor().to_int())
-  lane.piece_near(attention.viewport, pointer.x / pointer.width, reach_in_pixels / pointer.width)
+  y = try pointer.y.floor().to_int()
+  lane = try @lanes.get(y.floor_div(lane_height))
+  (position, reach) = (pointer.x / pointer.width, reach_in_pixels / pointer.width)
+  lane.piece_near(attention.viewport, position, reach, y.floor_mod(lane_height))
 }
 
 fn gap_under(pointer: PointerEvent) -> Size? {
@@ -181,18 +189,25 @@ view Plot(on.hover: Piece?) {
 
 view Bars(lane: Lane) {
   <svg class="lane" class.processor={lane.task is none} height={lane_height} aria-hidden="true">
-    for at, bar in bars(lane.pieces, attention.viewport, piece => (piece.from, piece.to)) key at {
-      piece = lane.pieces[bar.index]
-      <Shape
-        look={piece.look}
-        class="task-{piece.task % task_colors}"
-        class.incomplete={not piece.is_complete}
-        class.dimmed={attention.chosen_job is some(chosen) and chosen != piece.job}
-        x="{bar.left.to_fixed(2)}%"
-        width="{bar.width.to_fixed(2)}%"
-      />
-    }
+    <Pieces pieces={lane.pieces}/>
+    <Pieces pieces={lane.delays}/>
+    <Pieces pieces={lane.misses}/>
   </svg>
+}
+
+view Pieces(pieces: List<Piece>) {
+  for at, bar in bars(pieces, attention.viewport, piece => (piece.from, piece.to)) key at {
+    piece = pieces[bar.index]
+    <Shape
+      look={piece.look}
+      class="task-{piece.task % task_colors}"
+      class.incomplete={not piece.is_complete}
+      class.dimmed={attention.chosen_job is some(chosen) and chosen != piece.job}
+      x="{bar.left.to_fixed(2)}%"
+      width="{bar.width.to_fixed(2)}%"
+    />
+    if piece.look is :missed { <MissMark x="{(bar.left + bar.width / 2.0).to_fixed(2)}%"/> }
+  }
 }
 
 // Gaps and wraps cut across all the lanes.

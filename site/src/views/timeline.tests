@@ -1,5 +1,5 @@
 import test_tabs { BrowserTab, css }
-import ../visits { small_log, tab_with }
+import ../visits { set_deadline, small_log, tab_with }
 
 with test_tabs
 
@@ -65,4 +65,35 @@ test "pointing at a bar describes it, and a drag moves the timeline until it's l
   tab.pointer_up()
   tab.point_at(css(".plot"), width * 0.1, 42.0)
   expect axis(tab) == "60 80 100 120 140 160"
+}
+
+test "a delay is drawn in its task's lane, even beside the job before, and a miss is marked" {
+  tab = tab_with("0 a ready\n10 a start\n20 a ready\n50 a finish\n80 a start\n100 a finish")
+  expect drawn(tab, 1) == ["running 10 40", "running 80 20"]
+  expect drawn(tab, 2) == ["running 10 40", "running 80 20", "delayed 0 10", "delayed 20 60"]
+  expect tab.count(css(".miss-mark")) == 0
+  width = tab.bounding_box(css(".plot")).width
+  tab.point_at(css(".plot"), width * 0.65, 42.0)
+  expect tab.is_visible("a: delayed from 20 to 80 (60 ticks)")
+  set_deadline(tab, "a", "50")
+  expect drawn(tab, 2)[4..] == ["missed 80 20"]
+  expect tab.attribute(css(".plot .miss-mark"), "x") == "90.00%"
+  expect tab.texts(css(".legend li")).has("Missed")
+}
+
+test "one missed job among thousands can be seen and clicked when zoomed out" {
+  set_time_limit(120s)
+  jobs = List.filled_by(3000, job => {
+    start = job * 10 + if job == 1501 { 5 } else { 1 }
+    "{job * 10} a ready\n{start} a start\n{start + 2} a finish"
+  })
+
+  tab = tab_with(jobs.join("\n"))
+  set_deadline(tab, "a", "6")
+  expect tab.bounding_box(css(".plot .miss-mark path")).width >= 10.0
+  tab.point_at(css(".plot"), tab.bounding_box(css(".plot")).width * 0.5 + 4.0, 31.0)
+  expect tab.is_visible("a: missed its deadline, in the job from 15,015 to 15,017")
+  tab.pointer_down()
+  tab.pointer_up()
+  expect tab.texts(css(".facts h2")) == ["a #1502"]
 }
