@@ -103,6 +103,7 @@ rect.incomplete { fill: light-dark(#a3aab5, #646b76) }
 
 .across { position: absolute; inset-block: 0; pointer-events: none }
 .dashed { border-inline-start: 1px dashed var(--muted-foreground) }
+.notch { height: 4px; border-inline-start-style: solid }
 
 .hatched {
   --stripe: color-mix(in srgb, var(--destructive) 35%, transparent);

@@ -10,6 +10,9 @@ import ./wording { counted }
 const lane_height = 28
 const reach_in_pixels = 6.0
 
+// With more wraps than this in view, their lines would cover the jobs, so each is only a notch.
+const most_wrap_lines = 12
+
 live lanes = lanes_of(workspace.converted, workspace.format.deadlines)
 live wraps = workspace.converted.wraps()
 
@@ -213,11 +216,16 @@ view Pieces(pieces: List<Piece>) {
 // Gaps and wraps cut across all the lanes.
 view Overlay() {
   live gaps = workspace.converted.trace.gaps
+  live wraps_in_view = bars(@wraps, attention.viewport, tick => (tick, tick))
 
   for bar in bars(@gaps, attention.viewport, gap => (gap.from.tick, gap.to.tick)) {
     <div class="across hatched" style.left="{bar.left}%" style.width="{bar.width}%"></div>
   }
-  for bar in bars(@wraps, attention.viewport, tick => (tick, tick)) {
-    <div class="across dashed" style.left="{bar.left}%"></div>
+  for bar in @wraps_in_view {
+    <div
+      class="across dashed"
+      class.notch={@wraps_in_view.size > most_wrap_lines}
+      style.left="{bar.left}%"
+    ></div>
   }
 }

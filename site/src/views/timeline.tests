@@ -97,3 +97,15 @@ test "one missed job among thousands can be seen and clicked when zoomed out" {
   tab.pointer_up()
   expect tab.texts(css(".facts h2")) == ["a #1502"]
 }
+
+test "a crowd of wraps stays above the jobs, and they get their lines back when zoomed in" {
+  lines = List.filled_by(1000, at => "{at * 10_000 % 65_536} a {["start", "finish"][at % 2]}")
+  tab = tab_with(lines.join("\n"))
+  expect tab.is_visible("152 wraps") and tab.count(css(".plot .notch")) == 152
+  wrap = tab.bounding_box(css(".plot .dashed:last-child"))
+  expect wrap.y + wrap.height
+    <= tab.bounding_box(css(".plot > svg:first-of-type rect:first-of-type")).y
+  for _ in 0..4 { tab.click("Zoom in") }
+  expect tab.count(css(".plot .dashed")) == 9
+  expect tab.bounding_box(css(".plot .dashed:last-child")).height == 56.0
+}
