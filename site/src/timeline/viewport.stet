@@ -53,6 +53,22 @@ pub fn Viewport.round_ticks(self, parts: Int) -> List<Tick> {
   ticks
 }
 
+// Every so many of those, so that labels which each take this part of the width don't overlap. They
+// stay inside the axis, so their left edges have only the rest of it to spread over.
+pub fn Viewport.ticks_to_label(self, parts: Int, label_width: F64) -> List<Tick> {
+  var ticks = List<Tick>()
+  for tick in @round_ticks(parts) {
+    if ticks.last() is some(last)
+        and (@position(tick) - @position(last)) * (1.0 - label_width) < label_width {
+      continue
+    }
+
+    ticks.push(tick)
+  }
+
+  ticks
+}
+
 fn round_step(least: Int) -> Int {
   power = 10.pow(least.ilog10())
   power * ([1, 2, 5].first_where(factor => factor * power >= least) else 10)

@@ -2,6 +2,9 @@ const whole = Viewport.whole(1000, 400)
 
 expect whole.position(1100) == 0.25
 expect whole.round_ticks(5) == [1000, 1100, 1200, 1300, 1400]
+expect whole.ticks_to_label(5, 0.19) == [1000, 1100, 1200, 1300, 1400]
+expect whole.ticks_to_label(5, 0.21) == [1000, 1200, 1400]
+expect whole.ticks_to_label(5, each(0.6, 3.0)) == [1000]
 expect Viewport.whole(1013, 130).round_ticks(4) == [1050, 1100]
 expect Viewport.whole(7, 0).round_ticks(8) == [7, 8, 9, 10, 11]
 

@@ -52,20 +52,15 @@ header {
   font-variant-numeric: tabular-nums;
 }
 
-.axis span {
+.axis span { position: absolute; bottom: 3px; white-space: nowrap }
+
+.axis i {
   position: absolute;
   bottom: 0;
-  padding-inline-start: 0.25rem;
-  border-inline-start: 1px solid var(--input);
-}
-
-/* A label that runs off the end fades, so that it isn't taken for a shorter number. */
-.axis:not(.corner)::after {
-  content: "";
-  position: absolute;
-  inset: 0 0 0 auto;
-  width: 1.25rem;
-  background: linear-gradient(to right, transparent, var(--card));
+  width: 1px;
+  height: 4px;
+  translate: -50%;
+  background: var(--muted-foreground);
 }
 
 .corner { display: flex; align-items: end; padding-inline-start: 0.85rem }
@@ -121,6 +116,5 @@ rect.incomplete { fill: light-dark(#a3aab5, #646b76) }
 }
 
 @container (width < 44rem) {
-  .axis span:nth-child(even) { display: none }
   .legend { order: 1; width: 100% }
 }

@@ -1,4 +1,5 @@
 // The timeline, with a lane for each processor and each task.
+import browser
 import icons { Icon }
 import extra/gestures { Motion }
 import ../attention
@@ -9,6 +10,7 @@ import ./wording { counted }
 
 const lane_height = 28
 const reach_in_pixels = 6.0
+const pixels_per_digit = 7.0
 
 // With more wraps than this in view, their lines would cover the jobs, so each is only a notch.
 const most_wrap_lines = 12
@@ -98,14 +100,26 @@ view ZoomButtons() {
   </div>
 }
 
+// Labels begin at their marks on the left, and shift back until they end at them on the right, so
+// that none runs off the axis.
 view Axis() {
+  var width = 0.0
+
   // Longer numbers need more room.
-  live parts = min(9, 72 / "{workspace.converted.stamps.last()?.tick else 0}".size)
+  live last_tick = workspace.converted.stamps.last()?.tick else 0
+  live parts = min(9, 72 / "{@last_tick}".size)
+  live label_width = F64(@last_tick.with_commas().size + 1) * pixels_per_digit
+
+  fn measure(element: HTMLElement) {
+    ResizeObserver(_ => @width = element.get_bounding_client_rect().width).observe(element)
+  }
 
   <div class="axis corner">"ticks"</div>
-  <div class="axis">
-    for tick in attention.viewport.round_ticks(@parts) {
-      <span style.left="{attention.viewport.position(tick) * 100.0}%">{tick.with_commas()}</span>
+  <div class="axis" on.mount={measure(element)}>
+    for tick in attention.viewport.ticks_to_label(@parts, @label_width / max(@width, 1.0)) {
+      percent = attention.viewport.position(tick) * 100.0
+      <i style.left="{percent}%"></i>
+      <span style.left="{percent}%" style.translate="{-percent}%">{tick.with_commas()}</span>
     }
   </div>
 }

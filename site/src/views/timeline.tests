@@ -109,3 +109,22 @@ test "a crowd of wraps stays above the jobs, and they get their lines back when 
   expect tab.count(css(".plot .dashed")) == 9
   expect tab.bounding_box(css(".plot .dashed:last-child")).height == 56.0
 }
+
+test "the axis's labels are whole and apart, however long they are and however narrow it is" {
+  set_time_limit(120s)
+  first = each(0, 4_294_000_000, 1_799_395_200_000_000_000)
+  tab = tab_with("{first} a start\n{first + 180_000} a finish")
+  for width in [1280, 900, 390] {
+    tab.resize(width, 800)
+    box = tab.bounding_box(css(".axis:not(.corner)"))
+    var edge = box.x
+    for at in 0..tab.count(css(".axis span")) {
+      label = tab.bounding_box(css(".axis span:nth-of-type({at + 1})"))
+      expect label.x >= edge
+      edge = label.x + label.width
+    }
+
+    // A browser rounds a box to a part of a pixel.
+    expect box.x < edge < box.x + box.width + 0.1
+  }
+}
