@@ -231,6 +231,8 @@ fn lines_beside_jumps(entries: [Entry], stamps: [Stamp]) -> Set<Int> {
 }
 
 fn cues_of(entries: [Entry], lines: [Line], tasks_migrate: Bool) -> List<Cue> {
+  // Many logs have no ready lines, and then there's nothing to look for.
+  if not lines.any(line => line.kind is :ready) { return [] }
   entries.filter_map(entry => {
     line = lines[entry.place.line - 1]
     if not line.kind.is_event() { return none }
