@@ -41,6 +41,15 @@ pub fn convert(log: Str, format: LogFormat) -> Conversion {
     }
   }
 
+  // Nor does a response.
+  claim every at, line in result.lines {
+    if is_loss(line) or number_skips(result.lines, at) or clock_jumps(result.lines, at, format) {
+      every job in result.trace.jobs {
+        if job.ready() is some(ready) { job.end.line < at + 1 or at + 1 <= ready.line }
+      }
+    }
+  }
+
   lines = read_lines(log, format)
   readings = lines.filter_map(trusted_time)
   stamps = clock.unwrap(readings, format.period, longest_silence: format.longest_silence)
@@ -184,6 +193,11 @@ fn entries_of(lines: [Line], stamps: [Stamp], edit names: Names) -> List<Entry> 
     if shows_loss(lines, stamps, at) {
       tells_of_loss(result, at + 1) or line_before(result, result.size) <= at
     }
+  }
+
+  // The pairing gets no event from a ready line, just as from an ignored one.
+  claim every entry in result {
+    entry.event is none or lines.get(entry.place.line - 1)?.kind is some(:event(_))
   }
 
   var entries = List<Entry>(), loss: Loss? = none, numbering = Numbering(lines)

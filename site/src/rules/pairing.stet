@@ -43,6 +43,13 @@ pub fn pair(entries: [Entry], slack: Tick, resumes_unpaused: Bool = false) -> Tr
 
   claim every job in result.jobs { job.end.line <= line_before(entries, entries.size) }
 
+  // Each such loss is a gap, back to the entry before.
+  claim every at, entry in entries {
+    entry.loss is none or any gap in result.gaps {
+      gap.from.line == line_before(entries, at) and gap.to.line == entry.place.line
+    }
+  }
+
   beginning = Place { line: 0, tick: entries.first()?.place.tick else 0 }
   var system = System { ledger: Ledger(beginning), slack, resumes_unpaused }, gaps = Gaps()
   for at, entry in entries {

@@ -17,9 +17,26 @@ pub data Requests { leads: Map<Int, Lead>, still_ready: List<StillReady> }
 // One task's lines so far, and the lead that its next job would have.
 data History { latest: Verb? = none, lead: Lead = Lead { ready: none, previous_start: 0 } }
 
+spec fn is_ready_of(ready: Place?, task: Text, cues: [Cue]) -> Bool {
+  ready is none or any cue in cues { cue.verb is none and cue.task == task and ready == cue.place }
+}
+
+// Whether the line is a start, and its ready is one of the same task's.
+spec fn is_lead_of(lead: Lead, line: Int, cues: [Cue]) -> Bool {
+  any cue in cues {
+    cue.place.line == line and cue.verb is some(:start) and is_ready_of(lead.ready, cue.task, cues)
+  }
+}
+
 pub fn find_requests(cues: [Cue]) -> Requests {
+  // No job is timed from another task's line, or from a line that isn't a ready.
+  claim every line, lead in result.leads { is_lead_of(lead, line, cues) }
+
   var histories = Map<Text, History>(), leads = Map<Int, Lead>()
   for cue in cues {
+    invariant every task, earlier in histories { is_ready_of(earlier.lead.ready, task, cues) }
+    invariant every line, lead in leads { is_lead_of(lead, line, cues) }
+
     edit history = histories.get_or_insert(cue.task, History {})
     if cue.verb is :start { leads[cue.place.line] = history.lead }
     history.follow(cue)
