@@ -41,7 +41,9 @@ If its task has a deadline, a job has a verdict.
 | Has no response, but is complete, and its length alone is longer than the deadline | missed |
 | Any other | unknown |
 
-The jobs' export ends with `ready`, `delay`, `response`, `deadline` and `verdict`, and the summary's with `most_delay`, `most_response`, `deadline`, `met`, `missed` and `unknown`. Without a deadline, that column and those after it are blank. The tables show these where there's something to show.
+The jobs' export ends with `ready`, `delay`, `response`, `deadline` and `verdict`, and the summary's with `most_delay`, `most_response`, `deadline`, `met`, `missed` and `unknown`. Without a deadline, that column and those after it are blank. The tables show these where there's something to show, and a job's `ready` is under Columns. Jobs can be filtered by verdict, and a task's worst response in the Summary leads to its job.
+
+The timeline draws a delay as a strip along the foot of its task's lane, and marks a missed job with a triangle that's the same size at any zoom. With over 12 wraps in view, each is only a notch at the top.
 
 ## The rules, and what's proved
 
@@ -50,32 +52,38 @@ These are claims on `Trace` (site/src/rules/trace.stet), from which the timeline
 - No tick on one processor is credited to two jobs.
 - No job that's marked complete overlaps a gap.
 - A complete job's running, paused and interrupted ticks add up exactly to its length.
+- A job's delay, running and waiting ticks add up exactly to its response.
+- No response reaches across a gap.
 
 These are proved too, for calls that return.
 
 | What's proved | Where the proof stops, and tests take over |
 |-|-|
 | A line that has a time or a mapped word is read as that word's event or as a loss, unless its word is to be ignored | Splitting it into fields, reading its numbers, and finding a loss phrase, a second event or a missing task, processor or sequence number |
-| No complete job reaches across a line that's read as a reported loss, as damaged or as unmapped, nor across a skipped sequence number, a fall of the clock or a step that's longer than the limit in force, as the next section defines those. This is a claim on `convert`, which the page calls | Which numbers are "like 255 or 999", noticing a contradiction, finding the lines beside a jump, and just where each gap is drawn |
+| No complete job and no response reaches across a line that's read as a reported loss, as damaged or as unmapped, nor across a skipped sequence number, a fall of the clock or a step that's longer than the limit in force, as the next section defines those. This is a claim on `convert`, which the page calls | Which numbers are "like 255 or 999", noticing a contradiction, finding the lines beside a jump, and just where each gap is drawn |
 | Unwrapped ticks never go back. Such a fall or step is marked as a jump, and each step that isn't so marked is the fewest ticks that take the counter from one reading to the next | That nothing else is marked as a jump, the length that a gap's reason gives, and that each event gets its own line's tick |
 | With the longest silence blank, one wrong reading never adds a period. Unless it makes a jump, the readings on either side of it are as many ticks apart as they'd be without it | That a complete job's length follows from that |
 | Each of a job's totals is the sum of its intervals, which cover it with no holes | Which lines belong to a job, and which job runs when |
-| The jobs' table and export have one row for each job, with its task, number, status, start, end and lines. A complete job's row has its running, paused and interrupted ticks, and running and waiting add up to its length. An incomplete job's has a reason and no timings | The reason's wording |
+| The pairing gets no event from a ready line. Giving the jobs their readies afterward changes no job's ends, status or intervals, and no gap | That the whole result is the same as with that line ignored. The page passes `convert` no deadlines, and that they'd change nothing there is only tested |
+| The ready that's found for a start is one of that same task's. Its job gets it just when no gap lies between the previous start that was found and its own finish | That the right ready and previous start are found, which includes leaving out wake-ups. Which readies are still waiting at the end |
+| A verdict follows the table above. Only a job with a response is called met, and an incomplete one is always unknown | That the page passes on the deadlines that were typed |
+| The jobs' table and export have one row for each job, with its task, number, status, start, end and lines. A complete job's row has its running, paused and interrupted ticks, and running and waiting add up to its length. An incomplete job's has a reason and no timings. Each row has its job's ready, delay, response and verdict, and its task's deadline, or blanks where there are none | The reason's wording |
 | The intervals' export has each running interval once and nothing else, in order of time, and no tick of a processor is in two rows. An incomplete job's intervals have no count of ticks | |
-| The summary has one row for each task, and counts every job as complete or left out. Its totals, minimums, means and maximums are those of that task's complete jobs alone | |
+| The summary has one row for each task, and counts every job as complete or left out. Its totals, minimums, means and maximums are those of that task's complete jobs alone, and its counts of verdicts are those of all its jobs | |
 
 The last three are about rows. Writing them as CSV and drawing them is only tested.
 
 ### What's only tested
 
-Besides the right-hand column, that's guessing a format, the timeline and the rest of the page, and that nothing panics. Nor is it proved that a sound job does get marked complete: code that called every job incomplete would keep all of the rules above.
+Besides the right-hand column, that's guessing a format, the timeline and the rest of the page, and that nothing panics. Nor is it proved that a sound job does get marked complete, or get a response: code that called every job incomplete, or found no ready, would keep all of the rules above.
 
 - rules/scheduler.tests compares the pairing with a scheduler that's played tick by tick, on whole logs, with reported losses, and with switches in two lines, given enough slack and too little. It also drops each line in turn, with no slack. Every complete job then has to have its true ticks. Where step 4 allows a resume with no pause, it excepts the two hidden pauses under Limits. Where no two lines share a tick, it checks just which drops make a gap.
 - drawn_logs.tests writes that scheduler's log as text, with a counter and sequence numbers that wrap, whole and with six kinds of loss. It compares all three exports with what the scheduler did. It also gives each line a wrong time that makes the clock fall, and any wrong time on a counter that wraps.
-- jumbles.tests converts lines in any order, and checks the exports against those lines and against each other.
+- jumbles.tests converts lines in any order, and checks the exports against those lines and against each other. It compares each job's ready with a slow model of the rule, and the pairing with that of the same log with its ready lines ignored.
+- responses.tests has worked examples of responses and verdicts.
 - rules/pairing.tests goes through the table of contradictions below.
 
-A few conditions are checked at run time wherever the compiler can't prove them, and would stop the conversion with a panic. Among them are that the pairing gets its lines and ticks in order, and that no two gaps overlap.
+A few conditions are checked at run time wherever the compiler can't prove them, and would stop the conversion with a panic. Among them are that the pairing gets its lines and ticks in order, that no two gaps overlap, and that a job's ready comes after its task's previous start and before its own.
 
 ## What counts as lost events
 
@@ -129,7 +137,7 @@ These are the events that a task may have next, and any other is a contradiction
 - A scheduler that queues several requests gets responses that are too short, since a job never gets a ready from before the previous job's start. In each of these three cases, a late job can be called met.
 - Once a word is mapped to ready, a banner that has it, such as `system ready`, reads as a damaged event and makes a gap.
 - The guess only takes a line for a heading if it has no number in it. In a log with over three fields, it takes a field whose first value is `cpu0`, `cpu1`, `core0` or `core1` for the processor, even if that's a task's name.
-- A log of 100,000 lines took about two seconds to open, and one for each change of a setting. Edit log took nine.
+- A log of 100,000 lines took about two seconds to open, and one for each change of a setting. A change of deadline doesn't convert the log again. Edit log took nine.
 
 ## The code
 
