@@ -14,7 +14,7 @@ Paste a log anywhere on the page, drop a file on it, or pick one of the four mad
 
 1. **Mark the fields.** Click the time, the task and the event, and a processor or a sequence number if there is one.
 2. **Map the words** to ready, start, pause, resume and finish, or ignore them. A log needn't have ready lines.
-3. **Unwrap the clock.** Say how times are written, where the counter wraps, and the longest silence that the log can have. That's a whole number of ticks, 1 or more, and may be left blank. The step shows the limit in force, and the longest step that it believed, with its line.
+3. **Unwrap the clock.** Say how times are written, where the counter wraps, and the longest silence that the log can have. That's a whole number of ticks, 1 or more, and may be left blank. The step shows the limit in force, and the longest step that it believed, with its line. To get timings in microseconds, also give the ticks per second.
 4. **Pair the events.** This needs a change if the scheduler logs a switch in two lines, or a resume after each interruption.
 5. **Set the deadlines.** A task's deadline is a whole number of ticks, 1 or more, or blank for none. Anything else is refused, and the deadline stays.
 
@@ -44,6 +44,17 @@ If its task has a deadline, a job has a verdict.
 The jobs' export ends with `ready`, `delay`, `response`, `deadline` and `verdict`, and the summary's with `most_delay`, `most_response`, `deadline`, `met`, `missed` and `unknown`. Without a deadline, that column and those after it are blank. The tables show these where there's something to show, and a job's `ready` is under Columns. Jobs can be filtered by verdict, and a task's worst response in the Summary leads to its job.
 
 The timeline draws a delay as a strip along the foot of its task's lane, and marks a missed job with a triangle that's the same size at any zoom. With over 12 wraps in view, each is only a notch at the top.
+
+## Microseconds
+
+"Ticks per second" in step 3 is the clock's **rate**: a whole number, 1 or more, or blank. Anything else is refused, and the rate stays. It's never guessed, even where times are in seconds, so a new log starts with it blank. A reload and a saved format keep it, and older formats open with it blank. The rate changes no job's ticks, status or verdict, and no gap. Deadlines, the tables, the timeline and the other exports stay in ticks.
+
+With a rate, inspecting a job also shows its figures in microseconds, and Export offers "Jobs in microseconds". That has the rows of the jobs' export, in the same order, with the columns `task,job,status,length_us,running_us,waiting_us,paused_us,interrupted_us,delay_us,response_us,verdict,first_line,last_line,reason`.
+
+- A timing's true time is its ticks times 1,000,000, divided by the rate. Its figure is a whole number that's less than 1 µs from that. A timing that's blank in ticks has no figure.
+- A job's figures add up exactly, as its ticks do: paused and interrupted to waiting, running and waiting to the length, and the delay and the length to the response.
+- So they can't all be rounded to the nearest. Running, length and response are, with a half going up. The other four are differences of rounded times, so the same ticks can come out 1 µs apart in two jobs.
+- If any of a job's true times is over 1,000,000,000,000,000 µs, all of its figures are blank, and its reason is "too long to convert". Its status and verdict stay. An incomplete job has no timings, so it keeps its own reason however long it is.
 
 ## The rules, and what's proved
 
