@@ -18,6 +18,10 @@ pub fn Sample.log_title(self) -> Text { "{@title} sample" }
 
 pub fn Sample.format(self) -> LogFormat {
   var format = guess_format(@text)
-  if self is :brake { format.deadlines["brake_loop"] = 2500 }
+  if self is :brake {
+    format.rate = 1_000_000
+    format.deadlines["brake_loop"] = 2500
+  }
+
   format
 }

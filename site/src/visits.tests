@@ -31,6 +31,11 @@ pub fn set_longest_silence(tab: BrowserTab, typed: Str) {
   tab.press("enter")
 }
 
+pub fn set_rate(tab: BrowserTab, typed: Str) {
+  tab.type("Ticks per second", typed)
+  tab.press("enter")
+}
+
 pub fn set_deadline(tab: BrowserTab, task: Str, typed: Str) {
   tab.type("Deadline of {task}", typed)
   tab.press("enter")

@@ -20,9 +20,9 @@ pub var format = @on_arrival.format
 
 pub live log_lines = @log.lines().map(line => "{line}")
 
-// The conversion isn't told the deadlines, so they can't affect it, and changing one doesn't redo
-// it.
-live format_to_convert = LogFormat { ..@format, deadlines: Map() }
+// The conversion isn't told the rate or the deadlines, so they can't affect it, and changing one
+// doesn't redo it.
+live format_to_convert = @format.for_conversion()
 pub live converted = convert(@log, @format_to_convert)
 
 // Whether the open log and its format would come back after a reload.

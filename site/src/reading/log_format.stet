@@ -1,6 +1,6 @@
 // All that an engineer tells the page about one customer's way of writing a log.
 import json { Json }
-import ../rules/clock { Period, Silence, Tick }
+import ../rules/clock { Period, Rate, Silence, Tick }
 import ../rules/deadlines { Deadlines }
 import ../rules/pairing { Verb }
 import ./notation { Notation }
@@ -42,6 +42,8 @@ pub data LogFormat {
   counts_down: Bool = false,
   // A longer step of the clock is a jump. Without this, so is one of half the period or more.
   longest_silence: Silence? = none,
+  // Only the engineer sets this, since a wrong guess would go to the customer unnoticed.
+  rate: Rate? = none,
   sequence_is_hex: Bool = false,
   // If this is false, the same name on two processors means two tasks.
   tasks_migrate: Bool = true,
@@ -54,6 +56,11 @@ pub data LogFormat {
 }
 
 pub LogFormat is Json
+
+// Leaves out the settings that only apply to jobs that are already paired.
+pub fn LogFormat.for_conversion(self) -> LogFormat {
+  LogFormat { ..self, rate: none, deadlines: Map() }
+}
 
 pub fn LogFormat.missing_roles(self) -> List<Role> {
   Role.all.filter(role => role.is_required and not @marks.has(role))

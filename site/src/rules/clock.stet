@@ -8,6 +8,9 @@ pub type Period = Int where it >= 2, "A counter has at least 2 values."
 // How many ticks a log may go without telling the time.
 pub type Silence = Int where it >= 1, "A silence lasts at least 1 tick."
 
+// How many ticks the counter makes in a second.
+pub type Rate = Int where it >= 1
+
 // A point in a log. Several lines can share a tick, so it's the line that says which came first.
 pub data Place { line: Int, tick: Tick }
 

@@ -75,6 +75,16 @@ pub view ClockSettings() {
       />
     </label>
     <StepLimit/>
+    <label class="setting" data-tip="Gives each job's timings in microseconds too.">
+      "Ticks per second"
+      <NumberField
+        title="Ticks per second"
+        number={@format.rate}
+        least={1}
+        placeholder="Unknown"
+        on.accept={workspace.set_format(LogFormat { ..@format, rate: value })}
+      />
+    </label>
   </Step>
 }
 

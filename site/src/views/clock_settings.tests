@@ -1,6 +1,7 @@
 import test_tabs { css }
 import ../conversion { lost_digit_log }
-import ../visits { set_longest_silence, tab_with, table_rows }
+import ../responses { nav_log }
+import ../visits { set_longest_silence, set_rate, tab_with, table_rows }
 
 with test_tabs
 
@@ -103,4 +104,34 @@ test "the step shows the limit in force, and the longest step that it believed" 
   tab.click("Never")
   expect tab.texts(css(".step-limit"))
     == ["A step has no limit. The longest step believed is 18,920 ticks, to line 5."]
+}
+
+test "the rate is a whole number of 1 or more, or blank, and outlasts a reload" {
+  set_time_limit(120s)
+  tab = tab_with(nav_log)
+  set_rate(tab, "1,000")
+  for typed in ["0", "2.5", "fast", "-1"] {
+    set_rate(tab, typed)
+    expect tab.value("Ticks per second") == "1000"
+    expect tab.is_visible("Ticks per second: type a whole number, 1 or more, or leave it blank.")
+  }
+
+  tab.reload()
+  expect tab.value("Ticks per second") == "1000"
+  for typed in ["1", "9223372036854775807", ""] {
+    set_rate(tab, typed)
+    tab.reload()
+    expect tab.value("Ticks per second") == typed
+  }
+}
+
+test "a sample has a rate, but none is guessed, even for times in seconds" {
+  tab = tab_with("0.001000 a start\n0.002500 a finish")
+  expect tab.is_visible("in 1,500 ticks") and tab.value("Ticks per second") == ""
+  tab.click("Samples")
+  tab.click("Brake unit")
+  expect tab.value("Ticks per second") == "1000000"
+  tab.paste(css("h1"), nav_log)
+  tab.type("Times are", "Seconds, in ticks of 1 ms")
+  expect tab.value("Ticks per second") == ""
 }

@@ -1,5 +1,5 @@
 import test_tabs { BrowserTab, css, open_tab, wait }
-import ../visits { set_deadline, set_longest_silence, small_log, tab_with }
+import ../visits { set_deadline, set_longest_silence, set_rate, small_log, tab_with }
 
 with test_tabs
 
@@ -56,7 +56,19 @@ test "a saved format keeps its longest silence" {
   expect tab.value("Longest silence") == "100" and tab.is_visible("1 complete")
 }
 
-test "a format or a log that was kept before the longest silence and deadlines opens with them blank" {
+test "a saved format keeps its rate" {
+  tab = tab_with(small_log)
+  set_rate(tab, "1000")
+  save_as(tab, "Acme")
+  tab.press("escape")
+  tab.paste(css("h1"), "0 a start\n9 a finish")
+  expect tab.value("Ticks per second") == ""
+  tab.click("Formats")
+  tab.click("Use Acme")
+  expect tab.value("Ticks per second") == "1000"
+}
+
+test "an older format or log opens with the longest silence, the deadlines and the rate blank" {
   format = `{"separator":"punctuation","loss_phrases":"lost","notation":"decimal","period":1000,`
     + `"marks":[["time",{"position":0}],["event",{"position":2}],["task",{"position":1}]],`
     + `"words":{"start":"start","finish":"finish"},"counts_down":false,"sequence_is_hex":false,`
@@ -70,11 +82,12 @@ test "a format or a log that was kept before the longest silence and deadlines o
   )
   tab.reload()
   expect tab.is_visible("in 9 ticks") and tab.value("Longest silence") == ""
-  expect tab.value("Deadline of a") == ""
+  expect tab.value("Deadline of a") == "" and tab.value("Ticks per second") == ""
   set_longest_silence(tab, "5")
   set_deadline(tab, "a", "5")
+  set_rate(tab, "5")
   tab.click("Formats")
   tab.click("Use Acme")
   expect tab.value("Wraps at") == "1000" and tab.value("Longest silence") == ""
-  expect tab.value("Deadline of a") == ""
+  expect tab.value("Deadline of a") == "" and tab.value("Ticks per second") == ""
 }
