@@ -4,10 +4,11 @@ import ./conversion { Conversion, convert }
 import ./explanations { explain_loss }
 import ./reading/formats { plain_format }
 import ./reading/log_format { LogFormat }
+import ./report { write_microseconds }
 import ./rules/clock { Silence }
 import ./rules/deadlines { Deadlines }
 import ./rules/requests { StillReady }
-import ./sheets { Row, exported }
+import ./sheets { Row, exported, rows_of }
 import ./timeline/lanes { lanes_of }
 
 const period = 250
@@ -66,6 +67,34 @@ fn expect_exports_agree(converted: Conversion) {
   summary = exported(:summary, converted)
   expect summary.sum(task => task.number("complete")) == complete.size
   expect summary.sum(task => task.number("left_out")) == jobs.size - complete.size
+}
+
+const timings = ["length", "running", "waiting", "paused", "interrupted", "delay", "response"]
+
+fn expect_microseconds_agree(converted: Conversion, format: LogFormat, log: Str) {
+  rate = 32_768
+  var deadlines: Deadlines = Map()
+  deadlines["t0"] = 6
+  jobs = exported(:jobs, converted, deadlines: deadlines)
+  rows = rows_of(write_microseconds(convert(log, LogFormat { ..format, rate }), deadlines, rate))
+  same = "task,job,status,verdict,first_line,last_line,reason"
+  expect rows.map(row => row.text(same)) == jobs.map(job => job.text(same))
+  for at, row in rows {
+    for timing in timings {
+      if jobs[at].text(timing).to_int() is some(ticks) {
+        expect (row.number("{timing}_us") * rate - ticks * 1_000_000).abs() < rate
+      } else {
+        expect row.text("{timing}_us") == ""
+      }
+    }
+
+    if not row.is_complete() { continue }
+    expect row.number("paused_us") + row.number("interrupted_us") == row.number("waiting_us")
+    expect row.number("running_us") + row.number("waiting_us") == row.number("length_us")
+    if row.text("delay_us").to_int() is some(delay) {
+      expect delay + row.number("length_us") == row.number("response_us")
+    }
+  }
 }
 
 // The timeline finds what's in view by binary search, so it relies on this order.
@@ -163,6 +192,7 @@ fn expect_sound(jumble: [Scrap], slack: Size, resumes_unpaused: Bool, longest_si
   }
 
   expect_exports_agree(converted)
+  expect_microseconds_agree(converted, format, log_of(jumble))
   expect_drawable(converted)
   expect_paired_as_if_ignored(jumble, format, converted)
   expect_readies_as_modeled(jumble, converted)

@@ -3,8 +3,10 @@
 import csv
 import fields
 import ./conversion { Conversion }
+import ./rules/clock { Rate }
 import ./rules/deadlines { Deadline, Deadlines, Verdict, deserves, judge }
 import ./rules/job { Job, Span, Status, spans_are_in_order }
+import ./rules/microseconds { in_microseconds }
 import ./rules/summary { by_task, summarize }
 
 pub table why_incomplete(status: Status) -> Str {
@@ -157,6 +159,55 @@ fn job_row(job: Job, task: Str, number: Int, deadline: Deadline?) -> JobRow {
 
 fn if_complete(job: Job, ticks: Int) -> Int? {
   if job.is_complete() { ticks } else { none }
+}
+
+data MicrosecondRow {
+  task: Text,
+  job: Int,
+  status: Text,
+  length_us: Int?,
+  running_us: Int?,
+  waiting_us: Int?,
+  paused_us: Int?,
+  interrupted_us: Int?,
+  delay_us: Int?,
+  response_us: Int?,
+  verdict: Verdict?,
+  first_line: Int,
+  last_line: Int,
+  reason: Text,
+}
+
+MicrosecondRow is csv.Csv
+
+fn microsecond_rows(
+  converted: Conversion,
+  deadlines: Deadlines,
+  rate: Rate,
+) -> List<MicrosecondRow> {
+  rows = job_rows(converted, deadlines)
+  List.filled_by(rows.size, at => microsecond_row(rows[at], converted.trace.jobs[at], rate))
+}
+
+fn microsecond_row(row: JobRow, job: Job, rate: Rate) -> MicrosecondRow {
+  timings = in_microseconds(job, rate)
+  figures = timings.figures()
+  MicrosecondRow {
+    task: row.task,
+    job: row.job,
+    status: row.status,
+    length_us: figures?.length,
+    running_us: figures?.running,
+    waiting_us: figures?.waiting,
+    paused_us: figures?.paused,
+    interrupted_us: figures?.interrupted,
+    delay_us: figures?.delay,
+    response_us: figures?.response,
+    verdict: row.verdict,
+    first_line: row.first_line,
+    last_line: row.last_line,
+    reason: if timings is :too_long { "too long to convert" } else { row.reason },
+  }
 }
 
 data IntervalRow {
@@ -393,9 +444,20 @@ pub fn Export.write(self, converted: Conversion, deadlines: Deadlines) -> Text {
   }
 }
 
+// This export is apart from the others, since it only exists with a rate.
+pub fn write_microseconds(converted: Conversion, deadlines: Deadlines, rate: Rate) -> Text {
+  // Left to itself, the writer puts a ' before a number of 16 digits, which a spreadsheet might
+  // round. The only such figure is the limit, which it wouldn't.
+  columns = csv.column_names<MicrosecondRow>().map(name => {
+    if name.ends_with("_us") { csv.ColumnFormat.general } else { csv.ColumnFormat.words }
+  })
+
+  as_csv(microsecond_rows(converted, deadlines, rate), columns: columns)
+}
+
 // Task names come from a customer, so the writer keeps a spreadsheet from running one as a formula.
-fn as_csv<Row: csv.Csv>(rows: [Row]) -> Text {
-  var writer = csv.Writer.for_people(',')
+fn as_csv<Row: csv.Csv>(rows: [Row], columns: List<csv.ColumnFormat> = []) -> Text {
+  var writer = csv.Writer.for_people(',', columns: columns)
   writer.write_header<Row>()
   for row in rows {
     writer.write_record(row) catch _ { panic("every field of a row fits in a cell") }

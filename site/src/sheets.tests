@@ -7,7 +7,11 @@ import ./rules/deadlines { Deadlines }
 pub type Row { cells: Map<Text, Text> }
 
 pub fn exported(kind: Export, converted: Conversion, deadlines: Deadlines = Map()) -> List<Row> {
-  lines = csv.rows(kind.write(converted, deadlines), ',') catch _ {
+  rows_of(kind.write(converted, deadlines))
+}
+
+pub fn rows_of(sheet: Str) -> List<Row> {
+  lines = csv.rows(sheet, ',') catch _ {
     panic("an export isn't valid CSV")
   }
 

@@ -4,7 +4,8 @@ import icons { Icon }
 import widgets/menus
 import widgets/tabs
 import widgets/toasts
-import ../report { Export }
+import ../report { Export, write_microseconds }
+import ../rules/clock { Rate }
 import ../workspace
 import ./gap_table { GapTable }
 import ./job_table { JobTable }
@@ -51,13 +52,29 @@ view ExportMenu() {
     for kind in Export.all {
       <menus.MenuItem on.click={download(kind)}>"{kind.label} (CSV)"</menus.MenuItem>
     }
+    if workspace.format.rate is some(rate) {
+      <menus.MenuItem on.click={download_microseconds(rate)}>
+        "Jobs in microseconds (CSV)"
+      </menus.MenuItem>
+    }
     <menus.MenuItem on.click={copy_jobs()}>"Copy the jobs"</menus.MenuItem>
   </menus.Menu>
 }
 
 fn download(kind: Export) {
-  name = "{workspace.title.cut_last('.').0} {kind.name}.csv".replace(" ", "-")
-  Files.download(File([kind.write(workspace.converted, workspace.format.deadlines)], name))
+  save_csv(kind.name, kind.write(workspace.converted, workspace.format.deadlines))
+}
+
+fn download_microseconds(rate: Rate) {
+  save_csv(
+    "jobs in microseconds",
+    write_microseconds(workspace.converted, workspace.format.deadlines, rate),
+  )
+}
+
+fn save_csv(subject: Str, text: Str) {
+  name = "{workspace.title.cut_last('.').0} {subject}.csv".replace(" ", "-")
+  Files.download(File([text], name))
 }
 
 action copy_jobs() {

@@ -1,6 +1,6 @@
-import test_tabs { css }
+import test_tabs { BrowserTab, css }
 import ../responses { nav_log }
-import ../visits { set_deadline, small_log, tab_with, table_rows }
+import ../visits { set_deadline, set_rate, small_log, tab_with, table_rows }
 
 with test_tabs
 
@@ -90,6 +90,54 @@ test "the intervals and the summary are downloaded too" {
 
   first_rows = tab.downloads().map(file => "{file.text().lines()[1]}")
   expect first_rows == [",60,70,10,nav,1,complete", "nav,2,1,54,24,27,30,13,26,50,,,,,,"]
+}
+
+const in_microseconds = "Jobs in microseconds (CSV)"
+
+fn offers_microseconds(tab: BrowserTab) -> Bool {
+  tab.click("Export")
+  is_offered = tab.is_visible(in_microseconds)
+  tab.press("escape")
+  is_offered
+}
+
+fn downloaded(tab: BrowserTab, item: Str) -> Text {
+  tab.click("Export")
+  tab.click(item)
+  tab.downloads().last()?.text() else panic("nothing was downloaded")
+}
+
+test "with a rate, the jobs can be downloaded in microseconds" {
+  set_time_limit(120s)
+  tab = tab_with(nav_log)
+  expect tab.value("Ticks per second") == "" and not offers_microseconds(tab)
+  set_rate(tab, "1000")
+  expect offers_microseconds(tab)
+  expect downloaded(tab, in_microseconds).lines() == [
+    "task,job,status,length_us,running_us,waiting_us,paused_us,interrupted_us,delay_us,response_us"
+      + ",verdict,first_line,last_line,reason",
+    "nav,1,complete,8000,6000,2000,0,2000,4000,12000,,2,5,",
+    "irq,1,complete,2000,2000,0,0,0,,,,3,4,",
+    "nav,2,complete,5000,5000,0,0,0,1000,6000,,7,8,",
+  ]
+  expect tab.downloads().map(file => file.name) == ["Pasted-log-jobs-in-microseconds.csv"]
+  set_rate(tab, "250000")
+  set_deadline(tab, "nav", "11")
+  expect downloaded(tab, in_microseconds).lines()[1]
+    == "nav,1,complete,32,24,8,0,8,16,48,missed,2,5,"
+  set_rate(tab, "")
+  expect not offers_microseconds(tab)
+}
+
+test "a rate changes none of the other exports, even for a job that's too long to convert" {
+  set_time_limit(120s)
+  (log, rate) = each((nav_log, "1000"), ("0 nav start\n168000000000000 nav finish", "1"))
+  tab = tab_with(log)
+  set_deadline(tab, "nav", "11")
+  items = Export.all.map(kind => "{kind.label} (CSV)")
+  before = items.map(item => downloaded(tab, item))
+  set_rate(tab, rate)
+  expect offers_microseconds(tab) and items.map(item => downloaded(tab, item)) == before
 }
 
 test "each gap is listed with what gave it away" {
