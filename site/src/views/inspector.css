@@ -38,3 +38,14 @@
 
 .term { display: grid }
 .term b { font-size: 1.05rem; font-weight: 650 }
+
+.microseconds {
+  display: flex;
+  flex-wrap: wrap;
+  gap: 0.35rem 1.25rem;
+  margin-top: 0.25rem;
+  padding-top: 0.5rem;
+  border-top: 1px solid var(--border);
+}
+
+.microseconds p { flex-basis: 100% }

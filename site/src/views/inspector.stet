@@ -4,9 +4,11 @@ import extra/code_view
 import ../attention
 import ../explanations { explain_loss }
 import ../report { why_incomplete }
+import ../rules/clock { Rate }
 import ../rules/deadlines { Deadline, judge }
 import ../rules/gaps { Gap }
 import ../rules/job { Job }
+import ../rules/microseconds { in_microseconds }
 import ../workspace
 import ./task_name { TaskName, task_colors }
 import ./verdict_badge { VerdictBadge }
@@ -65,6 +67,7 @@ view JobFacts(job: Job) {
   if workspace.format.deadlines.get(workspace.converted.tasks[job.task]) is some(deadline) {
     <p><VerdictBadge verdict={judge(job, deadline)}/>" {why_judged(job, deadline)}"</p>
   }
+  if workspace.format.rate is some(rate) { <Microseconds job={job} rate={rate}/> }
 }
 
 view Response(job: Job) {
@@ -119,6 +122,33 @@ view Breakdown(job: Job) {
 
 view Term(ticks: Int, name: Str) {
   <span class="term"><b>{ticks.with_commas()}</b><small class="muted">" {name}"</small></span>
+}
+
+view Microseconds(job: Job, rate: Rate) {
+  at_rate = "At {counted(rate, "tick")} per second"
+
+  match in_microseconds(job, rate) {
+    :converted(figures) => <div class="microseconds">
+      <p class="muted">{at_rate}</p>
+      <Figure microseconds={figures.length} name="in all"/>
+      <Figure microseconds={figures.running} name="running"/>
+      <Figure microseconds={figures.waiting} name="waiting"/>
+      <Figure microseconds={figures.paused} name="paused"/>
+      <Figure microseconds={figures.interrupted} name="interrupted"/>
+      if figures.delay is some(delay) { <Figure microseconds={delay} name="delay"/> }
+      if figures.response is some(response) { <Figure microseconds={response} name="response"/> }
+    </div>
+    :too_long => <div class="microseconds">
+      <p class="warning">"{at_rate}, it's too long to convert to microseconds."</p>
+    </div>
+    :incomplete => {}
+  }
+}
+
+view Figure(microseconds: Int, name: Str) {
+  <span class="term">
+    <b>"{microseconds.with_commas()} µs"</b><small class="muted">" {name}"</small>
+  </span>
 }
 
 view GapFacts(gap: Gap) {

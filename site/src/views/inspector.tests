@@ -1,6 +1,6 @@
 import test_tabs { BrowserTab, css }
 import ../responses { log_with_loss, nav_log }
-import ../visits { set_deadline, small_log, tab_with }
+import ../visits { set_deadline, set_rate, small_log, tab_with }
 
 with test_tabs
 
@@ -92,4 +92,75 @@ test "a job after a gap says why it has no response, and how it was judged" {
   ]
   set_deadline(tab, "a", "2")
   expect facts(tab)[4..] == ["Missed Its length alone is over the deadline of 2 ticks."]
+}
+
+fn figures(tab: BrowserTab) -> List<Text> { tab.texts(css(".microseconds > *")) }
+
+test "with a rate, a job shows its figures in microseconds as well as its ticks" {
+  set_time_limit(120s)
+  tab = tab_with(nav_log)
+  set_deadline(tab, "nav", "11")
+  tab.click("Jobs")
+  tab.click("Show nav #1")
+  in_ticks = facts(tab)
+  expect figures(tab).is_empty()
+  set_rate(tab, "250000")
+  expect facts(tab) == in_ticks and in_ticks[5].starts_with("Missed")
+  expect figures(tab) == [
+    "At 250,000 ticks per second",
+    "32 µs in all",
+    "24 µs running",
+    "8 µs waiting",
+    "0 µs paused",
+    "8 µs interrupted",
+    "16 µs delay",
+    "48 µs response",
+  ]
+  tab.click("Show nav #2")
+  expect figures(tab)[7] == "24 µs response" and facts(tab)[5].starts_with("Met")
+  set_rate(tab, "")
+  expect figures(tab).is_empty() and facts(tab)[0] == "nav #2"
+}
+
+test "a job's figures are rounded as in the export, and it has none where its ticks are blank" {
+  tab = tab_with(small_log)
+  set_rate(tab, "32768")
+  tab.click("Jobs")
+  tab.click("Show nav #1")
+
+  // By itself, the waiting would round to 793 and the pause to 610.
+  expect figures(tab)[1..] == [
+    "1,526 µs in all", "732 µs running", "794 µs waiting", "611 µs paused", "183 µs interrupted",
+  ]
+  tab.click("Show nav #2")
+  expect figures(tab).is_empty() and facts(tab)[0] == "nav #2"
+}
+
+test "a job that's too long to convert says so, and still shows its ticks" {
+  tab = tab_with("0 a start\n168000000000000 a finish")
+  tab.click("Show the longest job of a")
+  set_rate(tab, "168000")
+  expect figures(tab)[1] == "1,000,000,000,000,000 µs in all"
+  set_rate(tab, "167999")
+  expect figures(tab) == ["At 167,999 ticks per second, it's too long to convert to microseconds."]
+  expect facts(tab)[2].starts_with("168,000,000,000,000 running")
+}
+
+test "the longest figures fit on a phone, each on one line" {
+  set_time_limit(120s)
+  tab = tab_with(
+    [
+      "0 a ready", "2Z a start", "4Z a pause", "6Z a resume", "7Z b start", "9Z b finish",
+      "10Z a finish",
+    ].join("\n").replace("Z", "00000000000000000")
+  )
+  set_rate(tab, "1000000000")
+  tab.click("Show the longest job of a")
+  tab.resize(each(320, 390), 800)
+  expect figures(tab)[7] == "1,000,000,000,000,000 µs response"
+  expect not tab.overflows_horizontally(css("html"))
+    and not tab.overflows_horizontally(css(".facts"))
+  for at in 1..=7 {
+    expect tab.bounding_box(css(".microseconds > span:nth-of-type({at}) b")).height < 30.0
+  }
 }
