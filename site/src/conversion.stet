@@ -2,7 +2,7 @@
 // and find each job's ready.
 import ./reading/lines { Line, read_lines }
 import ./reading/log_format { LogFormat }
-import ./rules/clock { Place, Stamp, Tick, must_jump }
+import ./rules/clock { Place, Rate, Stamp, Tick, must_jump }
 import ./rules/gaps { Loss, Sign }
 import ./rules/pairing { Entry, Event, line_before, pair }
 import ./rules/requests { Cue, StillReady, find_requests }
@@ -75,6 +75,14 @@ pub fn convert(log: Str, format: LogFormat) -> Conversion {
     trace,
     still_ready: requests.still_ready,
   }
+}
+
+// As the page calls it, the conversion is the same at any rate: every job, tick, status and gap.
+pub proof fn rate_changes_nothing(log: Str, format: LogFormat, rate: Rate?) {
+  claim identical(
+    convert(log, LogFormat { ..format, rate }.for_conversion()),
+    convert(log, format.for_conversion()),
+  )
 }
 
 // These say what the signs of loss are, as README.md does. Of the code, they only use `is_round`.

@@ -11,9 +11,7 @@ pub fn exported(kind: Export, converted: Conversion, deadlines: Deadlines = Map(
 }
 
 pub fn rows_of(sheet: Str) -> List<Row> {
-  lines = csv.rows(sheet, ',') catch _ {
-    panic("an export isn't valid CSV")
-  }
+  lines = csv.rows(sheet, ',') catch _ { panic("an export isn't valid CSV") }
 
   lines[1..].map(line => {
     var cells = Map<Text, Text>()
