@@ -78,19 +78,22 @@ These are proved too, for calls that return.
 | The pairing gets no event from a ready line. Giving the jobs their readies afterward changes no job's ends, status or intervals, and no gap | That the whole result is the same as with that line ignored. The page passes `convert` no deadlines, and that they'd change nothing there is only tested |
 | The ready that's found for a start is one of that same task's. Its job gets it just when no gap lies between the previous start that was found and its own finish | That the right ready and previous start are found, which includes leaving out wake-ups. Which readies are still waiting at the end |
 | A verdict follows the table above. Only a job with a response is called met, and an incomplete one is always unknown | That the page passes on the deadlines that were typed |
+| Every figure in microseconds is less than 1 µs from its true time, none is negative, and a job's figures add up. A complete job has them unless one of its true times is over the limit. The arithmetic can't overflow | That running, length and response are the nearest whole numbers. That the page passes on the rate that was typed, and that the inspector shows each figure under its own name |
+| With the format as `for_conversion` leaves it, `convert` gives the same jobs, ticks, statuses and gaps at any rate. A verdict is made of those and the deadline alone | That the page calls it in that way |
 | The jobs' table and export have one row for each job, with its task, number, status, start, end and lines. A complete job's row has its running, paused and interrupted ticks, and running and waiting add up to its length. An incomplete job's has a reason and no timings. Each row has its job's ready, delay, response and verdict, and its task's deadline, or blanks where there are none | The reason's wording |
+| "Jobs in microseconds" has the rows of the jobs' export in the same order, with the same task, number, status, verdict and lines. If any of a row's true times is over the limit, it has no figures and says that it's too long to convert. Otherwise it has the same reason and blanks, and figures that are within those 1 µs and add up | |
 | The intervals' export has each running interval once and nothing else, in order of time, and no tick of a processor is in two rows. An incomplete job's intervals have no count of ticks | |
 | The summary has one row for each task, and counts every job as complete or left out. Its totals, minimums, means and maximums are those of that task's complete jobs alone, and its counts of verdicts are those of all its jobs | |
 
-The last three are about rows. Writing them as CSV and drawing them is only tested.
+The last four are about rows. Writing them as CSV and drawing them is only tested.
 
 ### What's only tested
 
 Besides the right-hand column, that's guessing a format, the timeline and the rest of the page, and that nothing panics. Nor is it proved that a sound job does get marked complete, or get a response: code that called every job incomplete, or found no ready, would keep all of the rules above.
 
 - rules/scheduler.tests compares the pairing with a scheduler that's played tick by tick, on whole logs, with reported losses, and with switches in two lines, given enough slack and too little. It also drops each line in turn, with no slack. Every complete job then has to have its true ticks. Where step 4 allows a resume with no pause, it excepts the two hidden pauses under Limits. Where no two lines share a tick, it checks just which drops make a gap.
-- drawn_logs.tests writes that scheduler's log as text, with a counter and sequence numbers that wrap, whole and with six kinds of loss. It compares all three exports with what the scheduler did. It also gives each line a wrong time that makes the clock fall, and any wrong time on a counter that wraps.
-- jumbles.tests converts lines in any order, and checks the exports against those lines and against each other. It compares each job's ready with a slow model of the rule, and the pairing with that of the same log with its ready lines ignored.
+- drawn_logs.tests writes that scheduler's log as text, with a counter and sequence numbers that wrap, whole and with six kinds of loss. It compares the three exports in ticks with what the scheduler did. It also gives each line a wrong time that makes the clock fall, and any wrong time on a counter that wraps.
+- jumbles.tests converts lines in any order, and checks the exports, including the one in microseconds, against those lines and against each other. It compares each job's ready with a slow model of the rule, and the pairing with that of the same log with its ready lines ignored.
 - responses.tests has worked examples of responses and verdicts.
 - rules/pairing.tests goes through the table of contradictions below.
 
@@ -140,6 +143,7 @@ These are the events that a task may have next, and any other is a contradiction
 - A reset or a wrong time within the longest silence is still believed, so keep that as short as the log allows. The jobs that it times are then complete, with wrong ticks. With a longest silence of half the period or more, a wrong time can also pass for a wrap, which adds a whole period to the jobs that are open. A capture that begins in the middle of a time is believed in the same way. If the customer logs a banner at each boot, add it to the loss phrases.
 - A real silence that's longer than the limit is taken for a jump, and so is one of over fifteen sixteenths of the period, whatever the limit. One of a whole period hides a wrap.
 - A date counts only if it's part of the time's field, as in `2027-01-08T12:30:05Z`. Ticks then count from 1970, so such a clock shouldn't be set to wrap.
+- The rate is taken on trust, and a wrong one makes every figure wrong. It stays as typed when "Times are" changes. Like any number on the page, it can be at most 9,223,372,036,854,775,807.
 - A unit after a time, such as `us`, is never converted. So `12.5ms` has to be read as "Seconds, in ticks of 1 ms", though its ticks are microseconds.
 - All processors have to share one clock and one sequence, with their lines in order. Lines that are slightly out of order become gaps.
 - A task has one job at a time.
@@ -148,7 +152,7 @@ These are the events that a task may have next, and any other is a contradiction
 - A scheduler that queues several requests gets responses that are too short, since a job never gets a ready from before the previous job's start. In each of these three cases, a late job can be called met.
 - Once a word is mapped to ready, a banner that has it, such as `system ready`, reads as a damaged event and makes a gap.
 - The guess only takes a line for a heading if it has no number in it. In a log with over three fields, it takes a field whose first value is `cpu0`, `cpu1`, `core0` or `core1` for the processor, even if that's a task's name.
-- A log of 100,000 lines took about two seconds to open, and one for each change of a setting. A change of deadline doesn't convert the log again. Edit log took nine.
+- A log of 100,000 lines took about two seconds to open, and one for each change of a setting. A change of deadline or rate doesn't convert the log again. Edit log took nine.
 
 ## The code
 
