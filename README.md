@@ -58,7 +58,12 @@ With a rate, inspecting a job also shows its figures in microseconds, and Export
 
 ## The rules, and what's proved
 
-These are claims on `Trace` (site/src/rules/trace.stet), from which the timeline, the timings and the exports are all made. They're proved of every Trace that the code can make.
+The proofs begin once a line has been split into fields, and end at the rows of the tables and exports. So these jobs are only tested, for every rule below:
+
+- **Reading a line:** splitting it, and reading its time, task, processor and sequence number. If one is misread, the rules hold of what was read, and the timings can still be wrong. "Less than 1 µs" is measured from the ticks that were read, at the rate that was typed. REVIEWS.md has two such bugs.
+- **The page:** passing on the settings, deadlines and rate that were typed, drawing the results, and writing the rows as CSV. The CSV puts a ' before a cell that a spreadsheet might run or change, such as a task called `007` or a tick of 16 digits.
+
+These are proved of every result that the timeline, the timings and the exports can be made from. They're the claims in site/src/rules/trace.stet.
 
 - No tick on one processor is credited to two jobs.
 - No job that's marked complete overlaps a gap.
@@ -66,30 +71,28 @@ These are claims on `Trace` (site/src/rules/trace.stet), from which the timeline
 - A job's delay, running and waiting ticks add up exactly to its response.
 - No response reaches across a gap.
 
-These are proved too, for calls that return.
+These are proved too, unless the conversion stops with a panic.
 
-| What's proved | Where the proof stops, and tests take over |
+| What's proved | What's only tested |
 |-|-|
-| A line that has a time or a mapped word is read as that word's event or as a loss, unless its word is to be ignored | Splitting it into fields, reading its numbers, and finding a loss phrase, a second event or a missing task, processor or sequence number |
-| No complete job and no response reaches across a line that's read as a reported loss, as damaged or as unmapped, nor across a skipped sequence number, a fall of the clock or a step that's longer than the limit in force, as the next section defines those. This is a claim on `convert`, which the page calls | Which numbers are "like 255 or 999", noticing a contradiction, finding the lines beside a jump, and just where each gap is drawn |
-| Unwrapped ticks never go back. Such a fall or step is marked as a jump, and each step that isn't so marked is the fewest ticks that take the counter from one reading to the next | That nothing else is marked as a jump, the length that a gap's reason gives, and that each event gets its own line's tick |
-| With the longest silence blank, one wrong reading never adds a period. Unless it makes a jump, the readings on either side of it are as many ticks apart as they'd be without it | That a complete job's length follows from that |
-| Each of a job's totals is the sum of its intervals, which cover it with no holes | Which lines belong to a job, and which job runs when |
-| The pairing gets no event from a ready line. Giving the jobs their readies afterward changes no job's ends, status or intervals, and no gap | That the whole result is the same as with that line ignored. The page passes `convert` no deadlines, and that they'd change nothing there is only tested |
-| The ready that's found for a start is one of that same task's. Its job gets it just when no gap lies between the previous start that was found and its own finish | That the right ready and previous start are found, which includes leaving out wake-ups. Which readies are still waiting at the end |
-| A verdict follows the table above. Only a job with a response is called met, and an incomplete one is always unknown | That the page passes on the deadlines that were typed |
-| Every figure in microseconds is less than 1 µs from its true time, none is negative, and a job's figures add up. A complete job has them unless one of its true times is over the limit. The arithmetic can't overflow | That running, length and response are the nearest whole numbers. That the page passes on the rate that was typed, and that the inspector shows each figure under its own name |
-| With the format as `for_conversion` leaves it, `convert` gives the same jobs, ticks, statuses and gaps at any rate. A verdict is made of those and the deadline alone | That the page calls it in that way |
-| The jobs' table and export have one row for each job, with its task, number, status, start, end and lines. A complete job's row has its running, paused and interrupted ticks, and running and waiting add up to its length. An incomplete job's has a reason and no timings. Each row has its job's ready, delay, response and verdict, and its task's deadline, or blanks where there are none | The reason's wording |
-| "Jobs in microseconds" has the rows of the jobs' export in the same order, with the same task, number, status, verdict and lines. If any of a row's true times is over the limit, it has no figures and says that it's too long to convert. Otherwise it has the same reason and blanks, and figures that are within those 1 µs and add up | |
-| The intervals' export has each running interval once and nothing else, in order of time, and no tick of a processor is in two rows. An incomplete job's intervals have no count of ticks | |
-| The summary has one row for each task, and counts every job as complete or left out. Its totals, minimums, means and maximums are those of that task's complete jobs alone, and its counts of verdicts are those of all its jobs | |
-
-The last four are about rows. Writing them as CSV and drawing them is only tested.
+| **Lines.** A line that has a time, or a mapped word in its event field, is read as that word's event or as a loss, unless its word is to be ignored | Noticing a loss phrase, a second event, or a missing task, processor or sequence number |
+| **Losses.** No complete job and no response reaches across a line that's read as a reported loss, as damaged or as unmapped. Nor does one reach across a skipped sequence number, a fall of the clock or a step that's too long, as the next section defines those | Which sequence numbers may return to 0. Noticing a contradiction, leaving out the jobs beside a jump, and just where each gap is drawn |
+| **The clock.** Unwrapped ticks never go back, and such a fall or step is marked as a jump. Any step that isn't a jump takes the fewest ticks that get the counter from one reading to the next | That nothing else is marked as a jump, the length that a gap's reason gives, and that each event gets its own line's tick |
+| **A wrong time.** With the longest silence blank, one wrong reading never adds a period. Either it makes a jump, or the readings on each side of it are as far apart as they'd be without it | That a complete job's length follows from that |
+| **Totals.** A job's intervals cover it with no holes, and each of its totals is the sum of its intervals of that kind | Which lines belong to a job, and which job runs when |
+| **Ready lines.** A ready line is never paired as a start, pause, resume or finish. Giving the jobs their readies changes no job's ends, status or intervals, and no gap | That the whole result is the same as with that line ignored |
+| **A job's ready.** The search never gives a job another task's ready. A complete job keeps the one that's found unless a gap lies between its task's previous start and its own finish | That the search is given just the events' lines, each under its own task. That it finds the right ready and previous start, and leaves out wake-ups. Which readies are still waiting at the end |
+| **Verdicts.** A verdict follows the table above. Only a job with a response is called met, and an incomplete one is always unknown | That a deadline changes no job's ticks or status |
+| **Microseconds.** Every figure is less than 1 µs from its true time, none is negative, and a job's figures add up. A complete job has them unless it's too long to convert. The arithmetic can't overflow | That running, length and response are the nearest whole numbers |
+| **The rate.** It changes no job's ticks, status or verdict, and no gap, so long as it's taken out of the format before the log is converted | That the page does take it out |
+| **The jobs' table and export.** Each job has one row, with its task, number, status, start, end and lines. A complete job's row has its running, paused and interrupted ticks, and running and waiting add up to its length. An incomplete job's has a reason and no timings. Each row has its job's ready, delay, response and verdict, and its task's deadline, or blanks where there are none | The reason's wording |
+| **"Jobs in microseconds".** It has the rows of the jobs' export in the same order, with the same task, number, status, verdict and lines. A row with a true time over 1,000,000,000,000,000 µs has no figures, and says that it's too long to convert. Any other has the same reason and blanks as in ticks, and figures that add up and are less than 1 µs from their true times | |
+| **The intervals' export.** It has each running interval once and nothing else, in order of time, and no tick of a processor is in two rows. An incomplete job's intervals have no count of ticks | |
+| **The summary.** It has one row for each task, and counts every job as complete or left out. Its totals, minimums, means and maximums are those of that task's complete jobs alone, and its counts of verdicts are those of all its jobs | |
 
 ### What's only tested
 
-Besides the right-hand column, that's guessing a format, the timeline and the rest of the page, and that nothing panics. Nor is it proved that a sound job does get marked complete, or get a response: code that called every job incomplete, or found no ready, would keep all of the rules above.
+Besides what's named above, that's guessing a format, and that nothing panics. Nor is it proved that a sound job does get marked complete, or get a response: code that called every job incomplete, or found no ready, would keep all of the rules above.
 
 - rules/scheduler.tests compares the pairing with a scheduler that's played tick by tick, on whole logs, with reported losses, and with switches in two lines, given enough slack and too little. It also drops each line in turn, with no slack. Every complete job then has to have its true ticks. Where step 4 allows a resume with no pause, it excepts the two hidden pauses under Limits. Where no two lines share a tick, it checks just which drops make a gap.
 - drawn_logs.tests writes that scheduler's log as text, with a counter and sequence numbers that wrap, whole and with six kinds of loss. It compares the three exports in ticks with what the scheduler did. It also gives each line a wrong time that makes the clock fall, and any wrong time on a counter that wraps.
