@@ -56,3 +56,63 @@ It doesn't name these:
 - **A loss phrase ignores case only from A to Z.** `überlauf` misses `*** Überlauf ***`, and the job around that line is complete.
 - **The exports put a ' before ticks of 16 digits,** which every dated log in µs or ns has, as in `'1799411405000100`. A script or a spreadsheet then gets text. Task names such as `007` get one too.
 - **A UTF-16 file isn't read,** and the page only asks for the time's field.
+
+## 2027-01-08, at 2257446
+
+Three more bugs, all in how a line's time is read. Each gives a complete job the wrong timings, with no gap or warning. The code hasn't changed since the review above, so its two bugs are still open.
+
+I drove the built page in Chromium, and tried what that review didn't:
+
+- One schedule of 101 nested jobs, written in 34 ways and compared with its true running ticks. Among them were CSV, JSON, XML, color codes, midnight and a hexadecimal wrap.
+- The tables' filters, search and order across a change of log or deadline, clicks in a timeline of 300 lanes, and task names such as `__proto__` and `=1+1`.
+- Replacing and deleting saved formats and undoing that, marking a field again, and a full storage, which the page does report.
+- Some 2,800 random clicks, entries and damaged logs. Nothing panicked, and none of 23 reloads changed the jobs' export.
+- Files in other encodings, a binary file, and a whole log on one line. A million lines took 10 s to open, a line of 3 MB took 9 s, and the Task filter took 11 s with 50,000 tasks.
+
+### Bugs
+
+**1. In a `name=value` log, an event takes the time of a cut line that it has run into, and a late job is called met.** Paste this, and give nav a deadline of 50:
+
+    t=0 task=nav ev=ready
+    t=10 task=nav ev=start
+    t=20 task=nav t=95 task=nav ev=finish
+
+- Right: a gap, and the job incomplete and unknown. The third line lost its end, and SPEC.md says that a job which spans lost events is incomplete. The finish is at 95, so on no reading is it met.
+- Seen: no gap. The job is complete, ends at 20, and is met with a response of 20. The Lines tab reads that line as a sound finish.
+- A print with no newline does the same, as in `t=20 adc=512 t=95 task=nav ev=finish`. This isn't among the joined lines that README.md's Limits excuse, since the second word is mapped, stands apart, and is past the usual number of fields.
+
+**2. A time loses a part that comes after a third colon or a comma.** This is like the first bug above, but in other common ways to write a time. Paste this:
+
+    t=12:30:05:100 task=nav ev=start
+    t=12:30:05:900 task=nav ev=finish
+    t=12:30:06:950 task=nav ev=start
+    t=12:30:07:010 task=nav ev=finish
+
+- Right: jobs of 800 and 60 ms, or else the times refused.
+- Seen: complete jobs of 0 and 1000, under "Seconds, in ticks of 1 ms". It's the same without the names, once the time and the task are marked by hand.
+- With commas, the thousands can go instead. In `5,100 nav start` / `5,300 nav finish` / `5,600 irq start` / `5,800 irq finish` / `6,100 nav start` / `7,300 nav finish`, the last job takes 1,200 ticks. The page takes the last three digits for the time, guesses a wrap at 1,000, and calls it complete in 200.
+- Written as `t=5,020 task=nav ev=start`, all 101 jobs of my schedule were complete, and all had the wrong running ticks.
+
+**3. A time in four parts is read as if each part were 60 of the next.** Paste `0:23:59:59.000 nav start` / `1:00:00:01.000 nav finish`, an uptime that begins with its days.
+
+- Right: 2,000 ticks of 1 ms, or else the times refused.
+- Seen: complete in 129,602,000, which is 36 hours too long. Step 1 highlights the whole time, so nothing looks amiss.
+- Hundredths go wrong too. `12:30:06:90 nav start` / `12:30:07:40 nav finish` takes 500 ms, and is complete in 10,000 ticks of 1 ms.
+
+### For the owner to decide
+
+README.md names this gap:
+
+- **A line with no time and no event word is skipped, even if it's plainly damage.** A line of serial noise or of NUL bytes inside a job leaves it complete. So do an interruption's two lines if their spaces are no-break spaces, as mail can make them, and then it isn't subtracted.
+
+It doesn't name these:
+
+- **Marking the time again replaces a typed wrap with a guess,** with no notice and no Undo. In the log above that wraps at 60,000, type that wrap, set the time's field to "None of these", and mark it again. The wrap is 65,536, and the job of 4,000 ticks is complete in 9,536.
+- **Undoing a format's deletion overwrites a newer one of that name.** Save "Acme" at a rate of 1,000, change the rate to 32,768, delete "Acme", save it again, and press Undo. It has 1,000, and the newer one is gone with no Undo of its own.
+- **A processor's field is missed if its first value is `cpu2`.** In `10 cpu2 nav start` / `12 cpu0 irq start` / `18 cpu0 irq finish` / `20 cpu2 nav finish`, followed by another job, nav is complete with 4 running ticks and not 10. Step 1 doesn't say that no processor is marked.
+- **A word is guessed from its last part, and step 2 doesn't flag the guess.** `DMA_DONE` becomes a finish. In `10 nav TASK_BEGIN` / `12 nav WAIT_BEGIN` / `18 nav WAIT_END` / `20 nav TASK_END`, the wait is nav's one complete job, with 6 running ticks.
+- **A file that isn't UTF-8 loses its letters, with no warning.** In Windows-1251, the tasks `Мотор` and `Насос` become one task with one summary row. In Latin-1, a loss phrase `Überlauf` misses that very word, and the job around it is complete.
+- **The exports have no byte-order mark.** The guide to the CSV writer says that Excel then garbles a name such as `Tür`. I couldn't try Excel.
+- **Times such as `T1040` can only be read as seconds,** so 40 ticks are exported as 40000.
+- **Lines that end in CR CR LF count twice,** so a job on a file's lines 3 and 4 is exported as on 5 to 7.
+- **The Summary and its export panic if a task's responses add up to 2^63 ticks.** I only got that from times that no real clock is likely to show: `0 a ready` / `1 a start` / `2 a ready` / `5000000000000000000 a finish` / `5000000000000000001 a start` / `5000000000000000002 a finish`.
