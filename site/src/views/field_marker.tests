@@ -1,5 +1,6 @@
 import test_tabs { BrowserTab, css }
-import ../visits { small_log, tab_with }
+import ../pasted_logs { zephyr_log }
+import ../visits { set_rate, small_log, tab_with }
 
 with test_tabs
 
@@ -53,4 +54,18 @@ test "a field that has a name is marked by it" {
   tab = tab_with("t=1 task=a ev=start unit=u1\nt=5 unit=u1 task=a ev=end")
   mark(tab, "u1 in line 1", "Processor")
   expect tab.texts(css(".marks li")).has("Processor after “unit”") and tab.is_visible("1 complete")
+}
+
+test "a time of Zephyr's is highlighted whole, and exported in its own microseconds" {
+  tab = tab_with(zephyr_log)
+  expect tab.texts(css(".field[data-role=time]"))
+    == ["00:00:01.234,100", "00:00:01.234,900", "00:00:01.244,950", "00:00:01.245,010"]
+  expect tab.is_visible("0 gaps")
+  set_rate(tab, "1000000")
+  tab.click("Export")
+  tab.click("Jobs in microseconds (CSV)")
+  expect tab.downloads()[0].text().lines()[1..]
+    == ["nav,1,complete,800,800,0,0,0,,,,1,2,", "irq,1,complete,60,60,0,0,0,,,,3,4,"]
+  tab.type("Times are", "Seconds, in ticks of 1 ms")
+  expect tab.is_visible("0 complete")
 }

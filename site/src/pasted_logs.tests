@@ -1,0 +1,80 @@
+// Pastes logs whose lines are easy to misread. Slashes separate their lines.
+import ./conversion { convert }
+import ./reading/guessing { guess_format }
+import ./reading/log_format { LogFormat }
+import ./reading/notation { Notation }
+import ./sheets { exported }
+
+data Pasted { log: Text, format: LogFormat }
+
+fn pasted(lines: Str) -> Pasted {
+  log = lines.replace(" / ", "\n")
+  Pasted { log, format: guess_format(log) }
+}
+
+// The cells that the jobs' export has under these headings.
+fn Pasted.jobs(self, headings: Str) -> List<Text> {
+  exported(:jobs, convert(@log, @format), deadlines: @format.deadlines)
+    .map(row => row.text(headings))
+}
+
+// The lines on either side of each gap.
+fn Pasted.gaps(self) -> List<(Int, Int)> {
+  convert(@log, @format).trace.gaps.map(gap => (gap.from.line, gap.to.line))
+}
+
+fn Pasted.has_complete_job(self) -> Bool { @jobs("status").has("complete") }
+
+pub const zephyr_log = """
+  [00:00:01.234,100] <inf> trace: nav start
+  [00:00:01.234,900] <inf> trace: nav finish
+  [00:00:01.244,950] <inf> trace: irq start
+  [00:00:01.245,010] <inf> trace: irq finish
+  """
+
+test "Zephyr's times keep their microseconds, and aren't rounded to milliseconds" {
+  named = zephyr_log
+    .replace("<inf> trace: ", "task=")
+    .replace(" start", " ev=start")
+    .replace(" finish", " ev=finish")
+  var page = pasted(each(zephyr_log, named[..]))
+  expect page.jobs("task,start,end,running")
+    == ["nav,1234100,1234900,800", "irq,1244950,1245010,60"]
+  expect page.format.notation == :microseconds and page.gaps().is_empty()
+  page.format.notation = :milliseconds
+  expect not page.has_complete_job()
+}
+
+test "a time keeps its milliseconds after a third colon, as it does after a comma" {
+  page = pasted(
+    "t=12:30:05:100 task=nav ev=start / t=12:30:05:900 task=nav ev=finish / "
+      + "t=12:30:06:950 task=nav ev=start / t=12:30:07:010 task=nav ev=finish"
+  )
+  expect page.jobs("running") == ["800", "60"] and page.format.notation == :milliseconds
+  expect pasted("12:30:05,250 a start / 12:30:05,900 a finish").jobs("running") == ["650"]
+}
+
+test "a time with thousands, days or hundredths times no job, however it's marked" {
+  var page = pasted(
+    each(
+      "5,100 nav start / 5,300 nav finish / 5,600 irq start / 5,800 irq finish / "
+        + "6,100 nav start / 7,300 nav finish",
+      "0:23:59:59.000 nav start / 1:00:00:01.000 nav finish",
+      "12:30:06:90 nav start / 12:30:07:40 nav finish",
+    )
+  )
+  expect not page.has_complete_job()
+  guessing.mark(edit page.format, :time, :position(each(0..4)), page.log)
+  page.format.notation = each(Notation.all)
+  expect not page.has_complete_job()
+}
+
+test "a line's number isn't guessed to be the time in place of one that can't be read" {
+  (first, second) = each(("6,100", "7,300"), ("0:23:59:59.000", "1:00:00:01.000"))
+  expect not pasted("#1 {first} nav start / #2 {second} nav finish").has_complete_job()
+}
+
+test "a log that's split at commas has no thousands" {
+  page = pasted("100,250,start / 300,250,finish / 600,251,start / 800,251,finish")
+  expect page.jobs("task,running") == ["250,200", "251,200"]
+}
