@@ -22,6 +22,17 @@ Click a job or a gap in the timeline to see its ticks and its lines. Export writ
 
 A job **waits** while it's paused or interrupted. That's the spec's "paused". The export also splits it into `paused`, by a pause event, and `interrupted`, by another task. The time before its start is its delay, and no part of its length.
 
+## How a line is read
+
+A time in one of these forms is read whole and exactly, or not at all. An event whose time can't be read is damaged.
+
+| The time | With lines split at "Spaces and punctuation" |
+|-|-|
+| `00:00:01.234,100`, as Zephyr writes it | One field, guessed as ticks of 1 µs. A coarser setting can't read it |
+| `12:30:05:100`, with three digits last, or `12:30:05,250` | One field, guessed as ticks of 1 ms. A coarser setting can't read it |
+| `6,100`, with one to three digits before a comma and three after it | It may be one number or two fields, so no part of it can be read as a time. A part can still be a task or a processor. A name such as `cpu0` before the comma isn't a number |
+| Any other in four or more parts between colons, such as `0:23:59:59.000` or `12:30:06:90` | Neither it nor a part of it can be read. No other separator reads it either |
+
 ## Responses and deadlines
 
 A **ready** line says that a task has been asked to run. It's an event's line, so it can be damaged or run into another. For the pairing it only tells the time: it takes no processor, opens no job and contradicts nothing.
@@ -97,6 +108,8 @@ Besides what's named above, that's guessing a format, and that nothing panics. N
 - rules/scheduler.tests compares the pairing with a scheduler that's played tick by tick, on whole logs, with reported losses, and with switches in two lines, given enough slack and too little. It also drops each line in turn, with no slack. Every complete job then has to have its true ticks. Where step 4 allows a resume with no pause, it excepts the two hidden pauses under Limits. Where no two lines share a tick, it checks just which drops make a gap.
 - drawn_logs.tests writes that scheduler's log as text, with a counter and sequence numbers that wrap, whole and with six kinds of loss. It compares the three exports in ticks with what the scheduler did. It also gives each line a wrong time that makes the clock fall, and any wrong time on a counter that wraps.
 - jumbles.tests converts lines in any order, and checks the exports, including the one in microseconds, against those lines and against each other. It compares each job's ready with a slow model of the rule, and the pairing with that of the same log with its ready lines ignored.
+- reading/written_times.tests writes drawn times in fourteen forms of several parts, with every separator. It marks each field in turn under each "Times are", and whatever is read has to be the time that was written.
+- pasted_logs.tests has worked examples of lines that are easy to misread.
 - responses.tests has worked examples of responses and verdicts.
 - rules/pairing.tests goes through the table of contradictions below.
 
@@ -145,6 +158,8 @@ These are the events that a task may have next, and any other is a contradiction
 - Where sequence numbers wrap is guessed from the highest one, with no setting. So they miss the loss of a whole cycle of them, or of all those from a round highest one up to the wrap, as when 127 is followed by 0 and the log has no 128.
 - A reset or a wrong time within the longest silence is still believed, so keep that as short as the log allows. The jobs that it times are then complete, with wrong ticks. With a longest silence of half the period or more, a wrong time can also pass for a wrap, which adds a whole period to the jobs that are open. A capture that begins in the middle of a time is believed in the same way. If the customer logs a banner at each boot, add it to the loss phrases.
 - A real silence that's longer than the limit is taken for a jump, and so is one of over fifteen sixteenths of the period, whatever the limit. One of a whole period hides a wrap.
+- A comma before another number of digits than three still splits a time, so `6,10` is read as 6 or as 10. So does one after more than three, as in `1234,567`, and the last colon of `30:05:100`. Where lines are split at "Commas" or "Colons", each one outside quotes ends a field, even in a time.
+- A log with thousands or days in its times has to be rewritten first. One whose time is only beside a number of three digits, as in `100,250,start`, has to be split at "Commas".
 - A date counts only if it's part of the time's field, as in `2027-01-08T12:30:05Z`. Ticks then count from 1970, so such a clock shouldn't be set to wrap.
 - The rate is taken on trust, and a wrong one makes every figure wrong. It stays as typed when "Times are" changes. Like any number on the page, it can be at most 9,223,372,036,854,775,807.
 - A unit after a time, such as `us`, is never converted. So `12.5ms` has to be read as "Seconds, in ticks of 1 ms", though its ticks are microseconds.

@@ -160,7 +160,14 @@ fn Column.is_wordy(self) -> Bool {
 // It asks for digits, since tasks called a, b and c would rise too, in hexadecimal.
 fn Column.rises(self) -> Bool {
   has_digits = mostly(@values, value => value.bytes.any(byte => byte.is_digit()))
-  has_digits and @variety() > 1 and @mostly_steps(step => step >= 0)
+  has_digits and @variety() > 1 and (@mostly_steps(step => step >= 0) or @has_long_times())
+}
+
+// Times in four parts may be unreadable, but a sequence number mustn't be guessed in their place.
+fn Column.has_long_times(self) -> Bool {
+  mostly(@values, value => {
+    value.count(":") >= 3 and value.split(':').list().all(part => part.to_float() is not none)
+  })
 }
 
 fn Column.counts_lines(self) -> Bool { @mostly_steps(step => step == 1) }

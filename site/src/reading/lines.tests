@@ -115,3 +115,11 @@ test "ready lines don't change the usual number of fields" {
   expect joined_count("1 a ready\n".repeat(3) + "1 a start then finish") == 0
   expect joined_count("1 a ready by irq 3\n".repeat(3) + "1 a start\n2 a finish 3 b start") == 1
 }
+
+test "digits in thousands are still two fields for any role but the time" {
+  var format = plain_format(more: [:sequence])
+  (format.marks[:event], format.marks[:task]) = (:position(1), :position(2))
+  line = read_lines("12 start 7,250", format)[0]
+  expect (line.kind, line.task, line.sequence) == (:event(:start), "7", 250)
+  expect kind("6,100 nav start") == :damaged(:time)
+}

@@ -70,9 +70,10 @@ pub fn LogFormat.position_of(self, role: Role, fields: [Field]) -> Size? {
   @marks.get(role)?.find(fields)
 }
 
-// Returns "" if the role isn't marked, or the line lacks its field.
+// Returns "" if the role isn't marked, the line lacks its field, or that may be just part of a time.
 pub fn LogFormat.text_of(self, role: Role, fields: [Field]) -> Text {
-  fields[@position_of(role, fields) else return ""].text
+  field = fields[@position_of(role, fields) else return ""]
+  if role is :time and field.is_fragment { "" } else { field.text }
 }
 
 pub fn LogFormat.phrases(self) -> List<Text> {

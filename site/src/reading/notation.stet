@@ -43,10 +43,7 @@ fn read_seconds(text: Str, places: Int) -> Tick? {
 }
 
 fn read_clock(text: Str, places: Int) -> Tick? {
-  // In a plain number, a comma may as well mark the thousands.
-  point: u8 = if text.has(':') and text.has(',') { ',' } else { '.' }
-  (whole, decimals) = text.trim_suffix("Z").cut(point)
-  fraction = decimals else ""
+  (whole, fraction) = try cut_fraction(text.trim_suffix("Z"))
   if fraction.size > places { return none }
   var seconds = 0
   for part in whole.split(':') {
@@ -54,4 +51,21 @@ fn read_clock(text: Str, places: Int) -> Tick? {
   }
 
   "{seconds}{fraction.pad_end(places, fill: '0')}".parse_digits(10)
+}
+
+// Returns the whole seconds, in at most three parts, and the digits of their fraction.
+fn cut_fraction(text: Str) -> (Str, Text)? {
+  colons = text.count(":")
+  if colons >= 3 {
+    // Only 12:30:05:100 is plain. In any other, the first part may be days, or the last hundredths.
+    (whole, last) = text.cut_last(':')
+    return if colons == 3 and last?.size == 3 { (whole, "{try last}") } else { none }
+  }
+
+  // In a plain number, a comma may as well mark the thousands.
+  point: u8 = if colons > 0 and not text.has('.') { ',' } else { '.' }
+  (whole, decimals) = text.cut(point)
+  fraction = decimals else ""
+  is_zephyr = colons > 0 and fraction.size == 7 and fraction[3] == ','
+  (whole, if is_zephyr { fraction.replace_first(",", "") } else { "{fraction}" })
 }

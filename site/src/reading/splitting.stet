@@ -13,8 +13,10 @@ pub table Separator | label: Str               | byte: u8? {
 pub Separator is Json
 
 // `start` is the field's offset in its line. It has a name if it's the value in name=value or in
-// JSON's "name": value.
-pub data Field { text: Str, start: Size, name: Str? }
+// JSON's "name": value. A fragment may be just a part of a number, as 6 and 100 are in 6,100.
+pub data Field { text: Str, start: Size, name: Str?, is_fragment: Bool = false }
+
+fn Field.end(self) -> Int { @start + @text.size }
 
 // How to find the same field in every line.
 pub type Locator = position(Size) | named(Text)
@@ -84,6 +86,7 @@ fn split_words(line: Str) -> List<Field> {
     at = if is_quoted { end + 1 } else { end }
   }
 
+  note_fragments(line, edit fields)
   fields
 }
 
@@ -98,21 +101,69 @@ fn ends_word(line: Str, at: Size) -> Bool {
   if line[at] == ',' { return not is_decimal_comma(line, at) }
   if line[at] != ':' { return punctuation.has(line[at]) }
   is_doubled = line.get(at - 1) == ':' or line.get(at + 1) == ':'
-  has_two_digits_after =
-    is_digit_at(line, at + 1) and is_digit_at(line, at + 2) and not is_digit_at(line, at + 3)
-  not (is_doubled or (is_digit_at(line, at - 1) and has_two_digits_after))
+  not (is_doubled or is_time_colon(line, at))
 }
 
-// As in 12:30:05,250.
+// As in 12:30:05 and 12:30:05:250.
+fn is_time_colon(line: Str, at: Size) -> Bool {
+  digits = digits_after(line, at)
+  (digits == 2 and follows(line, at, "0")) or (digits == 3 and follows(line, at, "0:00:00"))
+}
+
+// As in 12:30:05,250 and Zephyr's 00:00:01.234,100.
 fn is_decimal_comma(line: Str, at: Size) -> Bool {
-  line.get(at - 3) == ':' and [-4, -2, -1, 1, 2, 3].all(offset => is_digit_at(line, at + offset))
+  digits = digits_after(line, at)
+  (digits >= 3 and follows(line, at, "0:00")) or (digits == 3 and follows(line, at, "0:00.000"))
 }
 
-fn is_digit_at(line: Str, at: Int) -> Bool { line.get(at)?.is_digit() else false }
+const digit = ascii_set("0123456789")
+
+fn digits_after(line: Str, at: Size) -> Int { line.bytes.skip(at + 1, digit) - (at + 1) }
+
+// Whether the text just before `at` has this shape, in which 0 stands for any digit.
+fn follows(line: Str, at: Size, shape: Str) -> Bool {
+  if at < shape.size { return false }
+  for offset, wanted in shape.bytes {
+    byte = line[at - shape.size + offset]
+    if (if byte.is_digit() { '0' } else { byte }) != wanted { return false }
+  }
+
+  true
+}
+
+// Digits in thousands, or in four or more parts between colons, may be one number or several.
+fn note_fragments(line: Str, edit fields: List<Field>) {
+  // The first of the fields that colons tie to this one.
+  var first = 0
+  for at in 0..fields.size {
+    end = fields[at].end()
+    tie = tie_after(line, fields[at])
+    if tie == ',' and digits_after(line, end) == 3 and not follows(line, end, "0000") {
+      for edit field in fields[at..=at + 1] { field.is_fragment = true }
+    }
+
+    if tie == ':' { continue }
+    if first < at and line[fields[first].start..end].count(":") >= 3 {
+      for edit field in fields[first..=at] { field.is_fragment = true }
+    }
+
+    first = at + 1
+  }
+}
+
+// A time may have a T, as in T12:30:05.
+const name_letters = ascii_set_where(byte => byte is 'a'..='z' | 'A'..='Z' and byte != 'T')
+
+// The one byte that stands between this field's digits and more of them, unless the field is a name
+// such as cpu0.
+fn tie_after(line: Str, field: Field) -> u8? {
+  end = field.end()
+  if end >= line.size or not follows(line, end, "0") or digits_after(line, end) == 0 { return none }
+  if field.text.bytes.find_in(name_letters) is none { line[end] } else { none }
+}
 
 fn name_before(line: Str, previous: Field?, start: Size) -> Str? {
   word = try previous
-  after_word = word.start + word.text.size
-  link = line[after_word..start]
-  if link.has('=') or link.starts_with("\":") { line[word.start..after_word] } else { none }
+  link = line[word.end()..start]
+  if link.has('=') or link.starts_with("\":") { line[word.start..word.end()] } else { none }
 }

@@ -5,6 +5,8 @@ fn texts(line: Str, separator: Separator = :punctuation) -> List<Text> {
 expect texts("[0x1F20] nav: START (prio 3)") == ["0x1F20", "nav", "START", "prio", "3"]
 expect texts("12:30:05.250 -> Motor::step") == ["12:30:05.250", "->", "Motor::step"]
 expect texts("12:30:05,250,nav,7,250") == ["12:30:05,250", "nav", "7", "250"]
+expect texts("[00:00:01.234,100] 12:30:05:100:nav") == ["00:00:01.234,100", "12:30:05:100", "nav"]
+expect texts("00:00:01.234,10 30:05:100") == ["00:00:01.234", "10", "30:05", "100"]
 expect texts(`7 "main loop" größe "open`) == ["7", "main loop", "größe", "open"]
 expect texts(`7; main loop ;;"a;b"`, separator: :semicolon) == ["7", "main loop", "", "a;b"]
 expect texts("").is_empty()
@@ -26,4 +28,18 @@ test "each field is where it says it is, and they don't overlap" (
     end = field.start + field.text.size
     expect line[field.start..end] == field.text
   }
+}
+
+fn fragments(line: Str) -> Text {
+  split(line, :punctuation).filter(field => field.is_fragment).map(field => field.text).join(" ")
+}
+
+test fragments {
+  "7 6,100 nav 12,345,678,9"      => "6 100 12 345 678"
+  "6,10 6,1000 1234,567 6, 100"   => ""
+  "cpu0,100 cpu0:1:2:3"           => ""
+  "12:30:05,250,nav,7,250"        => "7 250"
+  "1:2:3 12:30:05:1000 nav"       => "12:30:05 1000"
+  "2027-01-08T12:30:05:1 T6,100"  => "2027-01-08T12:30:05 1 T6 100"
+  "00:00:01.234,100 12:30:05:100" => ""
 }
