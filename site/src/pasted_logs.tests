@@ -3,6 +3,7 @@ import ./conversion { convert }
 import ./reading/guessing { guess_format }
 import ./reading/log_format { LogFormat }
 import ./reading/notation { Notation }
+import ./rules/deadlines { Deadline }
 import ./sheets { exported }
 
 data Pasted { log: Text, format: LogFormat }
@@ -77,4 +78,18 @@ test "a line's number isn't guessed to be the time in place of one that can't be
 test "a log that's split at commas has no thousands" {
   page = pasted("100,250,start / 300,250,finish / 600,251,start / 800,251,finish")
   expect page.jobs("task,running") == ["250,200", "251,200"]
+}
+
+fn with_deadline(lines: Str, deadline: Deadline) -> Pasted {
+  var page = pasted(lines)
+  page.format.deadlines["nav"] = deadline
+  page
+}
+
+test "an event doesn't take the time of a cut line that it has run into" {
+  before = "t=0 task=nav ev=ready / t=10 task=nav ev=start / t=20"
+  page = with_deadline("{before} {each("task=nav", "adc=512")} t=95 task=nav ev=finish", 50)
+  expect page.jobs("status,verdict") == ["incomplete,unknown"] and page.gaps() == [(2, 3)]
+  sound = with_deadline("{before} task=nav ev=finish arg=x arg=x", 50)
+  expect sound.jobs("response,verdict") == ["20,met"] and sound.gaps().is_empty()
 }

@@ -178,3 +178,14 @@ test "lines that ran together are listed as damaged" {
   expect table_rows(tab)[0]
     == "1|10 nav start 12 irq start 18 irq finish|Lost: damaged by a second event|"
 }
+
+test "so is one that has a marked name twice" {
+  tab = tab_with(
+    "t=0 task=nav ev=ready\nt=10 task=nav ev=start\nt=20 task=nav t=95 task=nav ev=finish"
+  )
+  tab.click("Gaps")
+  expect table_rows(tab) == ["An event's line is damaged|3|10|10"]
+  tab.click("Lines")
+  expect table_rows(tab)[2]
+    == "3|t=20 task=nav t=95 task=nav ev=finish|Lost: damaged, with a second time|"
+}
