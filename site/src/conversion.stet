@@ -1,6 +1,6 @@
 // Runs the stages in order: read the lines, unwrap the clock, find what's lost, pair the events,
 // and find each job's ready.
-import ./reading/lines { Line, read_lines }
+import ./reading/lines { Line, must_be_damaged, read_lines }
 import ./reading/log_format { LogFormat }
 import ./rules/clock { Place, Rate, Stamp, Tick, must_jump }
 import ./rules/gaps { Loss, Sign }
@@ -30,6 +30,13 @@ spec fn are_distinct(names: [Text]) -> Bool {
 
 pub fn convert(log: Str, format: LogFormat) -> Conversion {
   claim result.lines == read_lines(log, format)
+
+  // A line that has to count as damaged is a sign of loss.
+  claim every at, text in log.lines() {
+    if format.missing_roles().is_empty() and must_be_damaged(text, format) {
+      is_loss(result.lines[at])
+    }
+  }
 
   // No complete job reaches across a sign of loss: it ends before that line, or starts on it or
   // later.

@@ -5,7 +5,7 @@ import ../rules/gaps { Sign }
 import ../rules/pairing { Verb }
 import ./log_format { LogFormat, Role }
 import ./notation { unit_of }
-import ./splitting { split }
+import ./splitting { Field, split }
 
 // An `ignored` line still tells the time. A `skipped` one has neither a time nor an event word.
 // A `joined` one is an event's line that's damaged by having another run into it.
@@ -52,9 +52,36 @@ spec fn is_accounted_for(line: Line, format: LogFormat) -> Bool {
   }
 }
 
+// These say which lines are damaged whatever their marked fields hold, as README.md does.
+pub spec fn must_be_damaged(text: Str, format: LogFormat) -> Bool {
+  fields = split(text, format.separator)
+  has_word = any field in fields { is_event_or_loss(field.text, format) }
+  has_name_twice = any at, field in fields {
+    is_marked(at, fields, format)
+      and field.name is not none
+      and (any other in 0..fields.size { other != at and fields[other].name == field.name })
+  }
+
+  not text.is_blank() and has_word and has_name_twice
+}
+
+spec fn is_marked(at: Int, fields: [Field], format: LogFormat) -> Bool {
+  any role: Role { format.position_of(role, fields) == at }
+}
+
+spec fn is_event_or_loss(word: Str, format: LogFormat) -> Bool {
+  not word.is_empty()
+    and format.words.get(word) is some(:ready | :start | :pause | :resume | :finish | :lost)
+}
+
 pub fn read_lines(log: Str, format: LogFormat) -> List<Line> {
   claim result.size == log.lines().size
   claim every line in result { is_accounted_for(line, format) }
+  claim every at, text in log.lines() {
+    if format.missing_roles().is_empty() and must_be_damaged(text, format) {
+      result[at].kind.sign_of_loss() is not none
+    }
+  }
 
   if not format.missing_roles().is_empty() { return log.lines().map(_ => Line {}) }
   (phrases, unit) = (format.phrases(), usual_unit(log, format))
@@ -107,6 +134,7 @@ fn usual_unit(log: Str, format: LogFormat) -> Text {
 
 fn read_line(text: Str, format: LogFormat, phrases: [Text], unit: Str) -> Line {
   claim is_accounted_for(result, format)
+  claim if must_be_damaged(text, format) { result.kind.sign_of_loss() is not none }
 
   if text.is_blank() { return Line {} }
   fields = split(text, format.separator)

@@ -1,0 +1,64 @@
+// Writes events with names before their fields, and damages them. Whatever is then read as an event
+// has to be one that was written.
+import ./formats { plain_format }
+import ./lines { Line, read_lines }
+import ./log_format { LogFormat, Meaning, Role }
+
+table Style | opening: Str | pair: Str         | between: Str | closing: Str {
+  plain     | ""           | "NAME=VALUE"      | " "          | ""
+  padded    | ""           | "NAME=   VALUE"   | " "          | ""
+  spaced    | ""           | "NAME = VALUE"    | " "          | ""
+  commas    | ""           | "NAME=VALUE"      | ","          | ""
+  brackets  | "["          | "NAME=VALUE"      | "] ["        | "]"
+  quoted    | ""           | `NAME="VALUE"`    | " "          | ""
+  json      | "\{"         | `"NAME": "VALUE"` | ", "         | "}"
+}
+
+// `turn` is how far the fields are rotated, so that each can come first.
+data Entry { time: u8, task: u8, meaning: Meaning, processor: u8, sequence: u8, turn: u8 }
+
+fn Entry.value(self, role: Role) -> Text {
+  match role {
+    :time => "{@time}"
+    :task => "n{@task}"
+    :event => "{@meaning.name}"
+    :processor => "{@processor}"
+    :sequence => "{@sequence}"
+  }
+}
+
+fn Entry.write(self, style: Style) -> Text {
+  pairs = List.filled_by(Role.all.size, at => {
+    role = Role.all[(at + @turn) % Role.all.size]
+    style.pair.replace("NAME", role.name).replace("VALUE", @value(role))
+  })
+
+  "{style.opening}{pairs.join(style.between)}{style.closing}"
+}
+
+// How a line is read after two sound ones.
+fn read(text: Str, style: Style) -> Line {
+  var format = LogFormat { ..plain_format(), loss_phrases: "" }
+  for role in Role.all { format.marks[role] = :named(role.name) }
+  sound = Entry { time: 0, task: 0, meaning: :start, processor: 0, sequence: 0, turn: 0 }
+  read_lines("{sound.write(style)}\n".repeat(2) + text, format)[2]
+}
+
+fn Entry.is_read_as(self, line: Line) -> Bool {
+  (line.time, line.sequence) == (Int(@time), Int(@sequence))
+    and [line.task, line.word, line.processor]
+      == [@value(:task), @value(:event), @value(:processor)]
+}
+
+test "an event that runs into a line that's cut anywhere is a loss, or else all its own" (
+  first: Entry,
+  second: Entry,
+  style: Style,
+) {
+  if second.meaning is :ignore { return }
+  whole = first.write(style)
+  for cut in 0..=whole.size {
+    line = read("{whole[..cut]} {second.write(style)}", style)
+    expect line.kind.sign_of_loss() is not none or second.is_read_as(line)
+  }
+}
