@@ -33,6 +33,8 @@ A time in one of these forms is read whole and exactly, or not at all. An event 
 | `6,100`, with one to three digits before a comma and three after it | It may be one number or two fields, so no part of it can be read as a time. A part can still be a task or a processor. A name such as `cpu0` before the comma isn't a number |
 | Any other in four or more parts between colons, such as `0:23:59:59.000` or `12:30:06:90` | Neither it nor a part of it can be read. No other separator reads it either |
 
+A field has a name if it's the value in `name=value`, or in JSON's `"name": value`. A line is damaged if the name of a marked field comes twice in it, and any of its fields is a word that's mapped to an event or a loss, as in `t=20 task=nav t=95 task=nav ev=finish`. Other names may repeat.
+
 ## Responses and deadlines
 
 A **ready** line says that a task has been asked to run. It's an event's line, so it can be damaged or run into another. For the pairing it only tells the time: it takes no processor, opens no job and contradicts nothing.
@@ -124,6 +126,7 @@ When in doubt the page marks a gap, since a job that's left out does less harm t
 | A line has a loss phrase, other than in an event's task name, or its word is mapped to a loss. If it has no time or no word, that may be in any field | Between the readable lines on either side |
 | A line has an event word, but a marked field can't be read, or its time is past the wrap, or isn't in the same unit as most of the first 300 | The same |
 | An event's line is damaged by a second event: a field past the usual number, other than a marked one, is a word mapped to ready, start, pause, resume or finish. The usual number is the commonest among the first 300 event lines, and the smaller on a tie. Ready lines aren't counted for that, so that a sound one can't change how another line is read | The same |
+| A line is damaged by a marked field's name that comes twice | The same |
 | A line has a time, but its word isn't mapped yet | The same |
 | A sequence number doesn't go up by one. It may return to 0 from the log's highest, if that's like 255 or 999, but no number may come twice in a row | The same |
 | The clock falls, and either it doesn't wrap or the fall is under a sixteenth of its period, even back past 0. The jump takes no ticks | The same |
@@ -150,7 +153,7 @@ These are the events that a task may have next, and any other is a contradiction
 
 - A loss that leaves none of those signs can't be seen, such as both lines of one interruption. Sequence numbers would show it.
 - Without them, if step 4 allows a resume with no pause, a single lost pause can go unseen, and its job then has wrong ticks. That happens if its resume passes for a move to another processor, or for the return from an interruption that ends within the slack. So `0 a start`, `5 b start`, `8 b finish`, `8 a resume` then looks whole, though `a` may have paused at 2.
-- Where two lines have run together, the second event is still lost silently if the first line is an ignored one, or if the second's word isn't mapped to an event, is glued to another field, or falls within the usual number of fields. It can fall there when the first line was cut short, or when joined lines are the commonest. And a remark past the usual fields that has an event word, such as `until finish`, makes a needless gap.
+- Where two lines have run together, the second event is still lost silently if the first line is an ignored one, or if the second's word isn't mapped to an event, is glued to another field, or falls within the usual number of fields. It can fall there when the first line was cut short, or when joined lines are the commonest. A marked name that comes twice shows all of those, unless it's glued to the cut line's end or follows a quote that was left open. And a remark past the usual fields that has an event word, such as `until finish`, makes a needless gap.
 - A scheduler that shares a processor in turns has to log its pauses, or its log gets gaps, whatever step 4 says.
 - An event that's damaged in both its time and its word is skipped as noise, and only noticed if a later one contradicts it.
 - The loss of a task's first start or last finish makes no gap if no job is beneath it. Its job is still incomplete.

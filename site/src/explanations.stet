@@ -31,5 +31,6 @@ pub fn explain_kind(kind: Kind) -> Text {
     :unknown_word => "Lost: word not mapped"
     :damaged(role) => "Lost: unreadable {role.name}"
     :joined => "Lost: damaged by a second event"
+    :named_twice(role) => "Lost: damaged, with a second {role.name}"
   }
 }

@@ -8,7 +8,8 @@ import ./notation { unit_of }
 import ./splitting { Field, split }
 
 // An `ignored` line still tells the time. A `skipped` one has neither a time nor an event word.
-// A `joined` one is an event's line that's damaged by having another run into it.
+// A `joined` one is an event's line that's damaged by having another run into it. A `named_twice`
+// one has that role's name twice, so its marked fields may come from two lines.
 pub type Kind =
   | event(Verb)
   | ready
@@ -18,6 +19,7 @@ pub type Kind =
   | unknown_word
   | damaged(Role)
   | joined
+  | named_twice(Role)
 
 pub data Line {
   kind: Kind = :skipped,
@@ -35,7 +37,7 @@ pub fn Kind.sign_of_loss(self) -> Sign? {
   match self {
     :loss_report => :reported
     :unknown_word => :unknown_word
-    :damaged(_) | :joined => :damaged_line
+    :damaged(_) | :joined | :named_twice(_) => :damaged_line
     :event(_) | :ready | :ignored | :skipped => none
   }
 }
@@ -48,7 +50,7 @@ spec fn is_accounted_for(line: Line, format: LogFormat) -> Bool {
     :ready => meaning is some(:ready) and line.time is not none
     :ignored => meaning is some(:ignore) and line.time is not none
     :skipped => line.time is none and (line.word.is_empty() or meaning is none | some(:ignore))
-    :loss_report | :unknown_word | :damaged(_) | :joined => true
+    :loss_report | :unknown_word | :damaged(_) | :joined | :named_twice(_) => true
   }
 }
 
@@ -169,7 +171,28 @@ fn read_line(text: Str, format: LogFormat, phrases: [Text], unit: Str) -> Line {
   }
 
   if phrases.any(phrase => remarks.contains(phrase)) { line.kind = :loss_report }
+  if line.kind is not :loss_report and damage_among(fields, format) is some(damage) {
+    line.kind = damage
+  }
+
   line
+}
+
+// The damage that a line can have even if each marked field can be read.
+fn damage_among(fields: [Field], format: LogFormat) -> Kind? {
+  role = try Role.all.first_where(role => is_named_twice(role, fields, format))
+  if fields.any(field => matters(field.text, format)) { :named_twice(role) } else { none }
+}
+
+fn is_named_twice(role: Role, fields: [Field], format: LogFormat) -> Bool {
+  at = format.position_of(role, fields) else return false
+  name = fields[at].name else return false
+  fields.count(field => field.name == name) > 1
+}
+
+// Whether it's mapped to an event or a loss. An empty field is no word, even if that's mapped.
+fn matters(word: Str, format: LogFormat) -> Bool {
+  not word.is_empty() and format.words.get(word) is some(meaning) and meaning is not :ignore
 }
 
 fn kind_of(line: Line, format: LogFormat) -> Kind {

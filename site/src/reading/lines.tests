@@ -94,7 +94,8 @@ test "an event word does no harm in a marked field, or among the usual ones" {
   log =
     "time=1 task=a event=start\ntime=2 task=a event=finish\ncode=7 time=3 event=start task=pause"
   expect read_lines(log, format)[2].kind == :event(:start)
-  expect read_lines("{log} event=finish", format)[2].kind == :joined
+  expect read_lines("{log} then=finish", format)[2].kind == :joined
+  expect read_lines("{log} event=finish", format)[2].kind == :named_twice(:event)
   expect kind("1 a start until finish") == :event(:start)
 }
 
@@ -122,4 +123,30 @@ test "digits in thousands are still two fields for any role but the time" {
   line = read_lines("12 start 7,250", format)[0]
   expect (line.kind, line.task, line.sequence) == (:event(:start), "7", 250)
   expect kind("6,100 nav start") == :damaged(:time)
+}
+
+fn named_format() -> LogFormat {
+  var format = LogFormat { ..plain_format(), loss_phrases: "" }
+  for role in [Role.time, Role.task, Role.event] { format.marks[role] = :named(role.name) }
+  format
+}
+
+fn named_kind(text: Str) -> Kind { kind(text, format: named_format()) }
+
+test named_kind {
+  "time=1 task=a task=b event=ready"               => :named_twice(:task)
+  "time=1 event=ignore time=2 event=start"         => :named_twice(:time)
+  "time=1 event=ignore time=2 event=lost"          => :named_twice(:time)
+  "time=1 event=sta time=2 task=a event=start"     => :named_twice(:time)
+  `{"time":1,"time":1,"task":"a","event":"start"}` => :named_twice(:time)
+  "time=1 event=lost time=2"                       => :loss_report
+  "time=1 task=task event=start time arg=1 arg=1"  => :event(:start)
+  "time=1 time=2 task=a event=ignore"              => :ignored
+  "time=? time=?"                                  => :skipped
+}
+
+test "a field that's marked by its position has a name too" {
+  var format = named_format()
+  format.marks[:time] = :position(1)
+  expect kind("t=1 t=2 task=a event=start", format: format) == :named_twice(:time)
 }
