@@ -93,3 +93,27 @@ test "an event doesn't take the time of a cut line that it has run into" {
   sound = with_deadline("{before} task=nav ev=finish arg=x arg=x", 50)
   expect sound.jobs("response,verdict") == ["20,met"] and sound.gaps().is_empty()
 }
+
+test "an empty processor doesn't take the next name, though a padded value is still found" {
+  page = pasted(
+    "t=10 cpu=0 task=nav ev=start / t=12 cpu= task=irq ev=start / "
+      + "t=18 cpu= task=irq ev=finish / t=20 cpu=0 task=nav ev=finish"
+  )
+  expect page.jobs("task,status") == ["nav,incomplete"] and page.gaps() == [(1, 4)]
+  expect convert(page.log, page.format).processors == ["0"]
+  padded = each(
+    "t=   10 task= nav ev= start / t=   20 task= nav ev= finish",
+    "t = 10 task = nav ev = start / t = 20 task = nav ev = finish",
+  )
+  expect pasted(padded).jobs("task,running") == ["nav,10"]
+}
+
+test "a ready with an empty task may be anyone's" {
+  page = with_deadline(
+    "t=0 task= ev=ready / t=8 task=nav ev=ready / t=10 task=nav ev=start / t=15 task=nav ev=finish",
+    10,
+  )
+  expect page.jobs("status,running,response,verdict") == ["complete,5,,unknown"]
+  expect page.gaps().map(gap => gap.1) == [2]
+  expect convert(page.log, page.format).still_ready.is_empty()
+}
