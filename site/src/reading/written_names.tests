@@ -3,6 +3,7 @@
 import ./formats { plain_format }
 import ./lines { Line, read_lines }
 import ./log_format { LogFormat, Meaning, Role }
+import ./splitting { split }
 
 table Style | opening: Str | pair: Str         | between: Str | closing: Str {
   plain     | ""           | "NAME=VALUE"      | " "          | ""
@@ -11,6 +12,7 @@ table Style | opening: Str | pair: Str         | between: Str | closing: Str {
   commas    | ""           | "NAME=VALUE"      | ","          | ""
   brackets  | "["          | "NAME=VALUE"      | "] ["        | "]"
   quoted    | ""           | `NAME="VALUE"`    | " "          | ""
+  bare_json | "\{"         | `"NAME":VALUE`    | ","          | "}"
   json      | "\{"         | `"NAME": "VALUE"` | ", "         | "}"
 }
 
@@ -27,21 +29,28 @@ fn Entry.value(self, role: Role) -> Text {
   }
 }
 
-fn Entry.write(self, style: Style) -> Text {
+// The roles in `blanks` are written with no value.
+fn Entry.write(self, style: Style, blanks: [Role] = []) -> Text {
   pairs = List.filled_by(Role.all.size, at => {
     role = Role.all[(at + @turn) % Role.all.size]
-    style.pair.replace("NAME", role.name).replace("VALUE", @value(role))
+    style.pair
+      .replace("NAME", role.name)
+      .replace("VALUE", if blanks.has(role) { "" } else { @value(role) })
   })
 
   "{style.opening}{pairs.join(style.between)}{style.closing}"
 }
 
-// How a line is read after two sound ones.
-fn read(text: Str, style: Style) -> Line {
+fn named_format() -> LogFormat {
   var format = LogFormat { ..plain_format(), loss_phrases: "" }
   for role in Role.all { format.marks[role] = :named(role.name) }
+  format
+}
+
+// How a line is read after two sound ones.
+fn read(text: Str, style: Style) -> Line {
   sound = Entry { time: 0, task: 0, meaning: :start, processor: 0, sequence: 0, turn: 0 }
-  read_lines("{sound.write(style)}\n".repeat(2) + text, format)[2]
+  read_lines("{sound.write(style)}\n".repeat(2) + text, named_format())[2]
 }
 
 fn Entry.is_read_as(self, line: Line) -> Bool {
@@ -63,5 +72,26 @@ test "an event that runs into a line that's cut anywhere is a loss, or else all 
     if second.meaning is :lost and whole[..cut].count(`"`) % 2 == 1 { continue }
     line = read("{whole[..cut]} {second.write(style)}", style)
     expect line.kind.sign_of_loss() is not none or second.is_read_as(line)
+  }
+}
+
+test "each name has the value that was written for it, whichever ones are left blank" (
+  entry: Entry,
+  blanks: List<Role>,
+) {
+  style = each(Style.all)
+  text = entry.write(style, blanks: blanks)
+  fields = split(text, :punctuation)
+  for role in Role.all {
+    written = if blanks.has(role) { "" } else { entry.value(role) }
+    expect named_format().text_of(role, fields) == written
+  }
+
+  // An event that lacks any of them is a loss.
+  if entry.meaning.is_event() {
+    line = read(text, style)
+    expect line.kind.is_event() == blanks.is_empty()
+    is_noise = blanks.has(:time) and blanks.has(:event)
+    expect line.kind.is_event() or is_noise or line.kind.sign_of_loss() is not none
   }
 }
