@@ -33,7 +33,9 @@ A time in one of these forms is read whole and exactly, or not at all. An event 
 | `6,100`, with one to three digits before a comma and three after it | It may be one number or two fields, so no part of it can be read as a time. A part can still be a task or a processor. A name such as `cpu0` before the comma isn't a number |
 | Any other in four or more parts between colons, such as `0:23:59:59.000` or `12:30:06:90` | Neither it nor a part of it can be read. No other separator reads it either |
 
-A field has a name if it's the value in `name=value`, or in JSON's `"name": value`. A line is damaged if the name of a marked field comes twice in it, and any of its fields is a word that's mapped to an event or a loss, as in `t=20 task=nav t=95 task=nav ev=finish`. Other names may repeat.
+A field has a name if it's the value in `name=value`, or in JSON's `"name": value`. A `name=` that's followed by another `name=`, or by the line's end, is empty, just as `name=""` is. So is a `"name":` that's followed by a comma. A value may be padded, as in `t=   10` or `t = 10`.
+
+A line is damaged if the name of a marked field comes twice in it, and any of its fields is a word that's mapped to an event or a loss, as in `t=20 task=nav t=95 task=nav ev=finish`. Other names may repeat.
 
 ## Responses and deadlines
 
@@ -163,6 +165,7 @@ These are the events that a task may have next, and any other is a contradiction
 - A real silence that's longer than the limit is taken for a jump, and so is one of over fifteen sixteenths of the period, whatever the limit. One of a whole period hides a wrap.
 - A comma before another number of digits than three still splits a time, so `6,10` is read as 6 or as 10. So does one after more than three, as in `1234,567`, and the last colon of `30:05:100`. Where lines are split at "Commas" or "Colons", each one outside quotes ends a field, even in a time.
 - A log with thousands or days in its times has to be rewritten first. One whose time is only beside a number of three digits, as in `100,250,start`, has to be split at "Commas".
+- An empty `name=` that's followed by a plain word takes it for a padded value.
 - A date counts only if it's part of the time's field, as in `2027-01-08T12:30:05Z`. Ticks then count from 1970, so such a clock shouldn't be set to wrap.
 - The rate is taken on trust, and a wrong one makes every figure wrong. It stays as typed when "Times are" changes. Like any number on the page, it can be at most 9,223,372,036,854,775,807.
 - A unit after a time, such as `us`, is never converted. So `12.5ms` has to be read as "Seconds, in ticks of 1 ms", though its ticks are microseconds.

@@ -68,6 +68,9 @@ fn unpadded(cell: Str, offset: Size) -> Field {
 
 fn split_words(line: Str) -> List<Field> {
   var fields = List<Field>(), at = 0
+
+  // The empty value that the last word has, if it's a `name=` and no other value follows.
+  var blank: Field? = none
   while at < line.size {
     is_quoted = line[at] == '"'
     if not is_quoted and ends_word(line, at) {
@@ -77,17 +80,39 @@ fn split_words(line: Str) -> List<Field> {
 
     start = if is_quoted { at + 1 } else { at }
     end = if is_quoted { start + line[start..].cut('"').0.size } else { word_end(line, start) }
-    fields.push(Field {
-      text: line[start..end],
-      start,
-      name: name_before(line, fields.last(), start),
-    })
+    text = line[start..end]
+    at = if is_quoted { min(end + 1, line.size) } else { end }
+    equals = equals_after(line, at)
+    if equals is not none and blank is some(value) { fields.push(value) }
+    fields.push(Field { text, start, name: name_before(line, fields.last(), start) })
+    blank = if equals is some(sign) {
+      Field { text: "", start: sign + 1, name: text }
+    } else {
+      none
+    }
 
-    at = if is_quoted { end + 1 } else { end }
+    if is_quoted and lacks_json_value(line, at) {
+      fields.push(Field { text: "", start: at + 1, name: text })
+    }
   }
 
+  if blank is some(value) { fields.push(value) }
   note_fragments(line, edit fields)
   fields
+}
+
+const padding = ascii_set(" \t")
+
+// The = that makes a name of the word that ends at `at`. One that begins => or == doesn't, so that
+// task=nav => start keeps its task.
+fn equals_after(line: Str, at: Size) -> Size? {
+  sign = line.bytes.skip(at, padding)
+  if line.get(sign) == '=' and line.get(sign + 1) is not some('=' | '>') { sign } else { none }
+}
+
+// As after "cpu" in {"cpu":,"task":"irq"}.
+fn lacks_json_value(line: Str, at: Size) -> Bool {
+  line.get(at) == ':' and line.get(line.bytes.skip(at + 1, padding)) == ','
 }
 
 fn word_end(line: Str, start: Size) -> Size {

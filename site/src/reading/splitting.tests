@@ -43,3 +43,22 @@ test fragments {
   "2027-01-08T12:30:05:1 T6,100"  => "2027-01-08T12:30:05 1 T6 100"
   "00:00:01.234,100 12:30:05:100" => ""
 }
+
+fn named_values(line: Str) -> Text {
+  split(line, :punctuation).filter_map(field => "{try field.name}:{field.text}").join(" ")
+}
+
+test named_values {
+  "a= b=1 c="           => "a: b:1 c:"
+  `a="" b=1 c=""`       => "a: b:1 c:"
+  "a=b=1 [c = ] d =\t"  => "a: b:1 c: d:"
+  "a=   1 b = 2"        => "a:1 b:2"
+  "task=nav => start"   => "task:nav nav:>"
+  "=== ev=start ==="    => "ev:start"
+  `task="nav": start`   => "task:nav nav:start"
+  `{"a": ,"b":{"c":1}}` => "a: b:c c:1"
+}
+
+test "an empty value takes a position, as one in quotes does" {
+  expect texts(each("a= b=1 nav c=", `a="" b=1 nav c=""`)) == ["a", "", "b", "1", "nav", "c", ""]
+}
