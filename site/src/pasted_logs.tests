@@ -117,3 +117,22 @@ test "a ready with an empty task may be anyone's" {
   expect page.gaps().map(gap => gap.1) == [2]
   expect convert(page.log, page.format).still_ready.is_empty()
 }
+
+pub fn log_around(middle: Str) -> Text {
+  "10 nav start\n{middle}\n20 nav finish\n30 irq start\n31 irq finish"
+}
+
+fn ignoring(word: Str, lines: Str) -> Pasted {
+  var page = pasted(lines)
+  page.format.words[word] = :ignore
+  page
+}
+
+test "an ignored line costs a job only if it has an event's word in it" {
+  split_name = ignoring("Svc", log_around("12 Tmr Svc start / 18 Tmr Svc finish"))
+  expect split_name.jobs("task,running") == ["nav,", "irq,1"] and split_name.gaps() == [(1, 4)]
+  quoted = pasted(log_around(`12 "Tmr Svc" start / 18 "Tmr Svc" finish`))
+  expect quoted.jobs("task,running,interrupted") == ["nav,4,6", "Tmr Svc,6,0", "irq,1,0"]
+  chatter = ignoring("note", log_around("12 adc note all well"))
+  expect chatter.jobs("task,running") == ["nav,10", "irq,1"] and chatter.gaps().is_empty()
+}

@@ -1,4 +1,5 @@
 import test_tabs { css }
+import ../pasted_logs { log_around }
 import ../samples { Sample }
 import ../visits { tab_with, table_rows }
 
@@ -43,4 +44,17 @@ test "a word is guessed to mean ready, or can be mapped to it" {
   expect tab.is_visible("4 events") and tab.is_visible("0 gaps") and tab.is_visible("1 job")
   tab.click("Lines")
   expect table_rows(tab)[2] == "3|3 irq bereit|Event: ready|3"
+}
+
+test "ignoring half of a task's name doesn't drop its events" {
+  tab = tab_with(log_around("12 Tmr Svc start\n18 Tmr Svc finish"))
+  tab.click("Ignore them")
+  expect tab.value("Meaning of Svc") == "ignore" and tab.is_visible("1 gap")
+  tab.click("Jobs")
+  expect table_rows(tab)
+    == ["nav #1|Incomplete: spans lost events|10|||", "irq #1|Complete|30|1|1|0"]
+  tab.click("Gaps")
+  expect table_rows(tab) == ["An event's line is damaged|2|10|20"]
+  tab.click("Lines")
+  expect table_rows(tab)[1] == "2|12 Tmr Svc start|Lost: damaged, with a mapped word out of place|"
 }
