@@ -64,7 +64,12 @@ pub spec fn must_be_damaged(text: Str, format: LogFormat) -> Bool {
       and (any other in 0..fields.size { other != at and fields[other].name == field.name })
   }
 
-  not text.is_blank() and has_word and has_name_twice
+  is_ignored = format.words.get(format.text_of(:event, fields)) is some(:ignore)
+  has_unmarked_word = any at, field in fields {
+    is_event_or_loss(field.text, format) and not is_marked(at, fields, format)
+  }
+
+  not text.is_blank() and ((has_word and has_name_twice) or (is_ignored and has_unmarked_word))
 }
 
 spec fn is_marked(at: Int, fields: [Field], format: LogFormat) -> Bool {

@@ -150,3 +150,15 @@ test "a field that's marked by its position has a name too" {
   format.marks[:time] = :position(1)
   expect kind("t=1 t=2 task=a event=start", format: format) == :named_twice(:time)
 }
+
+test "whatever is ignored, a word that matters isn't dropped from a line with extra fields" (
+  extras: List<Bool>,
+  meaning: log_format.Meaning,
+) {
+  var format = LogFormat { ..plain_format(), loss_phrases: "" }
+  format.words["word"] = meaning
+  for word in ["", "Svc", "7"] { format.words[word] = :ignore }
+  filler = extras.map(is_number => if is_number { "7 " } else { "Svc " }).join("")
+  read = kind("{each("12", "??")} Tmr Svc {filler}word{each("", " 7")}", format: format)
+  expect (read.sign_of_loss() is none) == (meaning is :ignore)
+}
