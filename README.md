@@ -37,6 +37,8 @@ A field has a name if it's the value in `name=value`, or in JSON's `"name": valu
 
 A line is damaged if the name of a marked field comes twice in it, and any of its fields is a word that's mapped to an event or a loss, as in `t=20 task=nav t=95 task=nav ev=finish`. Other names may repeat.
 
+An ignored line is damaged if one of its unmarked fields is a word that's mapped to an event or a loss, as in `12 Tmr Svc start` with `Svc` ignored. Other ignored lines tell the time and cost nothing.
+
 ## Responses and deadlines
 
 A **ready** line says that a task has been asked to run. It's an event's line, so it can be damaged or run into another. For the pairing it only tells the time: it takes no processor, opens no job and contradicts nothing.
@@ -128,7 +130,7 @@ When in doubt the page marks a gap, since a job that's left out does less harm t
 | A line has a loss phrase, other than in an event's task name, or its word is mapped to a loss. If it has no time or no word, that may be in any field | Between the readable lines on either side |
 | A line has an event word, but a marked field can't be read, or its time is past the wrap, or isn't in the same unit as most of the first 300 | The same |
 | An event's line is damaged by a second event: a field past the usual number, other than a marked one, is a word mapped to ready, start, pause, resume or finish. The usual number is the commonest among the first 300 event lines, and the smaller on a tie. Ready lines aren't counted for that, so that a sound one can't change how another line is read | The same |
-| A line is damaged by a marked field's name that comes twice | The same |
+| A line is damaged by a marked field's name that comes twice, or an ignored one by a mapped word, as under "How a line is read" | The same |
 | A line has a time, but its word isn't mapped yet | The same |
 | A sequence number doesn't go up by one. It may return to 0 from the log's highest, if that's like 255 or 999, but no number may come twice in a row | The same |
 | The clock falls, and either it doesn't wrap or the fall is under a sixteenth of its period, even back past 0. The jump takes no ticks | The same |
@@ -155,7 +157,7 @@ These are the events that a task may have next, and any other is a contradiction
 
 - A loss that leaves none of those signs can't be seen, such as both lines of one interruption. Sequence numbers would show it.
 - Without them, if step 4 allows a resume with no pause, a single lost pause can go unseen, and its job then has wrong ticks. That happens if its resume passes for a move to another processor, or for the return from an interruption that ends within the slack. So `0 a start`, `5 b start`, `8 b finish`, `8 a resume` then looks whole, though `a` may have paused at 2.
-- Where two lines have run together, the second event is still lost silently if the first line is an ignored one, or if the second's word isn't mapped to an event, is glued to another field, or falls within the usual number of fields. It can fall there when the first line was cut short, or when joined lines are the commonest. A marked name that comes twice shows all of those, unless it's glued to the cut line's end or follows a quote that was left open. And a remark past the usual fields that has an event word, such as `until finish`, makes a needless gap.
+- Where two lines have run together, the second event is still lost silently if its word isn't mapped to an event, is glued to another field, or falls within the usual number of fields. It can fall there when the first line was cut short, or when joined lines are the commonest. A marked name that comes twice shows all of those, unless it's glued to the cut line's end or follows a quote that was left open. And a remark past the usual fields that has an event word, such as `until finish`, makes a needless gap.
 - A scheduler that shares a processor in turns has to log its pauses, or its log gets gaps, whatever step 4 says.
 - An event that's damaged in both its time and its word is skipped as noise, and only noticed if a later one contradicts it.
 - The loss of a task's first start or last finish makes no gap if no job is beneath it. Its job is still incomplete.
@@ -166,6 +168,8 @@ These are the events that a task may have next, and any other is a contradiction
 - A comma before another number of digits than three still splits a time, so `6,10` is read as 6 or as 10. So does one after more than three, as in `1234,567`, and the last colon of `30:05:100`. Where lines are split at "Commas" or "Colons", each one outside quotes ends a field, even in a time.
 - A log with thousands or days in its times has to be rewritten first. One whose time is only beside a number of three digits, as in `100,250,start`, has to be split at "Commas".
 - An empty `name=` that's followed by a plain word takes it for a padded value.
+- Chatter that has an event word, such as `12 adc note will start soon`, makes a needless gap even when `note` is ignored.
+- A name with a space needs quotes, as in `"Tmr Svc"`, or another separator. Without them its lines are gaps, or it's cut to the word that's marked. If its event word is mapped nowhere, ignoring the other half still drops that line.
 - A date counts only if it's part of the time's field, as in `2027-01-08T12:30:05Z`. Ticks then count from 1970, so such a clock shouldn't be set to wrap.
 - The rate is taken on trust, and a wrong one makes every figure wrong. It stays as typed when "Times are" changes. Like any number on the page, it can be at most 9,223,372,036,854,775,807.
 - A unit after a time, such as `us`, is never converted. So `12.5ms` has to be read as "Seconds, in ticks of 1 ms", though its ticks are microseconds.

@@ -32,5 +32,6 @@ pub fn explain_kind(kind: Kind) -> Text {
     :damaged(role) => "Lost: unreadable {role.name}"
     :joined => "Lost: damaged by a second event"
     :named_twice(role) => "Lost: damaged, with a second {role.name}"
+    :stray_word => "Lost: damaged, with a mapped word out of place"
   }
 }

@@ -9,7 +9,8 @@ import ./splitting { Field, split }
 
 // An `ignored` line still tells the time. A `skipped` one has neither a time nor an event word.
 // A `joined` one is an event's line that's damaged by having another run into it. A `named_twice`
-// one has that role's name twice, so its marked fields may come from two lines.
+// one has that role's name twice, so its marked fields may come from two lines. One with a
+// `stray_word` would be ignored, but has an event's word or a loss's in an unmarked field.
 pub type Kind =
   | event(Verb)
   | ready
@@ -20,6 +21,7 @@ pub type Kind =
   | damaged(Role)
   | joined
   | named_twice(Role)
+  | stray_word
 
 pub data Line {
   kind: Kind = :skipped,
@@ -37,7 +39,7 @@ pub fn Kind.sign_of_loss(self) -> Sign? {
   match self {
     :loss_report => :reported
     :unknown_word => :unknown_word
-    :damaged(_) | :joined | :named_twice(_) => :damaged_line
+    :damaged(_) | :joined | :named_twice(_) | :stray_word => :damaged_line
     :event(_) | :ready | :ignored | :skipped => none
   }
 }
@@ -50,13 +52,19 @@ spec fn is_accounted_for(line: Line, format: LogFormat) -> Bool {
     :ready => meaning is some(:ready) and line.time is not none
     :ignored => meaning is some(:ignore) and line.time is not none
     :skipped => line.time is none and (line.word.is_empty() or meaning is none | some(:ignore))
-    :loss_report | :unknown_word | :damaged(_) | :joined | :named_twice(_) => true
+    :loss_report | :unknown_word | :damaged(_) | :joined | :named_twice(_) | :stray_word => true
   }
 }
 
 // These say which lines are damaged whatever their marked fields hold, as README.md does.
 pub spec fn must_be_damaged(text: Str, format: LogFormat) -> Bool {
   fields = split(text, format.separator)
+  is_ignored = format.words.get(format.text_of(:event, fields)) is some(:ignore)
+  not text.is_blank()
+    and (repeats_a_name(fields, format) or (is_ignored and has_unmarked_word(fields, format)))
+}
+
+spec fn repeats_a_name(fields: [Field], format: LogFormat) -> Bool {
   has_word = any field in fields { is_event_or_loss(field.text, format) }
   has_name_twice = any at, field in fields {
     is_marked(at, fields, format)
@@ -64,12 +72,13 @@ pub spec fn must_be_damaged(text: Str, format: LogFormat) -> Bool {
       and (any other in 0..fields.size { other != at and fields[other].name == field.name })
   }
 
-  is_ignored = format.words.get(format.text_of(:event, fields)) is some(:ignore)
-  has_unmarked_word = any at, field in fields {
+  has_word and has_name_twice
+}
+
+spec fn has_unmarked_word(fields: [Field], format: LogFormat) -> Bool {
+  any at, field in fields {
     is_event_or_loss(field.text, format) and not is_marked(at, fields, format)
   }
-
-  not text.is_blank() and ((has_word and has_name_twice) or (is_ignored and has_unmarked_word))
 }
 
 spec fn is_marked(at: Int, fields: [Field], format: LogFormat) -> Bool {
@@ -119,7 +128,7 @@ fn has_extra_event(text: Str, usual: Size, format: LogFormat) -> Bool {
   fields = split(text, format.separator)
   for at in usual..fields.size {
     if format.words.get(fields[at].text)?.is_event() != true { continue }
-    if not Role.all.any(role => format.position_of(role, fields) == at) { return true }
+    if not format.marks_position(at, fields) { return true }
   }
 
   false
@@ -176,23 +185,36 @@ fn read_line(text: Str, format: LogFormat, phrases: [Text], unit: Str) -> Line {
   }
 
   if phrases.any(phrase => remarks.contains(phrase)) { line.kind = :loss_report }
-  if line.kind is not :loss_report and damage_among(fields, format) is some(damage) {
-    line.kind = damage
+  if line.kind is not :loss_report and doubled_role(fields, format) is some(role) {
+    line.kind = :named_twice(role)
   }
 
+  if line.kind is :ignored and has_stray_word(fields, format) { line.kind = :stray_word }
   line
 }
 
-// The damage that a line can have even if each marked field can be read.
-fn damage_among(fields: [Field], format: LogFormat) -> Kind? {
+// A role whose name comes twice, in a line that has a word that matters.
+fn doubled_role(fields: [Field], format: LogFormat) -> Role? {
+  claim (result is not none) == repeats_a_name(fields, format)
+
   role = try Role.all.first_where(role => is_named_twice(role, fields, format))
-  if fields.any(field => matters(field.text, format)) { :named_twice(role) } else { none }
+  if fields.any(field => matters(field.text, format)) { role } else { none }
 }
 
 fn is_named_twice(role: Role, fields: [Field], format: LogFormat) -> Bool {
   at = format.position_of(role, fields) else return false
   name = fields[at].name else return false
   fields.count(field => field.name == name) > 1
+}
+
+fn has_stray_word(fields: [Field], format: LogFormat) -> Bool {
+  claim result == has_unmarked_word(fields, format)
+
+  for at, field in fields {
+    if matters(field.text, format) and not format.marks_position(at, fields) { return true }
+  }
+
+  false
 }
 
 // Whether it's mapped to an event or a loss. An empty field is no word, even if that's mapped.

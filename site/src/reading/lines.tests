@@ -74,7 +74,7 @@ test "an event's line is damaged by an event word past the usual fields, and by 
   word = each("ready", "start", "pause", "resume", "finish")
   expect kind_among_others("3 b start {each("", "4 c ")}{word}") == :joined
   expect kind_among_others("3 b start {each("prio 3", "ignore", "restart")}") == :event(:start)
-  expect kind_among_others("3 b ignore 4 c {word}") == :ignored
+  expect kind_among_others("3 b ignore 4 c {word}") == :stray_word
 }
 
 test "a ready line is an event's line, so it can be damaged or run into another" {
@@ -161,4 +161,11 @@ test "whatever is ignored, a word that matters isn't dropped from a line with ex
   filler = extras.map(is_number => if is_number { "7 " } else { "Svc " }).join("")
   read = kind("{each("12", "??")} Tmr Svc {filler}word{each("", " 7")}", format: format)
   expect (read.sign_of_loss() is none) == (meaning is :ignore)
+}
+
+test "an ignored line costs nothing for a marked field, or for an empty one" {
+  var format = plain_format()
+  format.words[""] = :lost
+  expect kind(each("12 start ignore", `12 nav ignore ""`, "12 nav ignore ignore"), format: format)
+    == :ignored
 }

@@ -70,6 +70,10 @@ pub fn LogFormat.position_of(self, role: Role, fields: [Field]) -> Size? {
   @marks.get(role)?.find(fields)
 }
 
+pub fn LogFormat.marks_position(self, at: Size, fields: [Field]) -> Bool {
+  Role.all.any(role => @position_of(role, fields) == at)
+}
+
 // Returns "" if the role isn't marked, the line lacks its field, or that may be just part of a time.
 pub fn LogFormat.text_of(self, role: Role, fields: [Field]) -> Text {
   field = fields[@position_of(role, fields) else return ""]

@@ -67,9 +67,10 @@ test "an event that runs into a line that's cut anywhere is a loss, or else all 
   if second.meaning is :ignore { return }
   whole = first.write(style)
   for cut in 0..=whole.size {
-    // An open quote hides the second line's names. Then only an event's word gives it away, and not
-    // a loss's, as README.md's Limits say.
-    if second.meaning is :lost and whole[..cut].count(`"`) % 2 == 1 { continue }
+    // An open quote hides the second line's names. As README.md's Limits say, that line is then
+    // only noticed by a word that's an event's, and that isn't glued to what's around it.
+    is_quote_open = whole[..cut].count(`"`) % 2 == 1
+    if is_quote_open and (second.meaning is :lost or style is :bare_json) { continue }
     line = read("{whole[..cut]} {second.write(style)}", style)
     expect line.kind.sign_of_loss() is not none or second.is_read_as(line)
   }
