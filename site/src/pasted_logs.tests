@@ -136,3 +136,23 @@ test "an ignored line costs a job only if it has an event's word in it" {
   chatter = ignoring("note", log_around("12 adc note all well"))
   expect chatter.jobs("task,running") == ["nav,10", "irq,1"] and chatter.gaps().is_empty()
 }
+
+fn Pasted.unmapped(self) -> List<Text> {
+  lines = convert(@log, @format).lines
+  lines.filter(line => line.kind is :unknown_word).map(line => line.word)
+}
+
+test "NOT_READY isn't guessed to be a ready" {
+  log = "0 a TASK_READY / 1 a TASK_START / 3 a TASK_FINISH / 4 a NOT_READY / "
+    + "10 a TASK_READY / 11 a TASK_START / 12 a TASK_FINISH"
+  expect pasted(log).unmapped() == ["NOT_READY"]
+  expect ignoring("NOT_READY", log).jobs("response") == ["3", "2"]
+}
+
+test "nor is a wait guessed to be a job" {
+  var page = pasted("10 nav TASK_BEGIN / 12 nav WAIT_BEGIN / 18 nav WAIT_END / 20 nav TASK_END")
+  expect page.unmapped() == ["WAIT_BEGIN", "WAIT_END"] and not page.has_complete_job()
+  page.format.words["WAIT_BEGIN"] = :pause
+  page.format.words["WAIT_END"] = :resume
+  expect page.jobs("task,running,paused") == ["nav,4,6"]
+}
