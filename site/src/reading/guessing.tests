@@ -1,4 +1,5 @@
 import ../samples { Sample }
+import ./log_format { Meaning }
 
 // Where the time, the task, the event, the processor and the sequence number are.
 fn marks(format: LogFormat) -> Text {
@@ -94,4 +95,35 @@ test "a first value such as core0 is a processor, unless that would leave no tas
     == "field 1, field 3, field 4, field 2, -"
   expect marks(guess_format("100 {name} start\n105 {name} finish\n110 nav start"))
     == "field 1, field 2, field 3, -, -"
+}
+
+// The first eight only say whose event it is. Any other may change what the last part means.
+const parts = "task job thread isr irq ev evt event not no un wait dma sleep lock subtask os"
+
+test "a word in parts is only mapped if the one before its last says whose event it is" {
+  (at, joiner) = (each(0..parts.words().list().size), each("_", "-", "."))
+  (last, meaning) = each(
+    ("ready", Meaning.ready),
+    ("begin", Meaning.start),
+    ("wait", Meaning.pause),
+    ("wake", Meaning.resume),
+    ("done", Meaning.finish),
+  )
+  lower = "{each("", "os_", "task_")}{parts.words().list()[at]}{joiner}{last}"
+  word = each(lower, lower.upper_ascii())
+  format = guess_format("10 nav {word}\n20 irq {word}\n30 nav {word}")
+  expect format.words.get(word) == if at < 8 { some(meaning) } else { none }
+}
+
+test "words that aren't mapped can still show which field has the events" {
+  format = guess_format("10 OS_START nav\n20 OS_END nav\n30 OS_START irq\n40 OS_END irq")
+  expect marks(format) == "field 1, field 3, field 2, -, -" and format.words.is_empty()
+}
+
+test "a format keeps a word that wouldn't be guessed, even when its field is marked again" {
+  log = "10 nav OS_START\n20 nav OS_END"
+  var format = guess_format(log)
+  format.words["OS_START"] = :start
+  separate_by(edit format, :punctuation, log)
+  expect format.words.get("OS_START") == :start
 }
