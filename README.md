@@ -39,6 +39,8 @@ A line is damaged if the name of a marked field comes twice in it, and any of it
 
 An ignored line is damaged if one of its unmarked fields is a word that's mapped to an event or a loss, as in `12 Tmr Svc start` with `Svc` ignored. Other ignored lines tell the time and cost nothing.
 
+A word's meaning is guessed from its last part only if the part just before that is task, job, thread, isr, irq, ev, evt or event, in upper or lower case. So `TASK_START` is guessed, while `NOT_READY`, `WAIT_BEGIN` and `OS_START` start out unmapped. A saved format keeps its words, even those that an earlier version guessed, so check them in step 2.
+
 ## Responses and deadlines
 
 A **ready** line says that a task has been asked to run. It's an event's line, so it can be damaged or run into another. For the pairing it only tells the time: it takes no processor, opens no job and contradicts nothing.

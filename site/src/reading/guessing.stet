@@ -3,7 +3,7 @@ import ../rules/clock { Period, Tick }
 import ./log_format { LogFormat, Role }
 import ./notation { Notation }
 import ./splitting { Field, Locator, Separator, split }
-import ./vocabulary { guess_meaning }
+import ./vocabulary { guess_meaning, looks_like_event }
 
 const sampled_lines = 300
 const sampled_fields = 40
@@ -111,7 +111,7 @@ fn columns_of(lines: [Str], separator: Separator) -> List<Column> {
 // A task may well be called tick, so a line is only taken for a heading if it has no number in it.
 // Headings such as a0 and cnt read as hexadecimal, so those only count beside an event's word.
 fn is_heading(fields: [Field]) -> Bool {
-  has_event = fields.any(field => guess_meaning(field.text) is not none)
+  has_event = fields.any(field => looks_like_event(field.text))
   not fields.any(field => {
     is_number = Notation.all.any(notation => notation.read(field.text) is not none)
     is_number and (has_event or field.text[0] is not 'a'..='z' | 'A'..='Z')
@@ -147,7 +147,7 @@ fn likeliest(role: Role, columns: [Column]) -> Column? {
 
 fn Column.variety(self) -> Int { Set.of(@values).size }
 
-fn Column.known_words(self) -> Int { @values.count(value => guess_meaning(value) is not none) }
+fn Column.known_words(self) -> Int { @values.count(value => looks_like_event(value)) }
 
 fn Column.begins_as_processors(self) -> Bool {
   @locator is :position(_) and @values[0].lower_ascii() is "cpu0" | "core0" | "cpu1" | "core1"
