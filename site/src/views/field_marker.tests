@@ -69,3 +69,10 @@ test "a time of Zephyr's is highlighted whole, and exported in its own microseco
   tab.type("Times are", "Seconds, in ticks of 1 ms")
   expect tab.is_visible("0 complete")
 }
+
+test "the page says why there's no job if every line has a marked name twice" {
+  tab = tab_with("t=1 task=a ev=start task=b\nt=5 task=a ev=end task=b")
+  expect tab.texts(css(".empty p")) == [
+    "The events have a marked field's name twice, so they count as damaged. Check the marks in step 1.",
+  ]
+}
