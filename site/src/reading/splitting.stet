@@ -103,11 +103,12 @@ fn split_words(line: Str) -> List<Field> {
 
 const padding = ascii_set(" \t")
 
-// The = that makes a name of the word that ends at `at`. One that begins => or == doesn't, so that
-// task=nav => start keeps its task.
+// The = that makes a name of the word that ends at `at`. A => or a == that stands apart doesn't, so
+// that task=nav => start keeps its task.
 fn equals_after(line: Str, at: Size) -> Size? {
   sign = line.bytes.skip(at, padding)
-  if line.get(sign) == '=' and line.get(sign + 1) is not some('=' | '>') { sign } else { none }
+  is_arrow = sign > at and line.get(sign + 1) is some('=' | '>')
+  if line.get(sign) == '=' and not is_arrow { sign } else { none }
 }
 
 // As after "cpu" in {"cpu":,"task":"irq"}.

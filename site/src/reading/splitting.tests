@@ -54,6 +54,7 @@ test named_values {
   "a=b=1 [c = ] d =\t"  => "a: b:1 c: d:"
   "a=   1 b = 2"        => "a:1 b:2"
   "task=nav => start"   => "task:nav nav:>"
+  "cpu= ev=>"           => "cpu: ev:>"
   "=== ev=start ==="    => "ev:start"
   `task="nav": start`   => "task:nav nav:start"
   `{"a": ,"b":{"c":1}}` => "a: b:c c:1"
