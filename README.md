@@ -29,11 +29,11 @@ A time in one of these forms is read whole and exactly, or not at all. An event 
 | The time | With lines split at "Spaces and punctuation" |
 |-|-|
 | `00:00:01.234,100`, as Zephyr writes it | One field, guessed as ticks of 1 µs. A coarser setting can't read it |
-| `12:30:05:100`, with three digits last, or `12:30:05,250` | One field, guessed as ticks of 1 ms. A coarser setting can't read it |
+| `12:30:05:100`, with three digits last, or `12:30:05,250` | One field, guessed as ticks of 1 ms. It can't be read as decimal or hexadecimal ticks |
 | `6,100`, with one to three digits before a comma and three after it | It may be one number or two fields, so no part of it can be read as a time. A part can still be a task or a processor. A name such as `cpu0` before the comma isn't a number |
 | Any other in four or more parts between colons, such as `0:23:59:59.000` or `12:30:06:90` | Neither it nor a part of it can be read. No other separator reads it either |
 
-A field has a name if it's the value in `name=value`, or in JSON's `"name": value`. A `name=` that's followed by another `name=`, or by the line's end, is empty, just as `name=""` is. So is a `"name":` that's followed by a comma. A value may be padded, as in `t=   10` or `t = 10`.
+A field has a name if it's the value in `name=value`, or in JSON's `"name": value`. A `name=` that's followed by another `name=`, or by the line's end, is empty, just as `name=""` is. So is a `"name":` that's followed by a comma. A value may be padded, as in `t=   10` or `t = 10`. An arrow that stands apart, as in `task=nav => start`, leaves the value before it alone.
 
 A line is damaged if the name of a marked field comes twice in it, and any of its fields is a word that's mapped to an event or a loss, as in `t=20 task=nav t=95 task=nav ev=finish`. Other names may repeat.
 
@@ -79,7 +79,7 @@ With a rate, inspecting a job also shows its figures in microseconds, and Export
 
 The proofs begin once a line has been split into fields, and end at the rows of the tables and exports. So these jobs are only tested, for every rule below:
 
-- **Reading a line:** splitting it, and reading its time, task, processor and sequence number. If one is misread, the rules hold of what was read, and the timings can still be wrong. "Less than 1 µs" is measured from the ticks that were read, at the rate that was typed. REVIEWS.md has two such bugs.
+- **Reading a line:** splitting it, and reading its time, task, processor and sequence number. If one is misread, the rules hold of what was read, and the timings can still be wrong. "Less than 1 µs" is measured from the ticks that were read, at the rate that was typed. That includes the rules above for times, for empty names and for guessing words.
 - **The page:** passing on the settings, deadlines and rate that were typed, drawing the results, and writing the rows as CSV. The CSV puts a ' before a cell that a spreadsheet might run or change, such as a task called `007` or a tick of 16 digits.
 
 These are proved of every result that the timeline, the timings and the exports can be made from. They're the claims in site/src/rules/trace.stet.
@@ -95,11 +95,12 @@ These are proved too, unless the conversion stops with a panic.
 | What's proved | What's only tested |
 |-|-|
 | **Lines.** A line that has a time, or a mapped word in its event field, is read as that word's event or as a loss, unless its word is to be ignored | Noticing a loss phrase, a second event, or a missing task, processor or sequence number |
+| **Damage.** A line that has a marked field's name twice and an event's or a loss's word is read as a loss, and so is an ignored one with such a word in an unmarked field. So no complete job and no response reaches across either | Finding the fields, their names and which are marked. That other ignored lines cost nothing, and that other names may repeat |
 | **Losses.** No complete job and no response reaches across a line that's read as a reported loss, as damaged or as unmapped. Nor does one reach across a skipped sequence number, a fall of the clock or a step that's too long, as the next section defines those | Which sequence numbers may return to 0. Noticing a contradiction, leaving out the jobs beside a jump, and just where each gap is drawn |
 | **The clock.** Unwrapped ticks never go back, and such a fall or step is marked as a jump. Any step that isn't a jump takes the fewest ticks that get the counter from one reading to the next | That nothing else is marked as a jump, the length that a gap's reason gives, and that each event gets its own line's tick |
 | **A wrong time.** With the longest silence blank, one wrong reading never adds a period. Either it makes a jump, or the readings on each side of it are as far apart as they'd be without it | That a complete job's length follows from that |
 | **Totals.** A job's intervals cover it with no holes, and each of its totals is the sum of its intervals of that kind | Which lines belong to a job, and which job runs when |
-| **Ready lines.** A ready line is never paired as a start, pause, resume or finish. Giving the jobs their readies changes no job's ends, status or intervals, and no gap | That the whole result is the same as with that line ignored |
+| **Ready lines.** A ready line is never paired as a start, pause, resume or finish. Giving the jobs their readies changes no job's ends, status or intervals, and no gap | That the whole result is the same as with that line ignored, unless ignoring it would make it damaged |
 | **A job's ready.** The search never gives a job another task's ready. A complete job keeps the one that's found unless a gap lies between its task's previous start and its own finish | That the search is given just the events' lines, each under its own task. That it finds the right ready and previous start, and leaves out wake-ups. Which readies are still waiting at the end |
 | **Verdicts.** A verdict follows the table above. Only a job with a response is called met, and an incomplete one is always unknown | That a deadline changes no job's ticks or status |
 | **Microseconds.** Every figure is less than 1 µs from its true time, none is negative, and a job's figures add up. A complete job has them unless it's too long to convert. The arithmetic can't overflow | That running, length and response are the nearest whole numbers |
@@ -117,6 +118,7 @@ Besides what's named above, that's guessing a format, and that nothing panics. N
 - drawn_logs.tests writes that scheduler's log as text, with a counter and sequence numbers that wrap, whole and with six kinds of loss. It compares the three exports in ticks with what the scheduler did. It also gives each line a wrong time that makes the clock fall, and any wrong time on a counter that wraps.
 - jumbles.tests converts lines in any order, and checks the exports, including the one in microseconds, against those lines and against each other. It compares each job's ready with a slow model of the rule, and the pairing with that of the same log with its ready lines ignored.
 - reading/written_times.tests writes drawn times in fourteen forms of several parts, with every separator. It marks each field in turn under each "Times are", and whatever is read has to be the time that was written.
+- reading/written_names.tests writes drawn events with named fields in eight styles, and leaves any of their values blank. It also cuts a line at each byte and runs an event into it, which then has to be a loss or keep its own fields. That excepts a quote that's left open before a loss's word, or before a word with no quotes in JSON.
 - pasted_logs.tests has worked examples of lines that are easy to misread.
 - responses.tests has worked examples of responses and verdicts.
 - rules/pairing.tests goes through the table of contradictions below.
@@ -159,7 +161,7 @@ These are the events that a task may have next, and any other is a contradiction
 
 - A loss that leaves none of those signs can't be seen, such as both lines of one interruption. Sequence numbers would show it.
 - Without them, if step 4 allows a resume with no pause, a single lost pause can go unseen, and its job then has wrong ticks. That happens if its resume passes for a move to another processor, or for the return from an interruption that ends within the slack. So `0 a start`, `5 b start`, `8 b finish`, `8 a resume` then looks whole, though `a` may have paused at 2.
-- Where two lines have run together, the second event is still lost silently if its word isn't mapped to an event, is glued to another field, or falls within the usual number of fields. It can fall there when the first line was cut short, or when joined lines are the commonest. A marked name that comes twice shows all of those, unless it's glued to the cut line's end or follows a quote that was left open. And a remark past the usual fields that has an event word, such as `until finish`, makes a needless gap.
+- Where two lines have run together, the second event is still lost silently if its word isn't mapped to an event, is glued to another field, or falls within the usual number of fields. It can fall there when the first line was cut short, or when joined lines are the commonest. Those are noticed if a marked name comes twice and some field is still a mapped word, but not if the name is glued to the cut line's end, or follows a quote that was left open. A remark past the usual fields that has an event word, such as `until finish`, makes a needless gap.
 - A scheduler that shares a processor in turns has to log its pauses, or its log gets gaps, whatever step 4 says.
 - An event that's damaged in both its time and its word is skipped as noise, and only noticed if a later one contradicts it.
 - The loss of a task's first start or last finish makes no gap if no job is beneath it. Its job is still incomplete.
@@ -168,10 +170,11 @@ These are the events that a task may have next, and any other is a contradiction
 - A reset or a wrong time within the longest silence is still believed, so keep that as short as the log allows. The jobs that it times are then complete, with wrong ticks. With a longest silence of half the period or more, a wrong time can also pass for a wrap, which adds a whole period to the jobs that are open. A capture that begins in the middle of a time is believed in the same way. If the customer logs a banner at each boot, add it to the loss phrases.
 - A real silence that's longer than the limit is taken for a jump, and so is one of over fifteen sixteenths of the period, whatever the limit. One of a whole period hides a wrap.
 - A comma before another number of digits than three still splits a time, so `6,10` is read as 6 or as 10. So does one after more than three, as in `1234,567`, and the last colon of `30:05:100`. Where lines are split at "Commas" or "Colons", each one outside quotes ends a field, even in a time.
-- A log with thousands or days in its times has to be rewritten first. One whose time is only beside a number of three digits, as in `100,250,start`, has to be split at "Commas".
+- A log with thousands or days in its times has to be rewritten first. One whose time only looks like thousands, as in `100,250,start`, has to be split at "Commas".
+- A format that was saved when Zephyr's time or `12:30:05:100` was two fields needs its marks and "Times are" set again.
 - An empty `name=` that's followed by a plain word takes it for a padded value.
 - Chatter that has an event word, such as `12 adc note will start soon`, makes a needless gap even when `note` is ignored.
-- A name with a space needs quotes, as in `"Tmr Svc"`, or another separator. Without them its lines are gaps, or it's cut to the word that's marked. If its event word is mapped nowhere, ignoring the other half still drops that line.
+- A name with a space needs quotes, as in `"Tmr Svc"`, or another separator. Without them its lines make gaps, or it's cut to the one word that's marked. If such a line's real event word isn't mapped, ignoring the name's second half still drops it.
 - A date counts only if it's part of the time's field, as in `2027-01-08T12:30:05Z`. Ticks then count from 1970, so such a clock shouldn't be set to wrap.
 - The rate is taken on trust, and a wrong one makes every figure wrong. It stays as typed when "Times are" changes. Like any number on the page, it can be at most 9,223,372,036,854,775,807.
 - A unit after a time, such as `us`, is never converted. So `12.5ms` has to be read as "Seconds, in ticks of 1 ms", though its ticks are microseconds.
