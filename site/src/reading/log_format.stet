@@ -74,7 +74,7 @@ pub fn LogFormat.marks_position(self, at: Size, fields: [Field]) -> Bool {
   Role.all.any(role => @position_of(role, fields) == at)
 }
 
-// Returns "" if the role isn't marked, the line lacks its field, or that may be just part of a time.
+// Returns "" if the role isn't marked, the line lacks its field, or a time's field is a fragment.
 pub fn LogFormat.text_of(self, role: Role, fields: [Field]) -> Text {
   field = fields[@position_of(role, fields) else return ""]
   if role is :time and field.is_fragment { "" } else { field.text }
