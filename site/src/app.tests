@@ -1,5 +1,5 @@
 import test_tabs { css, open_tab }
-import ./visits { set_deadline }
+import ./testing/visits { set_deadline }
 
 with test_tabs
 

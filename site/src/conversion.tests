@@ -1,6 +1,7 @@
-import ./reading/formats { plain_format }
 import ./reading/guessing { guess_format }
 import ./samples { Sample }
+import ./testing/formats { plain_format }
+import ./testing/logs { lost_digit_log, silent_log }
 
 fn signs(log: Str, format: LogFormat = plain_format()) -> List<(Sign, Int)> {
   convert(log, format).trace.gaps.map(gap => (gap.loss.sign, gap.loss.line))
@@ -104,16 +105,6 @@ test "milliseconds aren't taken from microseconds" {
   expect guessed_running("5us a start\n7ms a finish\n8ms b start\n9ms b finish") == [none, 1]
 }
 
-// The fourth line should say 20800.
-pub const lost_digit_log = """
-  20000 nav start
-  20300 nav finish
-  20500 nav start
-  2080 nav finish
-  21000 nav start
-  21300 nav finish
-  """
-
 fn clocked(period: Int?, longest_silence: Int?) -> LogFormat {
   LogFormat { ..plain_format(), period, longest_silence }
 }
@@ -145,9 +136,8 @@ test "without one, half the period is a jump, and a clock that never wraps has n
 }
 
 test "a step that's too long takes no ticks, and costs the jobs on both of its lines" {
-  log = "0 a start\n100 a finish\n201 a start\n210 a finish\n220 a start\n230 a finish"
-  expect gap_lines(log, clocked(none, 100)) == [(2, 3)]
-  complete = convert(log, clocked(none, 100)).trace.jobs.filter(job => job.is_complete())
+  expect gap_lines(silent_log, clocked(none, 100)) == [(2, 3)]
+  complete = convert(silent_log, clocked(none, 100)).trace.jobs.filter(job => job.is_complete())
   expect complete.map(job => (job.start.tick, job.end.tick)) == [(119, 129)]
 }
 

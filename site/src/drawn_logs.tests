@@ -1,11 +1,11 @@
 // Writes a scheduler's log as a customer might, with a counter and sequence numbers that wrap, and
 // compares the three exports with what the scheduler really did.
 import ./conversion { Conversion, convert }
-import ./reading/formats { plain_format }
 import ./reading/log_format { LogFormat, Role }
 import ./rules/gaps { Sign }
 import ./rules/scheduler { Scheduler, Small, Switch, Truth, event_in, switched }
-import ./sheets { exported }
+import ./testing/formats { plain_format }
+import ./testing/sheets { exported }
 
 table Layout       | period: Int | numbers: Int {
   spaces           | 50          | 100

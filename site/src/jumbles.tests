@@ -2,13 +2,13 @@
 // lines themselves, and against each other.
 import ./conversion { Conversion, convert }
 import ./explanations { explain_loss }
-import ./reading/formats { plain_format }
 import ./reading/log_format { LogFormat }
 import ./report { write_microseconds }
 import ./rules/clock { Silence }
 import ./rules/deadlines { Deadlines }
 import ./rules/requests { StillReady }
-import ./sheets { Row, exported, rows_of }
+import ./testing/formats { plain_format }
+import ./testing/sheets { Row, exported, rows_of }
 import ./timeline/lanes { lanes_of }
 
 const period = 250

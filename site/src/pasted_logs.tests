@@ -4,7 +4,8 @@ import ./reading/guessing { guess_format }
 import ./reading/log_format { LogFormat }
 import ./reading/notation { Notation }
 import ./rules/deadlines { Deadline }
-import ./sheets { exported }
+import ./testing/logs { log_around, zephyr_log }
+import ./testing/sheets { exported }
 
 data Pasted { log: Text, format: LogFormat }
 
@@ -25,13 +26,6 @@ fn Pasted.gaps(self) -> List<(Int, Int)> {
 }
 
 fn Pasted.has_complete_job(self) -> Bool { @jobs("status").has("complete") }
-
-pub const zephyr_log = """
-  [00:00:01.234,100] <inf> trace: nav start
-  [00:00:01.234,900] <inf> trace: nav finish
-  [00:00:01.244,950] <inf> trace: irq start
-  [00:00:01.245,010] <inf> trace: irq finish
-  """
 
 test "Zephyr's times keep their microseconds, and aren't rounded to milliseconds" {
   named = zephyr_log
@@ -116,10 +110,6 @@ test "a ready with an empty task may be anyone's" {
   expect page.jobs("status,running,response,verdict") == ["complete,5,,unknown"]
   expect page.gaps().map(gap => gap.1) == [2]
   expect convert(page.log, page.format).still_ready.is_empty()
-}
-
-pub fn log_around(middle: Str) -> Text {
-  "10 nav start\n{middle}\n20 nav finish\n30 irq start\n31 irq finish"
 }
 
 fn ignoring(word: Str, lines: Str) -> Pasted {

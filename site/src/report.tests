@@ -1,8 +1,8 @@
 import ./conversion { convert }
-import ./reading/formats { plain_format }
 import ./reading/log_format { LogFormat }
-import ./responses { nav_log }
 import ./rules/clock { Period }
+import ./testing/formats { plain_format }
+import ./testing/logs { nav_log }
 
 const log = """
   10 nav start c0

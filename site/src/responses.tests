@@ -1,52 +1,13 @@
 // Goes from a log's text to each job's ready, delay, response and verdict.
 import ./conversion { Conversion, convert }
-import ./reading/formats { plain_format }
 import ./reading/guessing { guess_format }
 import ./reading/log_format { LogFormat }
 import ./report { Export }
 import ./rules/deadlines { Deadline, Deadlines }
 import ./rules/requests { StillReady }
-import ./sheets { exported }
-
-pub const nav_log = """
-  0 nav ready
-  4 nav start
-  6 irq start
-  8 irq finish
-  12 nav finish
-  20 nav ready
-  21 nav start
-  26 nav finish
-  """
-
-pub const overrun_log = """
-  0 a ready
-  1 a start
-  10 a ready
-  20 a ready
-  25 a finish
-  25 a start
-  28 a finish
-  29 a start
-  31 a finish
-  """
-
-pub const cut_off_log = """
-  0 a ready
-  2 a resume
-  5 a finish
-  20 a ready
-  22 a start
-  25 a finish
-  30 b ready
-  40 a ready
-  41 a start
-  """
-
-pub fn log_with_loss(middle: Str = "events lost\n10 a ready") -> Text {
-  "0 a ready\n1 a start\n3 a finish\n{middle}\n12 a start\n15 a finish\n"
-    + "20 a ready\n21 a start\n24 a finish"
-}
+import ./testing/formats { plain_format }
+import ./testing/logs { cut_off_log, log_with_loss, nav_log, overrun_log }
+import ./testing/sheets { exported }
 
 fn pasted(log: Str) -> Conversion {
   lines = log.replace(" / ", "\n")

@@ -1,4 +1,4 @@
-import ./formats { plain_format }
+import ../testing/formats { named_format, plain_format }
 
 fn kind(text: Str, format: LogFormat = plain_format()) -> Kind { read_lines(text, format)[0].kind }
 
@@ -89,8 +89,7 @@ test "a ready line is an event's line, so it can be damaged or run into another"
 }
 
 test "an event word does no harm in a marked field, or among the usual ones" {
-  var format = plain_format()
-  for role in [Role.time, Role.task, Role.event] { format.marks[role] = :named(role.name) }
+  format = named_format()
   log =
     "time=1 task=a event=start\ntime=2 task=a event=finish\ncode=7 time=3 event=start task=pause"
   expect read_lines(log, format)[2].kind == :event(:start)
@@ -123,12 +122,6 @@ test "digits in thousands are still two fields for any role but the time" {
   line = read_lines("12 start 7,250", format)[0]
   expect (line.kind, line.task, line.sequence) == (:event(:start), "7", 250)
   expect kind("6,100 nav start") == :damaged(:time)
-}
-
-fn named_format() -> LogFormat {
-  var format = LogFormat { ..plain_format(), loss_phrases: "" }
-  for role in [Role.time, Role.task, Role.event] { format.marks[role] = :named(role.name) }
-  format
 }
 
 fn named_kind(text: Str) -> Kind { kind(text, format: named_format()) }

@@ -1,8 +1,8 @@
 // Writes events with names before their fields, and damages them. Whatever is then read as an event
 // has to be one that was written.
-import ./formats { plain_format }
+import ../testing/formats { named_format }
 import ./lines { Line, read_lines }
-import ./log_format { LogFormat, Meaning, Role }
+import ./log_format { Meaning, Role }
 import ./splitting { split }
 
 table Style | opening: Str | pair: Str         | between: Str | closing: Str {
@@ -41,16 +41,12 @@ fn Entry.write(self, style: Style, blanks: [Role] = []) -> Text {
   "{style.opening}{pairs.join(style.between)}{style.closing}"
 }
 
-fn named_format() -> LogFormat {
-  var format = LogFormat { ..plain_format(), loss_phrases: "" }
-  for role in Role.all { format.marks[role] = :named(role.name) }
-  format
-}
+const format = named_format(more: [:processor, :sequence])
 
 // How a line is read after two sound ones.
 fn read(text: Str, style: Style) -> Line {
   sound = Entry { time: 0, task: 0, meaning: :start, processor: 0, sequence: 0, turn: 0 }
-  read_lines("{sound.write(style)}\n".repeat(2) + text, named_format())[2]
+  read_lines("{sound.write(style)}\n".repeat(2) + text, format)[2]
 }
 
 fn Entry.is_read_as(self, line: Line) -> Bool {
@@ -85,7 +81,7 @@ test "each name has the value that was written for it, whichever ones are left b
   fields = split(text, :punctuation)
   for role in Role.all {
     written = if blanks.has(role) { "" } else { entry.value(role) }
-    expect named_format().text_of(role, fields) == written
+    expect format.text_of(role, fields) == written
   }
 
   // An event that lacks any of them is a loss.

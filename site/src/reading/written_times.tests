@@ -1,7 +1,7 @@
 // Writes true times in the ways that logs do. Whatever is read of them has to be as far apart as
 // they were.
 import time
-import ./formats { plain_format }
+import ../testing/formats { plain_format }
 import ./guessing { mark }
 import ./lines { read_lines }
 import ./log_format { LogFormat }

@@ -1,6 +1,6 @@
 import ../conversion { convert }
-import ../reading/formats { plain_format }
-import ../responses { overrun_log }
+import ../testing/formats { plain_format }
+import ../testing/logs { overrun_log }
 
 const log = "0 nav start 1\n10 irq start 1\n20 irq finish 1\n30 nav pause 1\n60 nav resume 0\n100 nav finish 0"
 const whole = Viewport.whole(0, 100)

@@ -1,7 +1,6 @@
 import test_tabs { css }
-import ../conversion { lost_digit_log }
-import ../responses { nav_log }
-import ../visits { set_longest_silence, set_rate, tab_with, table_rows }
+import ../testing/logs { lost_digit_log, nav_log, silent_log }
+import ../testing/visits { set_longest_silence, set_rate, tab_with, table_rows }
 
 with test_tabs
 
@@ -44,8 +43,6 @@ test "a counter can run down, or be in hexadecimal" {
   tab.type("Times are", "Hexadecimal ticks")
   expect tab.is_visible("in 32 ticks")
 }
-
-const silent_log = "0 a start\n100 a finish\n201 a start\n210 a finish\n220 a start\n230 a finish"
 
 test "a step that's longer than the longest silence is a gap, whose reason says so" {
   tab = tab_with(silent_log)

@@ -1,6 +1,6 @@
 import test_tabs { BrowserTab, css, open_tab }
-import ../responses { cut_off_log, nav_log, overrun_log }
-import ../visits { set_deadline, tab_with }
+import ../testing/logs { cut_off_log, nav_log, overrun_log }
+import ../testing/visits { set_deadline, tab_with }
 
 with test_tabs
 

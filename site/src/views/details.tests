@@ -1,6 +1,6 @@
 import test_tabs { BrowserTab, css }
-import ../responses { nav_log }
-import ../visits { set_deadline, set_rate, small_log, tab_with, table_rows }
+import ../testing/logs { nav_log, small_log }
+import ../testing/visits { set_deadline, set_rate, tab_with, table_rows }
 
 with test_tabs
 

@@ -1,6 +1,6 @@
 import test_tabs { BrowserTab, css }
-import ../pasted_logs { zephyr_log }
-import ../visits { set_rate, small_log, tab_with }
+import ../testing/logs { small_log, zephyr_log }
+import ../testing/visits { set_rate, tab_with }
 
 with test_tabs
 

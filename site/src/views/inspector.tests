@@ -1,6 +1,6 @@
 import test_tabs { BrowserTab, css }
-import ../responses { log_with_loss, nav_log }
-import ../visits { set_deadline, set_rate, small_log, tab_with }
+import ../testing/logs { log_with_loss, nav_log, small_log }
+import ../testing/visits { set_deadline, set_rate, tab_with }
 
 with test_tabs
 

@@ -1,5 +1,6 @@
 import test_tabs { css, open_tab }
-import ../visits { set_longest_silence, small_log, tab_with }
+import ../testing/logs { small_log }
+import ../testing/visits { set_longest_silence, tab_with }
 
 with test_tabs
 

@@ -1,5 +1,5 @@
 import test_tabs { css }
-import ../visits { tab_with }
+import ../testing/visits { tab_with }
 
 with test_tabs
 

@@ -1,6 +1,6 @@
 import test_tabs { css }
-import ../responses { cut_off_log, nav_log, overrun_log }
-import ../visits { set_deadline, small_log, tab_with, table_rows }
+import ../testing/logs { cut_off_log, nav_log, overrun_log, small_log }
+import ../testing/visits { set_deadline, tab_with, table_rows }
 
 with test_tabs
 

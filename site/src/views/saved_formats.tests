@@ -1,5 +1,6 @@
 import test_tabs { BrowserTab, css, open_tab, wait }
-import ../visits { set_deadline, set_longest_silence, set_rate, small_log, tab_with }
+import ../testing/logs { silent_log, small_log }
+import ../testing/visits { set_deadline, set_longest_silence, set_rate, tab_with }
 
 with test_tabs
 
@@ -45,11 +46,10 @@ test "saving over a format can be undone" {
 }
 
 test "a saved format keeps its longest silence" {
-  log = "0 a start\n100 a finish\n201 a start\n210 a finish\n220 a start\n230 a finish"
-  first_tab = tab_with(log)
+  first_tab = tab_with(silent_log)
   set_longest_silence(first_tab, "100")
   save_as(first_tab, "Acme")
-  tab = tab_with(log)
+  tab = tab_with(silent_log)
   expect tab.is_visible("3 complete")
   tab.click("Formats")
   tab.click("Use Acme")

@@ -1,5 +1,6 @@
 import test_tabs { BrowserTab, css }
-import ../visits { set_deadline, small_log, tab_with }
+import ../testing/logs { small_log }
+import ../testing/visits { set_deadline, tab_with }
 
 with test_tabs
 

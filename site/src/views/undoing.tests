@@ -1,5 +1,6 @@
 import test_tabs { BrowserTab, css, wait }
-import ../visits { small_log, tab_with }
+import ../testing/logs { small_log }
+import ../testing/visits { tab_with }
 
 with test_tabs
 

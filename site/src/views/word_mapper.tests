@@ -1,7 +1,7 @@
 import test_tabs { css }
-import ../pasted_logs { log_around }
 import ../samples { Sample }
-import ../visits { tab_with, table_rows }
+import ../testing/logs { log_around }
+import ../testing/visits { tab_with, table_rows }
 
 with test_tabs
 
