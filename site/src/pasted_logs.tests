@@ -1,31 +1,10 @@
 // Pastes logs whose lines are easy to misread. Slashes separate their lines.
-import ./conversion { convert }
-import ./reading/guessing { guess_format }
-import ./reading/log_format { LogFormat }
+import ./reading/guessing
 import ./reading/notation { Notation }
-import ./rules/deadlines { Deadline }
 import ./testing/logs { log_around, zephyr_log }
-import ./testing/sheets { exported }
+import ./testing/pasting { Pasted, pasted }
 
-data Pasted { log: Text, format: LogFormat }
-
-fn pasted(lines: Str) -> Pasted {
-  log = lines.replace(" / ", "\n")
-  Pasted { log, format: guess_format(log) }
-}
-
-// The cells that the jobs' export has under these headings.
-fn Pasted.jobs(self, headings: Str) -> List<Text> {
-  exported(:jobs, convert(@log, @format), deadlines: @format.deadlines)
-    .map(row => row.text(headings))
-}
-
-// The lines on either side of each gap.
-fn Pasted.gaps(self) -> List<(Int, Int)> {
-  convert(@log, @format).trace.gaps.map(gap => (gap.from.line, gap.to.line))
-}
-
-fn Pasted.has_complete_job(self) -> Bool { @jobs("status").has("complete") }
+fn has_complete_job(page: Pasted) -> Bool { page.jobs("status").has("complete") }
 
 test "Zephyr's times keep their microseconds, and aren't rounded to milliseconds" {
   named = zephyr_log
@@ -37,7 +16,7 @@ test "Zephyr's times keep their microseconds, and aren't rounded to milliseconds
     == ["nav,1234100,1234900,800", "irq,1244950,1245010,60"]
   expect page.format.notation == :microseconds and page.gaps().is_empty()
   page.format.notation = :milliseconds
-  expect not page.has_complete_job()
+  expect not has_complete_job(page)
 }
 
 test "a time keeps its milliseconds after a third colon, as it does after a comma" {
@@ -58,15 +37,15 @@ test "a time with thousands, days or hundredths times no job, however it's marke
       "12:30:06:90 nav start / 12:30:07:40 nav finish",
     )
   )
-  expect not page.has_complete_job()
+  expect not has_complete_job(page)
   guessing.mark(edit page.format, :time, :position(each(0..4)), page.log)
   page.format.notation = each(Notation.all)
-  expect not page.has_complete_job()
+  expect not has_complete_job(page)
 }
 
 test "a line's number isn't guessed to be the time in place of one that can't be read" {
   (first, second) = each(("6,100", "7,300"), ("0:23:59:59.000", "1:00:00:01.000"))
-  expect not pasted("#1 {first} nav start / #2 {second} nav finish").has_complete_job()
+  expect not has_complete_job(pasted("#1 {first} nav start / #2 {second} nav finish"))
 }
 
 test "a log that's split at commas has no thousands" {
@@ -74,17 +53,12 @@ test "a log that's split at commas has no thousands" {
   expect page.jobs("task,running") == ["250,200", "251,200"]
 }
 
-fn with_deadline(lines: Str, deadline: Deadline) -> Pasted {
-  var page = pasted(lines)
-  page.format.deadlines["nav"] = deadline
-  page
-}
-
 test "an event doesn't take the time of a cut line that it has run into" {
   before = "t=0 task=nav ev=ready / t=10 task=nav ev=start / t=20"
-  page = with_deadline("{before} {each("task=nav", "adc=512")} t=95 task=nav ev=finish", 50)
+  page = pasted("{before} {each("task=nav", "adc=512")} t=95 task=nav ev=finish")
+    .with_deadline("nav", 50)
   expect page.jobs("status,verdict") == ["incomplete,unknown"] and page.gaps() == [(2, 3)]
-  sound = with_deadline("{before} task=nav ev=finish arg=x arg=x", 50)
+  sound = pasted("{before} task=nav ev=finish arg=x arg=x").with_deadline("nav", 50)
   expect sound.jobs("response,verdict") == ["20,met"] and sound.gaps().is_empty()
 }
 
@@ -94,7 +68,7 @@ test "an empty processor doesn't take the next name, though a padded value is st
       + "t=18 cpu= task=irq ev=finish / t=20 cpu=0 task=nav ev=finish"
   )
   expect page.jobs("task,status") == ["nav,incomplete"] and page.gaps() == [(1, 4)]
-  expect convert(page.log, page.format).processors == ["0"]
+  expect page.converted().processors == ["0"]
   padded = each(
     "t=   10 task= nav ev= start / t=   20 task= nav ev= finish",
     "t = 10 task = nav ev = start / t = 20 task = nav ev = finish",
@@ -103,45 +77,37 @@ test "an empty processor doesn't take the next name, though a padded value is st
 }
 
 test "a ready with an empty task may be anyone's" {
-  page = with_deadline(
-    "t=0 task= ev=ready / t=8 task=nav ev=ready / t=10 task=nav ev=start / t=15 task=nav ev=finish",
-    10,
-  )
+  log =
+    "t=0 task= ev=ready / t=8 task=nav ev=ready / t=10 task=nav ev=start / t=15 task=nav ev=finish"
+  page = pasted(log).with_deadline("nav", 10)
   expect page.jobs("status,running,response,verdict") == ["complete,5,,unknown"]
   expect page.gaps().map(gap => gap.1) == [2]
-  expect convert(page.log, page.format).still_ready.is_empty()
-}
-
-fn ignoring(word: Str, lines: Str) -> Pasted {
-  var page = pasted(lines)
-  page.format.words[word] = :ignore
-  page
+  expect page.converted().still_ready.is_empty()
 }
 
 test "an ignored line costs a job only if it has an event's word in it" {
-  split_name = ignoring("Svc", log_around("12 Tmr Svc start / 18 Tmr Svc finish"))
+  split_name = pasted(log_around("12 Tmr Svc start / 18 Tmr Svc finish")).ignoring("Svc")
   expect split_name.jobs("task,running") == ["nav,", "irq,1"] and split_name.gaps() == [(1, 4)]
   quoted = pasted(log_around(`12 "Tmr Svc" start / 18 "Tmr Svc" finish`))
   expect quoted.jobs("task,running,interrupted") == ["nav,4,6", "Tmr Svc,6,0", "irq,1,0"]
-  chatter = ignoring("note", log_around("12 adc note all well"))
+  chatter = pasted(log_around("12 adc note all well")).ignoring("note")
   expect chatter.jobs("task,running") == ["nav,10", "irq,1"] and chatter.gaps().is_empty()
 }
 
-fn Pasted.unmapped(self) -> List<Text> {
-  lines = convert(@log, @format).lines
-  lines.filter(line => line.kind is :unknown_word).map(line => line.word)
+fn unmapped_words(page: Pasted) -> List<Text> {
+  page.converted().lines.filter(line => line.kind is :unknown_word).map(line => line.word)
 }
 
 test "NOT_READY isn't guessed to be a ready" {
   log = "0 a TASK_READY / 1 a TASK_START / 3 a TASK_FINISH / 4 a NOT_READY / "
     + "10 a TASK_READY / 11 a TASK_START / 12 a TASK_FINISH"
-  expect pasted(log).unmapped() == ["NOT_READY"]
-  expect ignoring("NOT_READY", log).jobs("response") == ["3", "2"]
+  expect unmapped_words(pasted(log)) == ["NOT_READY"]
+  expect pasted(log).ignoring("NOT_READY").jobs("response") == ["3", "2"]
 }
 
 test "nor is a wait guessed to be a job" {
   var page = pasted("10 nav TASK_BEGIN / 12 nav WAIT_BEGIN / 18 nav WAIT_END / 20 nav TASK_END")
-  expect page.unmapped() == ["WAIT_BEGIN", "WAIT_END"] and not page.has_complete_job()
+  expect unmapped_words(page) == ["WAIT_BEGIN", "WAIT_END"] and not has_complete_job(page)
   page.format.words["WAIT_BEGIN"] = :pause
   page.format.words["WAIT_END"] = :resume
   expect page.jobs("task,running,paused") == ["nav,4,6"]

@@ -1,22 +1,12 @@
 // Goes from a log's text to each job's ready, delay, response and verdict.
-import ./conversion { Conversion, convert }
-import ./reading/guessing { guess_format }
-import ./reading/log_format { LogFormat }
-import ./report { Export }
-import ./rules/deadlines { Deadline, Deadlines }
+import ./rules/deadlines { Deadline }
 import ./rules/requests { StillReady }
-import ./testing/formats { plain_format }
 import ./testing/logs { cut_off_log, log_with_loss, nav_log, overrun_log }
-import ./testing/sheets { exported }
-
-fn pasted(log: Str) -> Conversion {
-  lines = log.replace(" / ", "\n")
-  convert(lines, guess_format(lines))
-}
+import ./testing/pasting { Pasted, pasted, plain }
 
 // Each job's ready, and its response as its delay, running and waiting ticks, or why it has none.
-fn responses(converted: Conversion) -> List<Text> {
-  converted.trace.jobs.map(job => {
+fn responses(page: Pasted) -> List<Text> {
+  page.converted().trace.jobs.map(job => {
     if not job.is_complete() {
       return if job.ready() is none { "incomplete" } else { "?" }
     }
@@ -28,22 +18,22 @@ fn responses(converted: Conversion) -> List<Text> {
 }
 
 test "a response runs from the ready to the finish" {
-  converted = pasted(nav_log)
-  expect converted.trace.gaps.is_empty() and converted.still_ready.is_empty()
-  expect responses(converted) == ["at 0: 12=4+6+2", "unseen", "at 20: 6=1+5+0"]
+  page = pasted(nav_log)
+  expect page.gaps().is_empty() and page.converted().still_ready.is_empty()
+  expect responses(page) == ["at 0: 12=4+6+2", "unseen", "at 20: 6=1+5+0"]
 }
 
 test "a job takes the first ready since the previous one's start, and the others are dropped" {
-  converted = pasted(overrun_log)
-  expect converted.trace.gaps.is_empty() and converted.still_ready.is_empty()
-  expect responses(converted) == ["at 0: 25=1+24+0", "at 10: 18=15+3+0", "unseen"]
+  page = pasted(overrun_log)
+  expect page.gaps().is_empty() and page.converted().still_ready.is_empty()
+  expect responses(page) == ["at 0: 25=1+24+0", "at 10: 18=15+3+0", "unseen"]
 }
 
 test "a ready during a pause is only a wake-up" {
   first = "0 a ready / 2 a start / 5 a pause / 9 a ready"
   log = "{first} / 11 a resume / 14 a finish / 30 a ready / 33 a start / 35 a finish"
   expect responses(pasted(log)) == ["at 0: 14=2+6+6", "at 30: 5=3+2+0"]
-  expect pasted(first).still_ready.is_empty()
+  expect pasted(first).converted().still_ready.is_empty()
 }
 
 test "a ready during an interruption asks for the next job" {
@@ -66,37 +56,29 @@ test "if the previous job has no start, a gap counts as far back as the one that
 }
 
 test "a ready beside a jump of the clock gives no response" {
-  log = each("90 a ready / 10 b ignore", "90 b ignore / 10 a ready").replace(" / ", "\n")
-  expect responses(convert("{log}\n12 a start\n15 a finish", plain_format())) == ["in_doubt"]
+  log = each("90 a ready / 10 b ignore", "90 b ignore / 10 a ready")
+  expect responses(plain("{log} / 12 a start / 15 a finish")) == ["in_doubt"]
 }
 
 test "a ready counts across a wrap, and from another processor if its task is the same there" {
   log = "250 a ready c0\n252 b start c1\n4 b finish c1\n4 a start c1\n10 a finish c1"
-  format = LogFormat { ..plain_format(more: [:processor]), period: 256 }
-  converted = convert(log, format)
-  expect converted.trace.jobs[0].running == 8 and converted.processors == ["c1"]
-  expect responses(converted) == ["unseen", "at 250: 16=10+6+0"]
-  pinned = convert(log, LogFormat { ..format, tasks_migrate: false })
-  expect responses(pinned) == ["unseen", "unseen"]
-  expect pinned.still_ready == [StillReady { task: "a@c0", line: 1 }]
+  var page = plain(log, more: [:processor]).with_clock(256, none)
+  expect page.converted().trace.jobs[0].running == 8 and page.converted().processors == ["c1"]
+  expect responses(page) == ["unseen", "at 250: 16=10+6+0"]
+  page.format.tasks_migrate = false
+  expect responses(page) == ["unseen", "unseen"]
+  expect page.converted().still_ready == [StillReady { task: "a@c0", line: 1 }]
 }
 
 test "an incomplete job uses up its ready, and one that's still waiting makes no job" {
-  converted = pasted(cut_off_log)
-  expect converted.trace.gaps.is_empty() and converted.tasks == ["a"]
-  expect responses(converted) == ["incomplete", "at 20: 5=2+3+0", "incomplete"]
-  expect converted.still_ready == [StillReady { task: "b", line: 7 }]
-}
-
-// The cells that an export has under these headings, when one task has a deadline.
-fn cells(kind: Export, headings: Str, log: Str, task: Str, deadline: Deadline) -> List<Text> {
-  var deadlines: Deadlines = Map()
-  deadlines[task] = deadline
-  exported(kind, pasted(log), deadlines: deadlines).map(row => row.text(headings))
+  page = pasted(cut_off_log)
+  expect page.gaps().is_empty() and page.converted().tasks == ["a"]
+  expect responses(page) == ["incomplete", "at 20: 5=2+3+0", "incomplete"]
+  expect page.converted().still_ready == [StillReady { task: "b", line: 7 }]
 }
 
 fn verdicts(log: Str, task: Str, deadline: Deadline) -> List<Text> {
-  cells(:jobs, "verdict", log, task, deadline)
+  pasted(log).with_deadline(task, deadline).jobs("verdict")
 }
 
 test verdicts {
@@ -117,18 +99,20 @@ test "a job whose ready is in doubt is only missed if its length alone is too lo
 }
 
 test "the exports have the responses, and a deadline's columns only for the task that has one" {
-  expect cells(:jobs, "ready,delay,response,deadline,verdict", nav_log, "nav", 11)
+  expect pasted(nav_log).with_deadline("nav", 11).jobs("ready,delay,response,deadline,verdict")
     == ["0,4,12,11,missed", ",,,,", "20,1,6,11,met"]
   summed = "most_delay,most_response,deadline,met,missed,unknown"
-  expect cells(:summary, summed, nav_log, "nav", 11) == ["4,12,11,1,1,0", ",,,,,"]
-  expect cells(:summary, summed, nav_log, "irq", 2) == ["4,12,,,,", ",,2,0,0,1"]
-  expect cells(:summary, summed, overrun_log, "a", 20) == ["15,25,20,1,1,1"]
-  expect cells(:summary, summed, cut_off_log, "a", 5) == ["2,5,5,1,0,2"]
+  expect pasted(nav_log).with_deadline("nav", 11).cells(:summary, summed)
+    == ["4,12,11,1,1,0", ",,,,,"]
+  expect pasted(nav_log).with_deadline("irq", 2).cells(:summary, summed)
+    == ["4,12,,,,", ",,2,0,0,1"]
+  expect pasted(overrun_log).with_deadline("a", 20).cells(:summary, summed) == ["15,25,20,1,1,1"]
+  expect pasted(cut_off_log).with_deadline("a", 5).cells(:summary, summed) == ["2,5,5,1,0,2"]
 }
 
 test "a deadline doesn't affect the pairing" (deadline: Deadline) {
   log = each(nav_log, overrun_log, cut_off_log, log_with_loss()[..])
-  var format = guess_format(log)
-  for task in ["nav", "irq", "a", "b"] { format.deadlines[task] = deadline }
-  expect convert(log, format) == pasted(log)
+  var page = pasted(log)
+  for task in ["nav", "irq", "a", "b"] { page = page.with_deadline(task, deadline) }
+  expect page.converted() == pasted(log).converted()
 }

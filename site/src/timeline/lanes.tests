@@ -1,13 +1,10 @@
-import ../conversion { convert }
-import ../testing/formats { plain_format }
 import ../testing/logs { overrun_log }
+import ../testing/pasting { plain }
 
 const log = "0 nav start 1\n10 irq start 1\n20 irq finish 1\n30 nav pause 1\n60 nav resume 0\n100 nav finish 0"
 const whole = Viewport.whole(0, 100)
 
-fn example() -> List<Lane> {
-  lanes_of(convert(log, plain_format(more: [:processor])), Map())
-}
+fn example() -> List<Lane> { lanes_of(plain(log, more: [:processor]).converted(), Map()) }
 
 test "a processor's lane has what ran there, and a task's has each state of its jobs" {
   drawn = example().map(lane => {
@@ -32,7 +29,7 @@ test "a press finds the piece under it, or one that it just missed" {
 test "a press below the bars finds a delay, and one above them finds a missed job" {
   var deadlines: Deadlines = Map()
   deadlines["a"] = 20
-  lane = lanes_of(convert(overrun_log, plain_format()), deadlines)[1]
+  lane = lanes_of(plain(overrun_log).converted(), deadlines)[1]
   for (position, depth, job, look) in [
     (0.15, 14, 0, Look.running), (0.15, 25, 1, Look.delayed), (0.15, 3, 0, Look.missed),
     (0.26, 14, 1, Look.running), (0.26, 3, 0, Look.missed), (0.3, 3, 2, Look.running),
