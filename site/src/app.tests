@@ -1,5 +1,5 @@
 import test_tabs { css, open_tab }
-import ./testing/visits { set_deadline }
+import ./testing/visits { enter }
 
 with test_tabs
 
@@ -51,7 +51,7 @@ test "the page fits a phone" {
 test "on a phone, a job's timings and verdict are in sight, and its start isn't" {
   tab = open_tab("/")
   tab.paste(css("h1"), "700 current_loop ready\n704 current_loop start\n717 current_loop finish")
-  set_deadline(tab, "current_loop", "16")
+  enter(tab, "Deadline of current_loop", "16")
   tab.click("Jobs")
   expect tab.is_visible(css("td", text: "704"))
   tab.resize(390, 800)

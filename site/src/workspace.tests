@@ -1,13 +1,13 @@
 import test_tabs { css, open_tab }
 import ./testing/logs { small_log }
-import ./testing/visits { set_longest_silence, tab_with }
+import ./testing/visits { enter, tab_with }
 
 with test_tabs
 
 test "a log and its format outlast a reload, and stay in their own tab" {
   tab = tab_with(small_log)
   tab.click("Never")
-  set_longest_silence(tab, "45")
+  enter(tab, "Longest silence", "45")
   tab.reload()
   expect tab.value("Longest silence") == "45"
   expect tab.is_visible("12 events") and tab.is_visible("0 wraps")
@@ -48,7 +48,7 @@ test "after any change, the page warns just when a reload would lose its work" {
   tab.set_storage_full(is_full)
   match change {
     :paste => tab.paste(css("h1"), "1 a start\n9 a finish")
-    :setting => set_longest_silence(tab, "3")
+    :setting => enter(tab, "Longest silence", "3")
     :undo => tab.click("Undo")
   }
 

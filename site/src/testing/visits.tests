@@ -1,4 +1,4 @@
-// What the page tests share.
+// The steps that the page tests share.
 import test_tabs { BrowserTab, css, open_tab }
 
 pub fn tab_with(log: Str) -> BrowserTab {
@@ -7,19 +7,41 @@ pub fn tab_with(log: Str) -> BrowserTab {
   tab
 }
 
-pub fn set_longest_silence(tab: BrowserTab, typed: Str) {
-  tab.type("Longest silence", typed)
+// Types in a field and presses Enter, since a setting only changes then.
+pub fn enter(tab: BrowserTab, label: Str, typed: Str) {
+  tab.type(label, typed)
   tab.press("enter")
 }
 
-pub fn set_rate(tab: BrowserTab, typed: Str) {
-  tab.type("Ticks per second", typed)
-  tab.press("enter")
+// This leaves the list of formats open.
+pub fn save_format(tab: BrowserTab, name: Str) {
+  tab.click("Formats")
+  expect tab.is_disabled("Save")
+  tab.type("Name for this format", name)
+  tab.click("Save")
 }
 
-pub fn set_deadline(tab: BrowserTab, task: Str, typed: Str) {
-  tab.type("Deadline of {task}", typed)
-  tab.press("enter")
+pub fn use_format(tab: BrowserTab, name: Str) {
+  tab.click("Formats")
+  tab.click("Use {name}")
+}
+
+fn choose_export(tab: BrowserTab, item: Str) {
+  tab.click("Export")
+  tab.click(item)
+}
+
+// The text of the one file that this item of the Export menu downloads.
+pub fn downloaded(tab: BrowserTab, item: Str) -> Text {
+  earlier = tab.downloads().size
+  choose_export(tab, item)
+  expect tab.downloads().size == earlier + 1
+  tab.downloads()[earlier].text()
+}
+
+pub fn copied_jobs(tab: BrowserTab) -> Text {
+  choose_export(tab, "Copy the jobs")
+  tab.copied() else panic("nothing was copied")
 }
 
 // The rows of the table that's showing, with a bar between each two cells.

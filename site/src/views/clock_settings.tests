@@ -1,6 +1,6 @@
 import test_tabs { css }
 import ../testing/logs { lost_digit_log, nav_log, silent_log }
-import ../testing/visits { set_longest_silence, set_rate, tab_with, table_rows }
+import ../testing/visits { enter, tab_with, table_rows }
 
 with test_tabs
 
@@ -8,7 +8,7 @@ const log = "0 nav start\n90 nav pause\n5 nav resume\n80 nav finish"
 
 test "the chart shows the readings and the ticks made of them" {
   tab = tab_with(log)
-  set_longest_silence(tab, "90")
+  enter(tab, "Longest silence", "90")
   expect tab.value("Wraps at") == "100" and tab.is_visible("in 180 ticks")
   expect tab.attribute(css("polyline.logged"), "points")
     == "0.0,100.0 33.3,50.0 66.7,97.2 100.0,55.6"
@@ -18,10 +18,9 @@ test "the chart shows the readings and the ticks made of them" {
 
 test "the period can be typed, and one that can't be is refused" {
   tab = tab_with(log)
-  set_longest_silence(tab, "90")
+  enter(tab, "Longest silence", "90")
   for typed in ["120", "0", "abc"] {
-    tab.type("Wraps at", typed)
-    tab.press("enter")
+    enter(tab, "Wraps at", typed)
     expect tab.is_visible("in 200 ticks")
   }
 }
@@ -36,7 +35,7 @@ test "an unlikely period is pointed out, and with none, a fall of the clock is a
 
 test "a counter can run down, or be in hexadecimal" {
   tab = tab_with(log)
-  set_longest_silence(tab, "90")
+  enter(tab, "Longest silence", "90")
   tab.click("The counter runs down")
   expect tab.is_visible("in 120 ticks")
   tab.paste(css("h1"), "10 a start\n30 a finish")
@@ -47,20 +46,20 @@ test "a counter can run down, or be in hexadecimal" {
 test "a step that's longer than the longest silence is a gap, whose reason says so" {
   tab = tab_with(silent_log)
   expect tab.value("Longest silence") == "" and tab.is_visible("3 complete")
-  set_longest_silence(tab, "100")
+  enter(tab, "Longest silence", "100")
   expect tab.is_visible("1 complete")
   tab.click("Gaps")
   expect table_rows(tab)
     == ["The clock jumps by 101 ticks, which is more than “Longest silence” allows|3|100|100"]
-  set_longest_silence(tab, "")
+  enter(tab, "Longest silence", "")
   expect tab.is_visible("3 complete")
 }
 
 test "a longest silence that isn't a whole number of 1 or more is refused" {
   tab = tab_with(silent_log)
-  set_longest_silence(tab, "100")
+  enter(tab, "Longest silence", "100")
   for typed in ["0", "soon", "-200", "200.5", "99999999999999999999"] {
-    set_longest_silence(tab, typed)
+    enter(tab, "Longest silence", typed)
     tab.click("Jobs")
     expect tab.value("Longest silence") == "100" and tab.is_visible("1 complete")
   }
@@ -69,7 +68,7 @@ test "a longest silence that isn't a whole number of 1 or more is refused" {
 test "a step that's too long stays inside the chart, and isn't taken for the counter starting over" {
   tab = tab_with("0 a start\n10 a finish\n1000 a start")
   tab.click("16-bit")
-  set_longest_silence(tab, "100")
+  enter(tab, "Longest silence", "100")
   expect tab.attribute(css("polyline.logged"), "points") == "0.0,100.0 50.0,99.0 100.0,0.0"
   expect tab.is_visible(
     "Check this with the customer. A silence of 65,536 ticks or more would hide a wrap."
@@ -94,7 +93,7 @@ test "the step shows the limit in force, and the longest step that it believed" 
       "A step of over 32,767 ticks is a gap. The longest step believed is 18,920 ticks, to line 5.",
     ),
   ] {
-    set_longest_silence(tab, typed)
+    enter(tab, "Longest silence", typed)
     expect tab.texts(css(".step-limit")) == [shown]
   }
 
@@ -106,9 +105,9 @@ test "the step shows the limit in force, and the longest step that it believed" 
 test "the rate is a whole number of 1 or more, or blank, and outlasts a reload" {
   set_time_limit(120s)
   tab = tab_with(nav_log)
-  set_rate(tab, "1,000")
+  enter(tab, "Ticks per second", "1,000")
   for typed in ["0", "2.5", "fast", "-1"] {
-    set_rate(tab, typed)
+    enter(tab, "Ticks per second", typed)
     expect tab.value("Ticks per second") == "1000"
     expect tab.is_visible("Ticks per second: type a whole number, 1 or more, or leave it blank.")
   }
@@ -116,7 +115,7 @@ test "the rate is a whole number of 1 or more, or blank, and outlasts a reload" 
   tab.reload()
   expect tab.value("Ticks per second") == "1000"
   for typed in ["1", "9223372036854775807", ""] {
-    set_rate(tab, typed)
+    enter(tab, "Ticks per second", typed)
     tab.reload()
     expect tab.value("Ticks per second") == typed
   }

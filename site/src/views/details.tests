@@ -1,6 +1,6 @@
 import test_tabs { BrowserTab, css }
 import ../testing/logs { nav_log, small_log }
-import ../testing/visits { set_deadline, set_rate, tab_with, table_rows }
+import ../testing/visits { copied_jobs, downloaded, enter, tab_with, table_rows }
 
 with test_tabs
 
@@ -31,7 +31,7 @@ test "the jobs' table gains responses, and then verdicts that it can be filtered
   tab.click("Jobs")
   expect table_rows(tab)
     == ["nav #1|Complete|4|8|6|2|4|12", "irq #1|Complete|6|2|2|0||", "nav #2|Complete|21|5|5|0|1|6"]
-  set_deadline(tab, "nav", "11")
+  enter(tab, "Deadline of nav", "11")
   expect table_rows(tab) == [
     "nav #1|Complete|Missed|4|8|6|2|4|12|11",
     "irq #1|Complete||6|2|2|0|||",
@@ -43,30 +43,21 @@ test "the jobs' table gains responses, and then verdicts that it can be filtered
   expect table_rows(tab) == ["nav #1|Complete|Missed|4|8|6|2|4|12|11"]
 
   // The filter goes with its column.
-  set_deadline(tab, "nav", "")
+  enter(tab, "Deadline of nav", "")
   expect table_rows(tab).size == 3
 }
 
 test "the downloads have the deadlines that are set" {
   tab = tab_with(nav_log)
-  set_deadline(tab, "nav", "11")
-  for item in ["Jobs (CSV)", "Summary by task (CSV)"] {
-    tab.click("Export")
-    tab.click(item)
-  }
-
-  expect tab.downloads().map(file => "{file.text().lines()[1]}") == [
-    "nav,1,complete,4,12,8,6,2,0,2,2,5,,0,4,12,11,missed",
-    "nav,2,0,11,5,5.5,6,1,2,8,4,12,11,1,1,0",
-  ]
+  enter(tab, "Deadline of nav", "11")
+  expect downloaded(tab, "Jobs (CSV)").lines()[1]
+    == "nav,1,complete,4,12,8,6,2,0,2,2,5,,0,4,12,11,missed"
+  expect downloaded(tab, "Summary by task (CSV)").lines()[1]
+    == "nav,2,0,11,5,5.5,6,1,2,8,4,12,11,1,1,0"
 }
 
 test "the jobs are downloaded or copied as CSV" {
   tab = tab_with(small_log)
-  tab.click("Export")
-  tab.click("Jobs (CSV)")
-  tab.click("Export")
-  tab.click("Copy the jobs")
   rows = [
     "task,job,status,start,end,length,running,waiting,paused,interrupted,first_line,last_line,reason"
       + ",ready,delay,response,deadline,verdict",
@@ -77,19 +68,14 @@ test "the jobs are downloaded or copied as CSV" {
     "nav,3,complete,230,260,30,30,0,0,0,13,14,,,,,,",
     "",
   ].join("\r\n")
-  expect tab.downloads().map(file => (file.name, file.text())) == [("Pasted-log-jobs.csv", rows)]
-  expect tab.copied() == rows
+  expect downloaded(tab, "Jobs (CSV)") == rows and copied_jobs(tab) == rows
+  expect tab.downloads().map(file => file.name) == ["Pasted-log-jobs.csv"]
 }
 
 test "the intervals and the summary are downloaded too" {
   tab = tab_with(small_log)
-  for item in ["Running intervals (CSV)", "Summary by task (CSV)"] {
-    tab.click("Export")
-    tab.click(item)
-  }
-
-  first_rows = tab.downloads().map(file => "{file.text().lines()[1]}")
-  expect first_rows == [",60,70,10,nav,1,complete", "nav,2,1,54,24,27,30,13,26,50,,,,,,"]
+  expect downloaded(tab, "Running intervals (CSV)").lines()[1] == ",60,70,10,nav,1,complete"
+  expect downloaded(tab, "Summary by task (CSV)").lines()[1] == "nav,2,1,54,24,27,30,13,26,50,,,,,,"
 }
 
 const in_microseconds = "Jobs in microseconds (CSV)"
@@ -101,17 +87,11 @@ fn offers_microseconds(tab: BrowserTab) -> Bool {
   is_offered
 }
 
-fn downloaded(tab: BrowserTab, item: Str) -> Text {
-  tab.click("Export")
-  tab.click(item)
-  tab.downloads().last()?.text() else panic("nothing was downloaded")
-}
-
 test "with a rate, the jobs can be downloaded in microseconds" {
   set_time_limit(120s)
   tab = tab_with(nav_log)
   expect tab.value("Ticks per second") == "" and not offers_microseconds(tab)
-  set_rate(tab, "1000")
+  enter(tab, "Ticks per second", "1000")
   expect offers_microseconds(tab)
   expect downloaded(tab, in_microseconds).lines() == [
     "task,job,status,length_us,running_us,waiting_us,paused_us,interrupted_us,delay_us,response_us"
@@ -121,11 +101,11 @@ test "with a rate, the jobs can be downloaded in microseconds" {
     "nav,2,complete,5000,5000,0,0,0,1000,6000,,7,8,",
   ]
   expect tab.downloads().map(file => file.name) == ["Pasted-log-jobs-in-microseconds.csv"]
-  set_rate(tab, "250000")
-  set_deadline(tab, "nav", "11")
+  enter(tab, "Ticks per second", "250000")
+  enter(tab, "Deadline of nav", "11")
   expect downloaded(tab, in_microseconds).lines()[1]
     == "nav,1,complete,32,24,8,0,8,16,48,missed,2,5,"
-  set_rate(tab, "")
+  enter(tab, "Ticks per second", "")
   expect not offers_microseconds(tab)
 }
 
@@ -133,10 +113,10 @@ test "a rate changes none of the other exports, even for a job that's too long t
   set_time_limit(120s)
   (log, rate) = each((nav_log, "1000"), ("0 nav start\n168000000000000 nav finish", "1"))
   tab = tab_with(log)
-  set_deadline(tab, "nav", "11")
+  enter(tab, "Deadline of nav", "11")
   items = Export.all.map(kind => "{kind.label} (CSV)")
   before = items.map(item => downloaded(tab, item))
-  set_rate(tab, rate)
+  enter(tab, "Ticks per second", rate)
   expect offers_microseconds(tab) and items.map(item => downloaded(tab, item)) == before
 }
 

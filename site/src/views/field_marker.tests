@@ -1,6 +1,6 @@
 import test_tabs { BrowserTab, css }
 import ../testing/logs { small_log, zephyr_log }
-import ../testing/visits { set_rate, tab_with }
+import ../testing/visits { downloaded, enter, tab_with }
 
 with test_tabs
 
@@ -61,10 +61,8 @@ test "a time of Zephyr's is highlighted whole, and exported in its own microseco
   expect tab.texts(css(".field[data-role=time]"))
     == ["00:00:01.234,100", "00:00:01.234,900", "00:00:01.244,950", "00:00:01.245,010"]
   expect tab.is_visible("0 gaps")
-  set_rate(tab, "1000000")
-  tab.click("Export")
-  tab.click("Jobs in microseconds (CSV)")
-  expect tab.downloads()[0].text().lines()[1..]
+  enter(tab, "Ticks per second", "1000000")
+  expect downloaded(tab, "Jobs in microseconds (CSV)").lines()[1..]
     == ["nav,1,complete,800,800,0,0,0,,,,1,2,", "irq,1,complete,60,60,0,0,0,,,,3,4,"]
   tab.type("Times are", "Seconds, in ticks of 1 ms")
   expect tab.is_visible("0 complete")

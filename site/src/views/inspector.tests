@@ -1,6 +1,6 @@
 import test_tabs { BrowserTab, css }
 import ../testing/logs { log_with_loss, nav_log, small_log }
-import ../testing/visits { set_deadline, set_rate, tab_with }
+import ../testing/visits { enter, tab_with }
 
 with test_tabs
 
@@ -75,9 +75,9 @@ test "a job's response adds up, and its lines begin with its ready" {
   expect facts(tab)[3..]
     == ["Ready at tick 0, on line 1", "4 delay + 6 running + 2 waiting = 12 response"]
   expect tab.is_visible("Lines 1 to 5")
-  set_deadline(tab, "nav", "12")
+  enter(tab, "Deadline of nav", "12")
   expect facts(tab)[5..] == ["Met Its response is within the deadline of 12 ticks."]
-  set_deadline(tab, "nav", "11")
+  enter(tab, "Deadline of nav", "11")
   expect facts(tab)[5..] == ["Missed Its response is over the deadline of 11 ticks."]
 }
 
@@ -85,12 +85,12 @@ test "a job after a gap says why it has no response, and how it was judged" {
   tab = tab_with(log_with_loss())
   tab.click("Jobs")
   tab.click("Show a #2")
-  set_deadline(tab, "a", "4")
+  enter(tab, "Deadline of a", "4")
   expect facts(tab)[3..] == [
     "It has no response, since a gap before its start may hide its ready, or an earlier one.",
     "Unknown It may or may not have kept to the deadline of 4 ticks.",
   ]
-  set_deadline(tab, "a", "2")
+  enter(tab, "Deadline of a", "2")
   expect facts(tab)[4..] == ["Missed Its length alone is over the deadline of 2 ticks."]
 }
 
@@ -99,12 +99,12 @@ fn figures(tab: BrowserTab) -> List<Text> { tab.texts(css(".microseconds > *")) 
 test "with a rate, a job shows its figures in microseconds as well as its ticks" {
   set_time_limit(120s)
   tab = tab_with(nav_log)
-  set_deadline(tab, "nav", "11")
+  enter(tab, "Deadline of nav", "11")
   tab.click("Jobs")
   tab.click("Show nav #1")
   in_ticks = facts(tab)
   expect figures(tab).is_empty()
-  set_rate(tab, "250000")
+  enter(tab, "Ticks per second", "250000")
   expect facts(tab) == in_ticks and in_ticks[5].starts_with("Missed")
   expect figures(tab) == [
     "At 250,000 ticks per second",
@@ -118,13 +118,13 @@ test "with a rate, a job shows its figures in microseconds as well as its ticks"
   ]
   tab.click("Show nav #2")
   expect figures(tab)[7] == "24 µs response" and facts(tab)[5].starts_with("Met")
-  set_rate(tab, "")
+  enter(tab, "Ticks per second", "")
   expect figures(tab).is_empty() and facts(tab)[0] == "nav #2"
 }
 
 test "a job's figures are rounded as in the export, and it has none where its ticks are blank" {
   tab = tab_with(small_log)
-  set_rate(tab, "32768")
+  enter(tab, "Ticks per second", "32768")
   tab.click("Jobs")
   tab.click("Show nav #1")
 
@@ -139,9 +139,9 @@ test "a job's figures are rounded as in the export, and it has none where its ti
 test "a job that's too long to convert says so, and still shows its ticks" {
   tab = tab_with("0 a start\n168000000000000 a finish")
   tab.click("Show the longest job of a")
-  set_rate(tab, "168000")
+  enter(tab, "Ticks per second", "168000")
   expect figures(tab)[1] == "1,000,000,000,000,000 µs in all"
-  set_rate(tab, "167999")
+  enter(tab, "Ticks per second", "167999")
   expect figures(tab) == ["At 167,999 ticks per second, it's too long to convert to microseconds."]
   expect facts(tab)[2].starts_with("168,000,000,000,000 running")
 }
@@ -154,7 +154,7 @@ test "the longest figures fit on a phone, each on one line" {
       "10Z a finish",
     ].join("\n").replace("Z", "00000000000000000")
   )
-  set_rate(tab, "1000000000")
+  enter(tab, "Ticks per second", "1000000000")
   tab.click("Show the longest job of a")
   tab.resize(each(320, 390), 800)
   expect figures(tab)[7] == "1,000,000,000,000,000 µs response"

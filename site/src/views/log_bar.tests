@@ -1,6 +1,6 @@
 import test_tabs { css, open_tab }
 import ../testing/logs { small_log }
-import ../testing/visits { set_longest_silence, tab_with }
+import ../testing/visits { enter, tab_with }
 
 with test_tabs
 
@@ -36,7 +36,7 @@ test "a blank log can't be converted, and a canceled one changes nothing" {
 
 test "editing a log keeps its format" {
   tab = tab_with(small_log)
-  set_longest_silence(tab, "90")
+  enter(tab, "Longest silence", "90")
   tab.click("Edit log")
   expect tab.value("Log text") == small_log
 

@@ -1,6 +1,6 @@
 import test_tabs { css }
 import ../testing/logs { small_log }
-import ../testing/visits { tab_with }
+import ../testing/visits { enter, tab_with }
 
 with test_tabs
 
@@ -19,15 +19,11 @@ test "a refused number says what's wanted, and the setting stays" {
     ("Slack, in ticks", "0", "", "0 or more"),
   )
   tab = tab_with(small_log)
-  for typed in ["1,000", kept] {
-    tab.type(label, typed)
-    tab.press("enter")
-  }
+  for typed in ["1,000", kept] { enter(tab, label, typed) }
 
   for typed in [refused, "-1", "2.5", "soon"] {
     expect tab.count(css("[data-kind=error]")) == 0
-    tab.type(label, typed)
-    tab.press("enter")
+    enter(tab, label, typed)
     expect tab.is_visible("{label}: type a whole number, {wanted}.") and tab.value(label) == kept
     tab.click(css("[data-kind=error] button"))
   }

@@ -1,5 +1,5 @@
 import test_tabs { css }
-import ../testing/visits { tab_with }
+import ../testing/visits { enter, tab_with }
 
 with test_tabs
 
@@ -8,8 +8,7 @@ test "some slack lets a pause be logged just after the interruption that caused 
     "0 nav start\n10 irq start\n12 nav pause\n20 irq finish\n22 nav resume\n30 nav finish"
   )
   expect tab.is_visible("0 complete")
-  tab.type("Slack, in ticks", "2")
-  tab.press("enter")
+  enter(tab, "Slack, in ticks", "2")
   expect tab.is_visible("2 complete")
 }
 

@@ -1,20 +1,20 @@
 import test_tabs { css }
 import ../testing/logs { cut_off_log, nav_log, overrun_log, small_log }
-import ../testing/visits { set_deadline, tab_with, table_rows }
+import ../testing/visits { enter, tab_with, table_rows }
 
 with test_tabs
 
 test "the summary has responses and verdicts where there are some to show" {
   tab = tab_with(nav_log)
   expect table_rows(tab, within: ".responses") == ["nav|4|12"]
-  set_deadline(tab, "nav", "11")
-  set_deadline(tab, "irq", "2")
+  enter(tab, "Deadline of nav", "11")
+  enter(tab, "Deadline of irq", "2")
   expect tab.texts(css(".responses th"))
     == ["Task", "Max delay", "Max response", "Deadline", "Met", "Missed", "Unknown"]
   expect table_rows(tab, within: ".responses") == ["nav|4|12|11|1|1|0", "irq|||2|0|0|1"]
   tab.paste(css("h1"), small_log)
   expect tab.count(css(".responses")) == 0
-  set_deadline(tab, "nav", "30")
+  enter(tab, "Deadline of nav", "30")
   expect table_rows(tab, within: ".responses") == ["nav|30|0|1|2"]
 }
 

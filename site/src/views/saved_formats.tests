@@ -1,29 +1,21 @@
-import test_tabs { BrowserTab, css, open_tab, wait }
+import test_tabs { css, open_tab }
 import ../testing/logs { silent_log, small_log }
-import ../testing/visits { set_deadline, set_longest_silence, set_rate, tab_with }
+import ../testing/visits { enter, save_format, tab_with, use_format }
 
 with test_tabs
 
-fn save_as(tab: BrowserTab, name: Str) {
-  tab.click("Formats")
-  expect tab.is_disabled("Save")
-  tab.type("Name for this format", name)
-  tab.click("Save")
-}
-
 test "a format that's saved in one tab can be used on a log in another" {
   first_tab = tab_with(small_log)
-  set_longest_silence(first_tab, "90")
-  save_as(first_tab, " Acme ")
+  enter(first_tab, "Longest silence", "90")
+  save_format(first_tab, " Acme ")
   tab = tab_with("15 a start\n1 a finish")
-  tab.click("Formats")
-  tab.click("Use Acme")
+  use_format(tab, "Acme")
   expect tab.is_visible("in 86 ticks")
 }
 
 test "deleting a format can be undone" {
   tab = open_tab("/")
-  save_as(tab, "Acme")
+  save_format(tab, "Acme")
   tab.click("Delete Acme")
   expect tab.count(css(".saved")) == 0
   tab.click("Undo")
@@ -34,37 +26,34 @@ test "deleting a format can be undone" {
 
 test "saving over a format can be undone" {
   tab = open_tab("/")
-  save_as(tab, "Acme")
+  save_format(tab, "Acme")
   tab.reload()
   tab.click("Never")
-  save_as(tab, "Acme")
+  save_format(tab, "Acme")
   tab.click("Undo")
   tab.reload()
-  tab.click("Formats")
-  tab.click("Use Acme")
+  use_format(tab, "Acme")
   expect tab.value("Wraps at") == "65536"
 }
 
 test "a saved format keeps its longest silence" {
   first_tab = tab_with(silent_log)
-  set_longest_silence(first_tab, "100")
-  save_as(first_tab, "Acme")
+  enter(first_tab, "Longest silence", "100")
+  save_format(first_tab, "Acme")
   tab = tab_with(silent_log)
   expect tab.is_visible("3 complete")
-  tab.click("Formats")
-  tab.click("Use Acme")
+  use_format(tab, "Acme")
   expect tab.value("Longest silence") == "100" and tab.is_visible("1 complete")
 }
 
 test "a saved format keeps its rate" {
   tab = tab_with(small_log)
-  set_rate(tab, "1000")
-  save_as(tab, "Acme")
+  enter(tab, "Ticks per second", "1000")
+  save_format(tab, "Acme")
   tab.press("escape")
   tab.paste(css("h1"), "0 a start\n9 a finish")
   expect tab.value("Ticks per second") == ""
-  tab.click("Formats")
-  tab.click("Use Acme")
+  use_format(tab, "Acme")
   expect tab.value("Ticks per second") == "1000"
 }
 
@@ -83,11 +72,10 @@ test "an older format or log opens with the longest silence, the deadlines and t
   tab.reload()
   expect tab.is_visible("in 9 ticks") and tab.value("Longest silence") == ""
   expect tab.value("Deadline of a") == "" and tab.value("Ticks per second") == ""
-  set_longest_silence(tab, "5")
-  set_deadline(tab, "a", "5")
-  set_rate(tab, "5")
-  tab.click("Formats")
-  tab.click("Use Acme")
+  enter(tab, "Longest silence", "5")
+  enter(tab, "Deadline of a", "5")
+  enter(tab, "Ticks per second", "5")
+  use_format(tab, "Acme")
   expect tab.value("Wraps at") == "1000" and tab.value("Longest silence") == ""
   expect tab.value("Deadline of a") == "" and tab.value("Ticks per second") == ""
 }

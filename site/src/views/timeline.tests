@@ -1,6 +1,6 @@
 import test_tabs { BrowserTab, css }
 import ../testing/logs { small_log }
-import ../testing/visits { set_deadline, tab_with }
+import ../testing/visits { enter, tab_with }
 
 with test_tabs
 
@@ -76,7 +76,7 @@ test "a delay is drawn in its task's lane, even beside the job before, and a mis
   width = tab.bounding_box(css(".plot")).width
   tab.point_at(css(".plot"), width * 0.65, 42.0)
   expect tab.is_visible("a: delayed from 20 to 80 (60 ticks)")
-  set_deadline(tab, "a", "50")
+  enter(tab, "Deadline of a", "50")
   expect drawn(tab, 2)[4..] == ["missed 80 20"]
   expect tab.attribute(css(".plot .miss-mark"), "x") == "90.00%"
   expect tab.texts(css(".legend li")).has("Missed")
@@ -90,7 +90,7 @@ test "one missed job among thousands can be seen and clicked when zoomed out" {
   })
 
   tab = tab_with(jobs.join("\n"))
-  set_deadline(tab, "a", "6")
+  enter(tab, "Deadline of a", "6")
   expect tab.bounding_box(css(".plot .miss-mark path")).width >= 10.0
   tab.point_at(css(".plot"), tab.bounding_box(css(".plot")).width * 0.5 + 4.0, 31.0)
   expect tab.is_visible("a: missed its deadline, in the job from 15,015 to 15,017")

@@ -1,6 +1,6 @@
 import test_tabs { BrowserTab, css, wait }
 import ../testing/logs { small_log }
-import ../testing/visits { tab_with }
+import ../testing/visits { save_format, tab_with, use_format }
 
 with test_tabs
 
@@ -21,7 +21,7 @@ fn Replacement.make(self, tab: BrowserTab) {
       tab.type("Log text", other_log)
       tab.click(if self is :dialog { "Convert" } else { "Apply" })
     }
-    :saved_format => for target in ["Formats", "Use Acme"] { tab.click(target) }
+    :saved_format => use_format(tab, "Acme")
     :separator => tab.type("Split lines at", "Bars")
   }
 }
@@ -32,9 +32,7 @@ fn work_in(tab: BrowserTab) -> Text? { tab.stored(:session, "workspace") }
 test "whatever replaces the log or its format can be undone, even after a stray paste" {
   set_time_limit(240s)
   tab = tab_with(small_log)
-  tab.click("Formats")
-  tab.type("Name for this format", "Acme")
-  tab.click("Save")
+  save_format(tab, "Acme")
   tab.press("escape")
   tab.click("16-bit")
   wait(11s)

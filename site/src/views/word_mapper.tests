@@ -1,7 +1,7 @@
 import test_tabs { css }
 import ../samples { Sample }
 import ../testing/logs { log_around }
-import ../testing/visits { tab_with, table_rows }
+import ../testing/visits { enter, tab_with, table_rows }
 
 with test_tabs
 
@@ -32,8 +32,7 @@ test "an unmapped word counts as a lost event until it's ignored" {
 test "a customer's own phrase marks a gap" {
   tab = tab_with("10 nav start\n--- Puffer voll ---\n20 nav finish")
   expect tab.is_visible("0 gaps")
-  tab.type("Phrases for a loss", "lost, puffer voll")
-  tab.press("enter")
+  enter(tab, "Phrases for a loss", "lost, puffer voll")
   expect tab.is_visible("1 gap") and tab.is_visible("0 complete")
 }
 
