@@ -112,3 +112,22 @@ test "nor is a wait guessed to be a job" {
   page.format.words["WAIT_END"] = :resume
   expect page.jobs("task,running,paused") == ["nav,4,6"]
 }
+
+test "a time of day is guessed to wrap at midnight" {
+  page = pasted(
+    "23:59:59.900 nav start / 23:59:59.950 nav finish / 23:59:59.990 nav start / "
+      + "00:00:00.030 nav finish / 00:00:00.130 irq start / 00:00:00.170 irq finish"
+  )
+  expect page.format.period == 86_400_000
+  expect page.jobs("status,running") == ["complete,50", "complete,40", "complete,40"]
+  expect page.jobs("start,end")[1] == "86399990,86400030"
+}
+
+test "the first 300 times set the unit, even if more of the later ones have another" {
+  events = ["nav start", "nav finish", "irq start", "irq finish"]
+  lines =
+    List.filled_by(700, at => "{at * 10}{if at < 300 { "us" } else { "ms" }} {events[at % 4]}")
+  page = pasted(lines.join("\n"))
+  expect page.converted().lines.count(line => line.kind.is_event()) == 300
+  expect page.jobs("status") == List.filled(150, "complete") and page.gaps().size == 1
+}

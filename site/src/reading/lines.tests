@@ -162,3 +162,14 @@ test "an ignored line costs nothing for a marked field, or for an empty one" {
   expect kind(each("12 start ignore", `12 nav ignore ""`, "12 nav ignore ignore"), format: format)
     == :ignored
 }
+
+test "an empty field has the meaning of “no word”, though it never damages an ignored line" {
+  var format = plain_format()
+  format.words[""] = :start
+  expect kind(`boot is done ""`, format: format) == :damaged(:time)
+  expect read_lines("1 a start\n2 a finish \"\"", format)[1].kind == :joined
+  named = LogFormat { ..named_format(), words: format.words }
+  expect kind("time=1 time=2 task= event=ignore", format: named) == :ignored
+  format.words[""] = :lost
+  expect kind(`boot is done ""`, format: format) == :loss_report
+}

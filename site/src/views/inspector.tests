@@ -1,6 +1,8 @@
 import test_tabs { BrowserTab, css }
 import ../testing/logs { log_with_loss, nav_log, small_log }
-import ../testing/visits { enter, tab_with }
+import ../testing/pasting { unfolded }
+import ../testing/sheets { rows_of }
+import ../testing/visits { downloaded, enter, tab_with }
 
 with test_tabs
 
@@ -163,4 +165,15 @@ test "the longest figures fit on a phone, each on one line" {
   for at in 1..=7 {
     expect tab.bounding_box(css(".microseconds > span:nth-of-type({at}) b")).height < 30.0
   }
+}
+
+test "of several jobs that are as long, the summary leads to the first that's complete" {
+  log = "0 nav ready / 2 nav start / 3 events lost / 12 nav finish / 20 nav start / "
+    + "22 nav finish / 30 nav ready / 31 nav start / 41 nav finish / 50 nav ready / "
+    + "51 nav start / 61 nav finish"
+  tab = tab_with(unfolded(log))
+  tab.click(each("Show the longest job of nav", "Show the worst response of nav"))
+  expect facts(tab)[0] == "nav #3"
+  expect rows_of(downloaded(tab, "Running intervals (CSV)")).map(row => row.number("job"))
+    == [2, 3, 4]
 }

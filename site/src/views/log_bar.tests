@@ -1,6 +1,7 @@
 import test_tabs { css, open_tab }
 import ../testing/logs { small_log }
-import ../testing/visits { enter, tab_with }
+import ../testing/sheets { rows_of }
+import ../testing/visits { downloaded, enter, tab_with }
 
 with test_tabs
 
@@ -106,4 +107,24 @@ test "a file that's dropped during an edit doesn't give the edited log its name 
   tab.drop_files("Log text", ["uart.txt"])
   tab.click("Apply")
   expect tab.texts(css(".log-title")) == ["Pasted log"] and tab.is_visible("2 wraps")
+}
+
+test "a file from Windows keeps its lines' numbers, and the downloads are named after it" {
+  set_time_limit(120s)
+  tab = open_tab("/")
+  log = "\u{feff}10 nav start\r\n14 nav finish\r\n20 irq start\r\n21 irq finish\r\n"
+  tab.add_file("run 2.final.log", "text/plain", log.bytes)
+  tab.drop_files(css("h1"), ["run 2.final.log"])
+  enter(tab, "Ticks per second", "1,000")
+  sheets = ["Jobs", "Running intervals", "Summary by task", "Jobs in microseconds"].map(
+    label => downloaded(tab, "{label} (CSV)")
+  )
+  expect rows_of(sheets[3]).map(row => row.text("task,status,first_line,last_line,length_us"))
+    == ["nav,complete,1,2,4000", "irq,complete,3,4,1000"]
+  expect tab.downloads().map(file => file.name) == [
+    "run-2.final-jobs.csv",
+    "run-2.final-intervals.csv",
+    "run-2.final-summary.csv",
+    "run-2.final-jobs-in-microseconds.csv",
+  ]
 }

@@ -1,6 +1,7 @@
 import test_tabs { css }
 import ../samples { Sample }
 import ../testing/logs { log_around }
+import ../testing/pasting { unfolded }
 import ../testing/visits { enter, tab_with, table_rows }
 
 with test_tabs
@@ -56,4 +57,17 @@ test "ignoring half of a task's name doesn't drop its events" {
   expect table_rows(tab) == ["An event's line is damaged|2|10|20"]
   tab.click("Lines")
   expect table_rows(tab)[1] == "2|12 Tmr Svc start|Lost: damaged, with a mapped word out of place|"
+}
+
+test "an ignored line has its place among the sequence numbers, which may be hexadecimal" {
+  log = "t=10 seq=0xFE task=nav ev=start / t=12 seq=0xFF task=adc ev=note / "
+    + "t=15 seq=0x00 task=nav ev=finish / t=20 seq=0x01 task=nav ev=ready / "
+    + "t=22 seq=0x02 task=nav ev=start / t=30 seq=0x04 task=nav ev=finish"
+  tab = tab_with(unfolded(log))
+  tab.click("Ignore them")
+  tab.click("Jobs")
+  expect table_rows(tab)
+    == ["nav #1|Complete|10|5|5|0", "nav #2|Incomplete: spans lost events|22|||"]
+  tab.click("Gaps")
+  expect table_rows(tab) == ["The sequence numbers skip|6|22|30"]
 }
