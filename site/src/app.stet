@@ -82,9 +82,9 @@ fn next_step() -> Text {
     "In step 1, click the field that holds the {role.name}."
   } else if workspace.converted.lines.all(line => line.time is none) {
     "No line has a readable time. Check the time field in step 1, and how it's written in step 3."
-  } else if workspace.converted.lines.any(line => line.kind is :damaged(_)) {
+  } else if workspace.converted.lines.any(line => line.kind is :damaged(:unreadable(_))) {
     "The events lack a field that's marked. Check the marks in step 1."
-  } else if workspace.converted.lines.any(line => line.kind is :named_twice(_)) {
+  } else if workspace.converted.lines.any(line => line.kind is :damaged(:named_twice(_))) {
     "The events have a marked field's name twice, so they count as damaged. Check the marks in step 1."
   } else {
     "In step 2, say which words mean start, pause, resume and finish."

@@ -93,9 +93,7 @@ pub proof fn rate_changes_nothing(log: Str, format: LogFormat, rate: Rate?) {
 }
 
 // These say what the signs of loss are, as README.md does. Of the code, they only use `is_round`.
-spec fn is_loss(line: Line) -> Bool {
-  line.kind is :loss_report | :unknown_word | :damaged(_) | :joined | :named_twice(_) | :stray_word
-}
+spec fn is_loss(line: Line) -> Bool { line.kind is :loss_report | :unknown_word | :damaged(_) }
 
 spec fn time_in(line: Line) -> Tick? {
   if line.kind is :event(_) | :ready | :ignored { line.time } else { none }

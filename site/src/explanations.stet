@@ -29,9 +29,9 @@ pub fn explain_kind(kind: Kind) -> Text {
     :skipped => "Skipped: no time"
     :loss_report => "Lost: reported"
     :unknown_word => "Lost: word not mapped"
-    :damaged(role) => "Lost: unreadable {role.name}"
-    :joined => "Lost: damaged by a second event"
-    :named_twice(role) => "Lost: damaged, with a second {role.name}"
-    :stray_word => "Lost: damaged, with a mapped word out of place"
+    :damaged(:unreadable(role)) => "Lost: unreadable {role.name}"
+    :damaged(:second_event) => "Lost: damaged by a second event"
+    :damaged(:named_twice(role)) => "Lost: damaged, with a second {role.name}"
+    :damaged(:stray_word) => "Lost: damaged, with a mapped word out of place"
   }
 }

@@ -3,14 +3,11 @@
 import ../rules/clock { Tick }
 import ../rules/gaps { Sign }
 import ../rules/pairing { Verb }
-import ./log_format { LogFormat, Role }
+import ./log_format { LogFormat, Meaning, Role }
 import ./notation { unit_of }
 import ./splitting { Field, split }
 
 // An `ignored` line still tells the time. A `skipped` one has neither a time nor an event word.
-// A `joined` one is an event's line that's damaged by having another run into it. A `named_twice`
-// one has that role's name twice, so its marked fields may come from two lines. One with a
-// `stray_word` would be ignored, but has an event's word or a loss's in an unmarked field.
 pub type Kind =
   | event(Verb)
   | ready
@@ -18,9 +15,16 @@ pub type Kind =
   | skipped
   | loss_report
   | unknown_word
-  | damaged(Role)
-  | joined
+  | damaged(Damage)
+
+pub type Damage =
+  // The line has an event's word, but this role's field is missing or can't be read.
+  | unreadable(Role)
+  // It has this role's name twice, so its marked fields may come from two lines.
   | named_twice(Role)
+  // It's an event's line that another has run into.
+  | second_event
+  // It would be ignored, but has an event's word or a loss's in an unmarked field.
   | stray_word
 
 pub data Line {
@@ -39,7 +43,7 @@ pub fn Kind.sign_of_loss(self) -> Sign? {
   match self {
     :loss_report => :reported
     :unknown_word => :unknown_word
-    :damaged(_) | :joined | :named_twice(_) | :stray_word => :damaged_line
+    :damaged(_) => :damaged_line
     :event(_) | :ready | :ignored | :skipped => none
   }
 }
@@ -52,16 +56,19 @@ spec fn is_accounted_for(line: Line, format: LogFormat) -> Bool {
     :ready => meaning is some(:ready) and line.time is not none
     :ignored => meaning is some(:ignore) and line.time is not none
     :skipped => line.time is none and (line.word.is_empty() or meaning is none | some(:ignore))
-    :loss_report | :unknown_word | :damaged(_) | :joined | :named_twice(_) | :stray_word => true
+    :loss_report | :unknown_word | :damaged(_) => true
   }
 }
 
 // These say which lines are damaged whatever their marked fields hold, as README.md does.
 pub spec fn must_be_damaged(text: Str, format: LogFormat) -> Bool {
   fields = split(text, format.separator)
-  is_ignored = format.words.get(format.text_of(:event, fields)) is some(:ignore)
-  not text.is_blank()
-    and (repeats_a_name(fields, format) or (is_ignored and has_unmarked_word(fields, format)))
+  not text.is_blank() and has_damage(format.text_of(:event, fields), fields, format)
+}
+
+spec fn has_damage(word: Str, fields: [Field], format: LogFormat) -> Bool {
+  is_ignored = format.words.get(word) is some(:ignore)
+  repeats_a_name(fields, format) or (is_ignored and has_unmarked_word(fields, format))
 }
 
 spec fn repeats_a_name(fields: [Field], format: LogFormat) -> Bool {
@@ -100,44 +107,30 @@ pub fn read_lines(log: Str, format: LogFormat) -> List<Line> {
   }
 
   if not format.missing_roles().is_empty() { return log.lines().map(_ => Line {}) }
-  (phrases, unit) = (format.phrases(), usual_unit(log, format))
   texts = log.lines()
-  var lines = texts.map(text => read_line(text, format, phrases, unit))
-  usual = usual_field_count(lines)
-  for at, text in texts {
-    if not lines[at].kind.is_event() or lines[at].field_count <= usual { continue }
-    if has_extra_event(text, usual, format) { lines[at].kind = :joined }
-  }
+  var habits = Habits { phrases: format.phrases(), unit: usual_unit(texts, format) }
+  sample = read_sample(texts, format, habits)
+  habits.field_count = usual_field_count(sample)
 
-  lines
+  // Only an event's line is judged by that number. The sample's others are kept, which saves
+  // reading a log twice when it has few events.
+  List.filled_by(texts.size, at => {
+    if sample.get(at) is some(line) and not line.kind.is_event() { return line }
+    read_line(texts[at], format, habits)
+  })
 }
+
+// What each line is compared with: the loss phrases, and the log's usual unit and number of fields.
+// That number is none until a sample has been read.
+data Habits { phrases: List<Text>, unit: Text, field_count: Size? = none }
 
 const sampled_times = 300
 const sampled_events = 300
 
-// The commonest among the first events' lines, and the smaller on a tie. Ready lines don't count,
-// or a sound one could change how another line is read, and so how the jobs are paired.
-fn usual_field_count(lines: [Line]) -> Size {
-  events = lines.filter_map(line => if line.kind is :event(_) { line.field_count } else { none })
-  sample = events[..min(events.size, sampled_events)]
-  sample.max_by(count => (sample.count(other => other == count), -count)) else 0
-}
-
-// Whether a field past the usual ones, other than a marked one, is an event's word.
-fn has_extra_event(text: Str, usual: Size, format: LogFormat) -> Bool {
-  fields = split(text, format.separator)
-  for at in usual..fields.size {
-    if format.words.get(fields[at].text)?.is_event() != true { continue }
-    if not format.marks_position(at, fields) { return true }
-  }
-
-  false
-}
-
 // The unit that most of the log's first times have, which is often none at all.
-fn usual_unit(log: Str, format: LogFormat) -> Text {
+fn usual_unit(texts: [Str], format: LogFormat) -> Text {
   var counts = Map<Text, Int>(), sampled = 0
-  for text in log.lines() {
+  for text in texts {
     time = format.text_of(:time, split(text, format.separator))
     if format.read_time(time) is none { continue }
     counts.get_or_insert(unit_of(time), 0) += 1
@@ -148,7 +141,29 @@ fn usual_unit(log: Str, format: LogFormat) -> Text {
   counts.keys().max_by(unit => counts[unit]) else ""
 }
 
-fn read_line(text: Str, format: LogFormat, phrases: [Text], unit: Str) -> Line {
+// Reads the log's first lines, until it has enough events to tell how many fields are usual.
+fn read_sample(texts: [Str], format: LogFormat, habits: Habits) -> List<Line> {
+  // Until a word is mapped to start, pause, resume or finish, the search would find none.
+  if format.words.all((_, meaning) => meaning.verb is none) { return [] }
+  var lines = List<Line>(), events = 0
+  for text in texts {
+    line = read_line(text, format, habits)
+    if line.kind is :event(_) { events += 1 }
+    lines.push(line)
+    if events == sampled_events { break }
+  }
+
+  lines
+}
+
+// The commonest among the events' lines, and the smaller on a tie. Ready lines don't count, or a
+// sound one could change how another line is read, and so how the jobs are paired.
+fn usual_field_count(sample: [Line]) -> Size {
+  counts = sample.filter_map(line => if line.kind is :event(_) { line.field_count } else { none })
+  counts.max_by(count => (counts.count(other => other == count), -count)) else 0
+}
+
+fn read_line(text: Str, format: LogFormat, habits: Habits) -> Line {
   claim is_accounted_for(result, format)
   claim if must_be_damaged(text, format) { result.kind.sign_of_loss() is not none }
 
@@ -156,7 +171,7 @@ fn read_line(text: Str, format: LogFormat, phrases: [Text], unit: Str) -> Line {
   fields = split(text, format.separator)
   time = format.text_of(:time, fields)
   var line = Line {
-    time: if unit_of(time) == unit { format.read_time(time) } else { none },
+    time: if unit_of(time) == habits.unit { format.read_time(time) } else { none },
     sequence: format.read_sequence(format.text_of(:sequence, fields)),
     task: format.text_of(:task, fields),
     word: format.text_of(:event, fields),
@@ -164,76 +179,45 @@ fn read_line(text: Str, format: LogFormat, phrases: [Text], unit: Str) -> Line {
     field_count: fields.size,
   }
 
-  line.kind = kind_of(line, format)
-
-  // A line that has lost a field has its event word in the wrong place.
-  if line.kind is :skipped or (line.kind is :ignored and line.word.is_empty()) {
-    meanings = fields.filter_map(field => format.words.get(field.text))
-    if meanings.has(:lost) {
-      line.kind = :loss_report
-    } else if meanings.any(meaning => meaning.is_event()) {
-      line.kind = :damaged(if line.time is none { :time } else { :event })
-    }
-  }
-
-  // A task may well be called overflow_isr.
-  remarks = if line.kind.is_event() and format.position_of(:task, fields) is some(at) {
-    task = fields[at]
-    "{text[..task.start]} {text[task.start + task.text.size..]}".lower_ascii()
-  } else {
-    text.lower_ascii()
-  }
-
-  if phrases.any(phrase => remarks.contains(phrase)) { line.kind = :loss_report }
-  if line.kind is not :loss_report and doubled_role(fields, format) is some(role) {
-    line.kind = :named_twice(role)
-  }
-
-  if line.kind is :ignored and has_stray_word(fields, format) { line.kind = :stray_word }
+  line.kind = kind_of(line, text, fields, format, habits)
   line
 }
 
-// A role whose name comes twice, in a line that has a word that matters.
-fn doubled_role(fields: [Field], format: LogFormat) -> Role? {
-  claim (result is not none) == repeats_a_name(fields, format)
+// These are all of the rules, and the first one that fits wins.
+fn kind_of(line: Line, text: Str, fields: [Field], format: LogFormat, habits: Habits) -> Kind {
+  claim is_accounted_for(Line { ..line, kind: result }, format)
+  claim if has_damage(line.word, fields, format) { result.sign_of_loss() is not none }
 
-  role = try Role.all.first_where(role => is_named_twice(role, fields, format))
-  if fields.any(field => matters(field.text, format)) { role } else { none }
-}
-
-fn is_named_twice(role: Role, fields: [Field], format: LogFormat) -> Bool {
-  at = format.position_of(role, fields) else return false
-  name = fields[at].name else return false
-  fields.count(field => field.name == name) > 1
-}
-
-fn has_stray_word(fields: [Field], format: LogFormat) -> Bool {
-  claim result == has_unmarked_word(fields, format)
-
-  for at, field in fields {
-    if matters(field.text, format) and not format.marks_position(at, fields) { return true }
-  }
-
-  false
-}
-
-// Whether it's mapped to an event or a loss. An empty field is no word, even if that's mapped.
-fn matters(word: Str, format: LogFormat) -> Bool {
-  not word.is_empty() and format.words.get(word) is some(meaning) and meaning is not :ignore
-}
-
-fn kind_of(line: Line, format: LogFormat) -> Kind {
   meaning = format.words.get(line.word)
+  has_event = meaning?.is_event() == true
+  unreadable = if has_event { unreadable_role(line, format) } else { none }
+
+  // A line that has lost a field has its word in the wrong place, so any field may hold it.
+  has_no_word = line.word.is_empty() and meaning is some(:ignore)
+  may_be_cut = not has_event and (line.time is none or has_no_word)
+
+  // An event's task may well be called overflow_isr, so no loss phrase is looked for there.
+  task = if has_event and unreadable is none { format.position_of(:task, fields) } else { none }
+
   if meaning is some(:lost) { return :loss_report }
-  if meaning is some(:ready) {
-    return :damaged(unreadable_role(line, format) else return :ready)
+  if may_be_cut and has_word(fields, format, word => word.meaning is :lost) { return :loss_report }
+  if has_phrase(text, habits.phrases, task.map(at => fields[at])) { return :loss_report }
+  if role_named_twice(fields, format) is some(role) { return :damaged(:named_twice(role)) }
+
+  if has_event {
+    if unreadable is some(role) { return :damaged(:unreadable(role)) }
+    if has_second_event(fields, format, habits) { return :damaged(:second_event) }
+    return if meaning?.verb is some(verb) { :event(verb) } else { :ready }
   }
 
-  if meaning?.verb is some(verb) {
-    return :damaged(unreadable_role(line, format) else return :event(verb))
+  if may_be_cut and has_word(fields, format, word => word.meaning.is_event()) {
+    return :damaged(:unreadable(if line.time is none { :time } else { :event }))
   }
 
-  if line.time is none { :skipped } else if meaning is none { :unknown_word } else { :ignored }
+  if line.time is none { return :skipped }
+  if meaning is none { return :unknown_word }
+  if has_stray_word(fields, format) { return :damaged(:stray_word) }
+  :ignored
 }
 
 fn unreadable_role(line: Line, format: LogFormat) -> Role? {
@@ -242,6 +226,62 @@ fn unreadable_role(line: Line, format: LogFormat) -> Role? {
   if format.marks.has(:processor) and line.processor.is_empty() { return :processor }
   if format.marks.has(:sequence) and line.sequence is none { return :sequence }
   none
+}
+
+fn has_phrase(text: Str, phrases: [Text], except: Field?) -> Bool {
+  remarks = if except is some(field) {
+    "{text[..field.start]} {text[field.start + field.text.size..]}".lower_ascii()
+  } else {
+    text.lower_ascii()
+  }
+
+  phrases.any(phrase => remarks.contains(phrase))
+}
+
+// A name that comes twice only counts in a line that has an event's word or a loss's.
+fn role_named_twice(fields: [Field], format: LogFormat) -> Role? {
+  claim (result is not none) == repeats_a_name(fields, format)
+
+  role = try Role.all.first_where(role => is_named_twice(role, fields, format))
+  if has_word(fields, format, word => not word.is_empty) { role } else { none }
+}
+
+fn is_named_twice(role: Role, fields: [Field], format: LogFormat) -> Bool {
+  at = format.position_of(role, fields) else return false
+  name = fields[at].name else return false
+  fields.count(field => field.name == name) > 1
+}
+
+fn has_second_event(fields: [Field], format: LogFormat, habits: Habits) -> Bool {
+  usual = habits.field_count else return false
+  fields.size > usual and has_word(fields, format, word => {
+    word.at >= usual and word.meaning.is_event() and not format.marks_position(word.at, fields)
+  })
+}
+
+fn has_stray_word(fields: [Field], format: LogFormat) -> Bool {
+  claim result == has_unmarked_word(fields, format)
+
+  has_word(fields, format, word => not word.is_empty and not format.marks_position(word.at, fields))
+}
+
+// A field that's mapped to an event or a loss. It may be empty, since "no word" can be mapped too.
+data Word { at: Size, meaning: Meaning, is_empty: Bool }
+
+fn has_word(fields: [Field], format: LogFormat, fits: fn(Word) -> Bool) -> Bool {
+  claim result
+    == any at in 0..fields.size { word_at(at, fields, format) is some(word) and fits(word) }
+
+  for at in 0..fields.size {
+    if word_at(at, fields, format) is some(word) and fits(word) { return true }
+  }
+
+  false
+}
+
+fn word_at(at: Size, fields: [Field], format: LogFormat) -> Word? {
+  meaning = try format.words.get(fields[at].text)
+  if meaning is :ignore { none } else { Word { at, meaning, is_empty: fields[at].text.is_empty() } }
 }
 
 // The words in the event field, in the order that they first appear, and how often each does.

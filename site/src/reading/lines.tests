@@ -8,12 +8,18 @@ expect kind("12 nav ignore") == :ignored
 expect kind("tick task event") == :skipped
 expect kind("12 nav strat") == :unknown_word
 expect kind("12 na") == :unknown_word
-expect kind("av start") == :damaged(:time)
-expect kind("1?2 nav start") == :damaged(:time)
-expect kind(`12 "" start`) == :damaged(:task)
-expect kind("12 nav start", format: plain_format(more: [:processor])) == :damaged(:processor)
-expect kind("12 nav start x", format: plain_format(more: [:sequence])) == :damaged(:sequence)
-expect kind("256 nav start", format: LogFormat { ..plain_format(), period: 256 }) == :damaged(:time)
+expect kind("av start") == :damaged(:unreadable(:time))
+expect kind("1?2 nav start") == :damaged(:unreadable(:time))
+expect kind(`12 "" start`) == :damaged(:unreadable(:task))
+
+expect kind("12 nav start", format: plain_format(more: [:processor]))
+  == :damaged(:unreadable(:processor))
+
+expect kind("12 nav start x", format: plain_format(more: [:sequence]))
+  == :damaged(:unreadable(:sequence))
+
+expect kind("256 nav start", format: LogFormat { ..plain_format(), period: 256 })
+  == :damaged(:unreadable(:time))
 
 test "a loss phrase counts in any case and anywhere, except in an event's task" {
   expect kind(each("** 4 events LOST **", "12 uart ignore overflow", "12 nav start (2 dropped)"))
@@ -55,7 +61,7 @@ test "a word that's mapped to a loss counts on a line of its own" {
   expect kind("OVF", format: format) == :loss_report
 }
 
-test "a line that's cut short is a loss, as long as it still has a word that matters" {
+test "a line that's cut short is a loss, as long as it still has an event's word or a loss's" {
   (meaning, before, after) =
     (each(log_format.Meaning.all), each("", "av ", "2 ", "? x nav "), each("", " 7"))
   var format = plain_format()
@@ -72,19 +78,21 @@ fn kind_among_others(text: Str) -> Kind {
 
 test "an event's line is damaged by an event word past the usual fields, and by nothing else" {
   word = each("ready", "start", "pause", "resume", "finish")
-  expect kind_among_others("3 b start {each("", "4 c ")}{word}") == :joined
+  expect kind_among_others("3 b start {each("", "4 c ")}{word}") == :damaged(:second_event)
   expect kind_among_others("3 b start {each("prio 3", "ignore", "restart")}") == :event(:start)
-  expect kind_among_others("3 b ignore 4 c {word}") == :stray_word
+  expect kind_among_others("3 b ignore 4 c {word}") == :damaged(:stray_word)
 }
 
 test "a ready line is an event's line, so it can be damaged or run into another" {
   expect kind("12 {each("nav", "overflow_isr")} ready") == :ready
-  expect kind(each("?? nav ready", "av ready")) == :damaged(:time)
-  expect kind(`12 "" ready`) == :damaged(:task)
-  expect kind("12 nav ready", format: plain_format(more: [:processor])) == :damaged(:processor)
-  expect kind("12 nav ready x", format: plain_format(more: [:sequence])) == :damaged(:sequence)
+  expect kind(each("?? nav ready", "av ready")) == :damaged(:unreadable(:time))
+  expect kind(`12 "" ready`) == :damaged(:unreadable(:task))
+  expect kind("12 nav ready", format: plain_format(more: [:processor]))
+    == :damaged(:unreadable(:processor))
+  expect kind("12 nav ready x", format: plain_format(more: [:sequence]))
+    == :damaged(:unreadable(:sequence))
   expect kind("12 nav ready (2 dropped)") == :loss_report
-  expect kind_among_others("3 b ready 4 c {each("start", "ready")}") == :joined
+  expect kind_among_others("3 b ready 4 c {each("start", "ready")}") == :damaged(:second_event)
   expect kind_among_others("3 b ready prio 3") == :ready
 }
 
@@ -93,13 +101,13 @@ test "an event word does no harm in a marked field, or among the usual ones" {
   log =
     "time=1 task=a event=start\ntime=2 task=a event=finish\ncode=7 time=3 event=start task=pause"
   expect read_lines(log, format)[2].kind == :event(:start)
-  expect read_lines("{log} then=finish", format)[2].kind == :joined
-  expect read_lines("{log} event=finish", format)[2].kind == :named_twice(:event)
+  expect read_lines("{log} then=finish", format)[2].kind == :damaged(:second_event)
+  expect read_lines("{log} event=finish", format)[2].kind == :damaged(:named_twice(:event))
   expect kind("1 a start until finish") == :event(:start)
 }
 
 fn joined_count(log: Str) -> Int {
-  read_lines(log, plain_format()).count(line => line.kind is :joined)
+  read_lines(log, plain_format()).count(line => line.kind is :damaged(:second_event))
 }
 
 test "the usual number of fields is the commonest in the first 300 events, or the smaller of two" {
@@ -121,17 +129,17 @@ test "digits in thousands are still two fields for any role but the time" {
   (format.marks[:event], format.marks[:task]) = (:position(1), :position(2))
   line = read_lines("12 start 7,250", format)[0]
   expect (line.kind, line.task, line.sequence) == (:event(:start), "7", 250)
-  expect kind("6,100 nav start") == :damaged(:time)
+  expect kind("6,100 nav start") == :damaged(:unreadable(:time))
 }
 
 fn named_kind(text: Str) -> Kind { kind(text, format: named_format()) }
 
 test named_kind {
-  "time=1 task=a task=b event=ready"               => :named_twice(:task)
-  "time=1 event=ignore time=2 event=start"         => :named_twice(:time)
-  "time=1 event=ignore time=2 event=lost"          => :named_twice(:time)
-  "time=1 event=sta time=2 task=a event=start"     => :named_twice(:time)
-  `{"time":1,"time":1,"task":"a","event":"start"}` => :named_twice(:time)
+  "time=1 task=a task=b event=ready"               => :damaged(:named_twice(:task))
+  "time=1 event=ignore time=2 event=start"         => :damaged(:named_twice(:time))
+  "time=1 event=ignore time=2 event=lost"          => :damaged(:named_twice(:time))
+  "time=1 event=sta time=2 task=a event=start"     => :damaged(:named_twice(:time))
+  `{"time":1,"time":1,"task":"a","event":"start"}` => :damaged(:named_twice(:time))
   "time=1 event=lost time=2"                       => :loss_report
   "time=1 task=task event=start time arg=1 arg=1"  => :event(:start)
   "time=1 time=2 task=a event=ignore"              => :ignored
@@ -141,10 +149,10 @@ test named_kind {
 test "a field that's marked by its position has a name too" {
   var format = named_format()
   format.marks[:time] = :position(1)
-  expect kind("t=1 t=2 task=a event=start", format: format) == :named_twice(:time)
+  expect kind("t=1 t=2 task=a event=start", format: format) == :damaged(:named_twice(:time))
 }
 
-test "whatever is ignored, a word that matters isn't dropped from a line with extra fields" (
+test "whatever is ignored, an event's word or a loss's isn't dropped from a line with extra fields" (
   extras: List<Bool>,
   meaning: log_format.Meaning,
 ) {
@@ -166,8 +174,8 @@ test "an ignored line costs nothing for a marked field, or for an empty one" {
 test "an empty field has the meaning of “no word”, though it never damages an ignored line" {
   var format = plain_format()
   format.words[""] = :start
-  expect kind(`boot is done ""`, format: format) == :damaged(:time)
-  expect read_lines("1 a start\n2 a finish \"\"", format)[1].kind == :joined
+  expect kind(`boot is done ""`, format: format) == :damaged(:unreadable(:time))
+  expect read_lines("1 a start\n2 a finish \"\"", format)[1].kind == :damaged(:second_event)
   named = LogFormat { ..named_format(), words: format.words }
   expect kind("time=1 time=2 task= event=ignore", format: named) == :ignored
   format.words[""] = :lost

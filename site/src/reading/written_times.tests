@@ -49,7 +49,7 @@ test "the times that are read are as far apart as the true ones" (delays: [u16; 
       offsets.add(truths[at] - reading * if is_in_seconds { 1000 } else { 1 })
       units.add(is_in_seconds)
     } else {
-      expect style is :largest_unit and line.kind == :damaged(:time)
+      expect style is :largest_unit and line.kind == :damaged(:unreadable(:time))
     }
   }
 
