@@ -3,6 +3,7 @@ import ../rules/clock { Period, Tick }
 import ./log_format { LogFormat, Role }
 import ./notation { Notation }
 import ./splitting { Field, Locator, Separator, split }
+import ./time_shapes { is_long_time }
 import ./vocabulary { guess_meaning, looks_like_event }
 
 const sampled_lines = 300
@@ -40,7 +41,7 @@ pub fn mark(edit format: LogFormat, role: Role, locator: Locator, log: Str) {
   format.marks[role] = locator
   match role {
     :time => {
-      values = values_of(role, format, log)
+      values = log.lines().map(line => format.time_text(split(line, format.separator)))
       notation = notation_of(values)
       format.notation = notation
       format.period = period_of(values.filter_map(value => notation.read(value)))
@@ -160,14 +161,10 @@ fn Column.is_wordy(self) -> Bool {
 // It asks for digits, since tasks called a, b and c would rise too, in hexadecimal.
 fn Column.rises(self) -> Bool {
   has_digits = mostly(@values, value => value.bytes.any(byte => byte.is_digit()))
-  has_digits and @variety() > 1 and (@mostly_steps(step => step >= 0) or @has_long_times())
-}
+  if not has_digits or @variety() <= 1 { return false }
 
-// Times in four parts may be unreadable, but a sequence number mustn't be guessed in their place.
-fn Column.has_long_times(self) -> Bool {
-  mostly(@values, value => {
-    value.count(":") >= 3 and value.split(':').list().all(part => part.to_float() is not none)
-  })
+  // Long times may be unreadable, but a sequence number mustn't be guessed in their place.
+  @mostly_steps(step => step >= 0) or mostly(@values, value => is_long_time(value))
 }
 
 fn Column.counts_lines(self) -> Bool { @mostly_steps(step => step == 1) }

@@ -131,7 +131,7 @@ const sampled_events = 300
 fn usual_unit(texts: [Str], format: LogFormat) -> Text {
   var counts = Map<Text, Int>(), sampled = 0
   for text in texts {
-    time = format.text_of(:time, split(text, format.separator))
+    time = format.time_text(split(text, format.separator))
     if format.read_time(time) is none { continue }
     counts.get_or_insert(unit_of(time), 0) += 1
     sampled += 1
@@ -169,7 +169,7 @@ fn read_line(text: Str, format: LogFormat, habits: Habits) -> Line {
 
   if text.is_blank() { return Line {} }
   fields = split(text, format.separator)
-  time = format.text_of(:time, fields)
+  time = format.time_text(fields)
   var line = Line {
     time: if unit_of(time) == habits.unit { format.read_time(time) } else { none },
     sequence: format.read_sequence(format.text_of(:sequence, fields)),

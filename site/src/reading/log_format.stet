@@ -5,6 +5,7 @@ import ../rules/deadlines { Deadlines }
 import ../rules/pairing { Verb }
 import ./notation { Notation }
 import ./splitting { Field, Locator, Separator }
+import ./time_shapes { whole_time }
 
 pub table Role | label: Str  | is_required: Bool {
   time         | "Time"      | true
@@ -74,10 +75,13 @@ pub fn LogFormat.marks_position(self, at: Size, fields: [Field]) -> Bool {
   Role.all.any(role => @position_of(role, fields) == at)
 }
 
-// Returns "" if the role isn't marked, the line lacks its field, or a time's field is a fragment.
+// These two return "" if the role isn't marked, or the line lacks its field.
 pub fn LogFormat.text_of(self, role: Role, fields: [Field]) -> Text {
-  field = fields[@position_of(role, fields) else return ""]
-  if role is :time and field.is_fragment { "" } else { field.text }
+  fields[@position_of(role, fields) else return ""].text
+}
+
+pub fn LogFormat.time_text(self, fields: [Field]) -> Text {
+  whole_time(fields[@position_of(:time, fields) else return ""])
 }
 
 pub fn LogFormat.phrases(self) -> List<Text> {

@@ -2,6 +2,7 @@
 import json { Json }
 import time
 import ../rules/clock { Tick }
+import ./time_shapes { cut_fraction }
 
 // In the last three, a time is in seconds or hh:mm:ss, and a tick is its last decimal place.
 pub table Notation | label: Str                  | places: Int {
@@ -51,21 +52,4 @@ fn read_clock(text: Str, places: Int) -> Tick? {
   }
 
   "{seconds}{fraction.pad_end(places, fill: '0')}".parse_digits(10)
-}
-
-// Returns the whole seconds, in at most three parts, and the digits of their fraction.
-fn cut_fraction(text: Str) -> (Str, Text)? {
-  colons = text.count(":")
-  if colons >= 3 {
-    // Only 12:30:05:100 is plain. In any other, the first part may be days, or the last hundredths.
-    (whole, last) = text.cut_last(':')
-    return if colons == 3 and last?.size == 3 { (whole, "{try last}") } else { none }
-  }
-
-  // In a plain number, a comma may as well mark the thousands.
-  point: u8 = if colons > 0 and not text.has('.') { ',' } else { '.' }
-  (whole, decimals) = text.cut(point)
-  fraction = decimals else ""
-  is_zephyr = colons > 0 and fraction.size == 7 and fraction[3] == ','
-  (whole, if is_zephyr { fraction.replace_first(",", "") } else { "{fraction}" })
 }

@@ -1,5 +1,6 @@
 // Splits a line into fields, and finds the one that an engineer has marked.
 import json { Json }
+import ./time_shapes { is_inside_time, note_fragments }
 
 pub table Separator | label: Str               | byte: u8? {
   punctuation       | "Spaces and punctuation" | none
@@ -16,7 +17,7 @@ pub Separator is Json
 // JSON's "name": value. A fragment may be just a part of a number, as 6 and 100 are in 6,100.
 pub data Field { text: Str, start: Size, name: Str?, is_fragment: Bool = false }
 
-fn Field.end(self) -> Int { @start + @text.size }
+pub fn Field.end(self) -> Int { @start + @text.size }
 
 // How to find the same field in every line.
 pub type Locator = position(Size) | named(Text)
@@ -122,70 +123,12 @@ fn word_end(line: Str, start: Size) -> Size {
   end
 }
 
-// A colon separates words, except in a time such as 12:30:05 or a name such as Motor::step.
+// A colon or a comma separates words, except in a time, or in a name such as Motor::step.
 fn ends_word(line: Str, at: Size) -> Bool {
-  if line[at] == ',' { return not is_decimal_comma(line, at) }
+  if line[at] == ',' { return not is_inside_time(line, at) }
   if line[at] != ':' { return punctuation.has(line[at]) }
   is_doubled = line.get(at - 1) == ':' or line.get(at + 1) == ':'
-  not (is_doubled or is_time_colon(line, at))
-}
-
-// As in 12:30:05 and 12:30:05:250.
-fn is_time_colon(line: Str, at: Size) -> Bool {
-  digits = digits_after(line, at)
-  (digits == 2 and follows(line, at, "0")) or (digits == 3 and follows(line, at, "0:00:00"))
-}
-
-// As in 12:30:05,250 and Zephyr's 00:00:01.234,100.
-fn is_decimal_comma(line: Str, at: Size) -> Bool {
-  digits = digits_after(line, at)
-  (digits >= 3 and follows(line, at, "0:00")) or (digits == 3 and follows(line, at, "0:00.000"))
-}
-
-const digit = ascii_set("0123456789")
-
-fn digits_after(line: Str, at: Size) -> Int { line.bytes.skip(at + 1, digit) - (at + 1) }
-
-// Whether the text just before `at` has this shape, in which 0 stands for any digit.
-fn follows(line: Str, at: Size, shape: Str) -> Bool {
-  if at < shape.size { return false }
-  for offset, wanted in shape.bytes {
-    byte = line[at - shape.size + offset]
-    if (if byte.is_digit() { '0' } else { byte }) != wanted { return false }
-  }
-
-  true
-}
-
-// Digits in thousands, or in four or more parts between colons, may be one number or several.
-fn note_fragments(line: Str, edit fields: List<Field>) {
-  // The first of the fields that colons tie to this one.
-  var first = 0
-  for at in 0..fields.size {
-    end = fields[at].end()
-    tie = tie_after(line, fields[at])
-    if tie == ',' and digits_after(line, end) == 3 and not follows(line, end, "0000") {
-      for edit field in fields[at..=at + 1] { field.is_fragment = true }
-    }
-
-    if tie == ':' { continue }
-    if first < at and line[fields[first].start..end].count(":") >= 3 {
-      for edit field in fields[first..=at] { field.is_fragment = true }
-    }
-
-    first = at + 1
-  }
-}
-
-// A time may have a T, as in T12:30:05.
-const name_letters = ascii_set_where(byte => byte is 'a'..='z' | 'A'..='Z' and byte != 'T')
-
-// The one byte that stands between this field's digits and more of them, unless the field is a name
-// such as cpu0.
-fn tie_after(line: Str, field: Field) -> u8? {
-  end = field.end()
-  if end >= line.size or not follows(line, end, "0") or digits_after(line, end) == 0 { return none }
-  if field.text.bytes.find_in(name_letters) is none { line[end] } else { none }
+  not (is_doubled or is_inside_time(line, at))
 }
 
 fn name_before(line: Str, previous: Field?, start: Size) -> Str? {

@@ -30,20 +30,6 @@ test "each field is where it says it is, and they don't overlap" (
   }
 }
 
-fn fragments(line: Str) -> Text {
-  split(line, :punctuation).filter(field => field.is_fragment).map(field => field.text).join(" ")
-}
-
-test fragments {
-  "7 6,100 nav 12,345,678,9"      => "6 100 12 345 678"
-  "6,10 6,1000 1234,567 6, 100"   => ""
-  "cpu0,100 cpu0:1:2:3"           => ""
-  "12:30:05,250,nav,7,250"        => "7 250"
-  "1:2:3 12:30:05:1000 nav"       => "12:30:05 1000"
-  "2027-01-08T12:30:05:1 T6,100"  => "2027-01-08T12:30:05 1 T6 100"
-  "00:00:01.234,100 12:30:05:100" => ""
-}
-
 fn named_values(line: Str) -> Text {
   split(line, :punctuation).filter_map(field => "{try field.name}:{field.text}").join(" ")
 }
