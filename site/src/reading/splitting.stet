@@ -68,38 +68,71 @@ fn unpadded(cell: Str, offset: Size) -> Field {
 }
 
 fn split_words(line: Str) -> List<Field> {
-  var fields = List<Field>(), at = 0
-
-  // The empty value that the last word has, if it's a `name=` and no other value follows.
-  var blank: Field? = none
-  while at < line.size {
-    is_quoted = line[at] == '"'
-    if not is_quoted and ends_word(line, at) {
-      at += 1
-      continue
+  var fields = List<Field>(), next = next_word(line, 0)
+  while next is some(word) {
+    text = line[word.start..word.end]
+    name = name_before(line, fields.last(), word.start)
+    fields.push(Field { text, start: word.start, name })
+    following = next_word(line, word.after)
+    if empty_value_of(word, line, following) is some(start) {
+      fields.push(Field { text: "", start, name: text })
     }
 
-    start = if is_quoted { at + 1 } else { at }
-    end = if is_quoted { start + line[start..].cut('"').0.size } else { word_end(line, start) }
-    text = line[start..end]
-    at = if is_quoted { min(end + 1, line.size) } else { end }
-    equals = equals_after(line, at)
-    if equals is not none and blank is some(value) { fields.push(value) }
-    fields.push(Field { text, start, name: name_before(line, fields.last(), start) })
-    blank = if equals is some(sign) {
-      Field { text: "", start: sign + 1, name: text }
-    } else {
-      none
+    next = following
+  }
+
+  note_fragments(line, edit fields)
+  fields
+}
+
+// Where a word's text starts and ends, and where the line goes on after any closing quote.
+data Word { start: Size, end: Size, after: Size, is_quoted: Bool }
+
+// A quote that's left open runs to the end of the line.
+fn next_word(line: Str, from: Size) -> Word? {
+  for at in from..line.size {
+    if line[at] == '"' {
+      end = at + 1 + line[at + 1..].cut('"').0.size
+      return Word { start: at + 1, end, after: min(end + 1, line.size), is_quoted: true }
     }
 
-    if is_quoted and lacks_json_value(line, at) {
-      fields.push(Field { text: "", start: at + 1, name: text })
+    if not ends_word(line, at) {
+      end = word_end(line, at)
+      return Word { start: at, end, after: end, is_quoted: false }
     }
   }
 
-  if blank is some(value) { fields.push(value) }
-  note_fragments(line, edit fields)
-  fields
+  none
+}
+
+fn word_end(line: Str, start: Size) -> Size {
+  var end = start + 1
+  while end < line.size and not ends_word(line, end) { end += 1 }
+  end
+}
+
+// A colon or a comma separates words, except in a time, or in a name such as Motor::step.
+fn ends_word(line: Str, at: Size) -> Bool {
+  if line[at] == ',' { return not is_inside_time(line, at) }
+  if line[at] != ':' { return punctuation.has(line[at]) }
+  is_doubled = line.get(at - 1) == ':' or line.get(at + 1) == ':'
+  not (is_doubled or is_inside_time(line, at))
+}
+
+// The field before is this one's name if an = or JSON's ": stands between them.
+fn name_before(line: Str, previous: Field?, start: Size) -> Str? {
+  word = try previous
+  link = line[word.end()..start]
+  if link.has('=') or link.starts_with("\":") { line[word.start..word.end()] } else { none }
+}
+
+// If the word is a name that has no value, returns where the value would start. That's so for a
+// `name=` that's followed by another or by nothing, and for JSON's "name": before a comma.
+fn empty_value_of(word: Word, line: Str, following: Word?) -> Size? {
+  if word.is_quoted and lacks_json_value(line, word.after) { return word.after + 1 }
+  sign = try equals_after(line, word.after)
+  has_value = following is some(value) and equals_after(line, value.after) is none
+  if has_value { none } else { sign + 1 }
 }
 
 const padding = ascii_set(" \t")
@@ -115,24 +148,4 @@ fn equals_after(line: Str, at: Size) -> Size? {
 // As after "cpu" in {"cpu":,"task":"irq"}.
 fn lacks_json_value(line: Str, at: Size) -> Bool {
   line.get(at) == ':' and line.get(line.bytes.skip(at + 1, padding)) == ','
-}
-
-fn word_end(line: Str, start: Size) -> Size {
-  var end = start
-  while end < line.size and not ends_word(line, end) { end += 1 }
-  end
-}
-
-// A colon or a comma separates words, except in a time, or in a name such as Motor::step.
-fn ends_word(line: Str, at: Size) -> Bool {
-  if line[at] == ',' { return not is_inside_time(line, at) }
-  if line[at] != ':' { return punctuation.has(line[at]) }
-  is_doubled = line.get(at - 1) == ':' or line.get(at + 1) == ':'
-  not (is_doubled or is_inside_time(line, at))
-}
-
-fn name_before(line: Str, previous: Field?, start: Size) -> Str? {
-  word = try previous
-  link = line[word.end()..start]
-  if link.has('=') or link.starts_with("\":") { line[word.start..word.end()] } else { none }
 }

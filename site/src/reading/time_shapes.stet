@@ -67,11 +67,12 @@ pub fn note_fragments(line: Str, edit fields: List<Field>) {
 // A time may have a T, as in T12:30:05.
 const name_letters = ascii_set_where(byte => byte is 'a'..='z' | 'A'..='Z' and byte != 'T')
 
-// The one byte that stands between this field's digits and more of them, unless the field is a name
-// such as cpu0.
+// The comma or the colon that stands between this field's digits and more of them, unless the field
+// is a name such as cpu0.
 fn tie_after(line: Str, field: Field) -> u8? {
   end = field.end()
-  if end >= line.size or not follows(line, end, "0") or digits_after(line, end) == 0 { return none }
+  if end >= line.size or line[end] is not ',' | ':' { return none }
+  if not follows(line, end, "0") or digits_after(line, end) == 0 { return none }
   if field.text.bytes.find_in(name_letters) is none { line[end] } else { none }
 }
 
