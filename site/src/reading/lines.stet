@@ -195,12 +195,13 @@ fn kind_of(line: Line, text: Str, fields: [Field], format: LogFormat, habits: Ha
   // A line that has lost a field has its word in the wrong place, so any field may hold it.
   has_no_word = line.word.is_empty() and meaning is some(:ignore)
   may_be_cut = not has_event and (line.time is none or has_no_word)
+  is_cut = may_be_cut and has_word(fields, format, _ => true)
 
   // An event's task may well be called overflow_isr, so no loss phrase is looked for there.
   task = if has_event and unreadable is none { format.position_of(:task, fields) } else { none }
 
   if meaning is some(:lost) { return :loss_report }
-  if may_be_cut and has_word(fields, format, word => word.meaning is :lost) { return :loss_report }
+  if is_cut and has_word(fields, format, word => word.meaning is :lost) { return :loss_report }
   if has_phrase(text, habits.phrases, task.map(at => fields[at])) { return :loss_report }
   if role_named_twice(fields, format) is some(role) { return :damaged(:named_twice(role)) }
 
@@ -210,7 +211,7 @@ fn kind_of(line: Line, text: Str, fields: [Field], format: LogFormat, habits: Ha
     return if meaning?.verb is some(verb) { :event(verb) } else { :ready }
   }
 
-  if may_be_cut and has_word(fields, format, word => word.meaning.is_event()) {
+  if is_cut {
     return :damaged(:unreadable(if line.time is none { :time } else { :event }))
   }
 
