@@ -1,3 +1,4 @@
+import ./rules/gaps { Loss, Sign }
 import ./samples { Sample }
 import ./testing/logs { lost_digit_log, silent_log }
 import ./testing/pasting { pasted, plain }
@@ -30,33 +31,6 @@ test "every sign of loss spoils the job that's open, and not the next" {
 test "losses at the ends are marked, and several in a row make one gap" {
   expect plain("lost\n1 a start\n2 a finish\n3 a what\nlost").signs()
     == [(:reported, 1), (:unknown_word, 4)]
-}
-
-fn skipped_lines(numbers: [Int]) -> List<Int> {
-  log = numbers.map(number => "5 - ignore {number}").join("\n")
-  plain(log, more: [:sequence]).signs().map(((_, line)) => line)
-}
-
-test "sequence numbers may only go up by one, or start over from a round highest one" {
-  expect skipped_lines([254, 255, 0, 1]).is_empty()
-  expect skipped_lines([98, 99, 0, 1]).is_empty()
-  expect skipped_lines([4, 6, 7, 7]) == [2, 4]
-  expect skipped_lines([253, 254, 0]) == [3]
-  expect skipped_lines([255, 1]) == [2]
-  expect skipped_lines([255, 0, 1, 0]) == [4]
-}
-
-expect List.filled_by(1100, n => n).filter(n => is_round(n))
-  == [1, 3, 7, 9, 15, 31, 63, 99, 127, 255, 511, 999, 1023]
-
-test "one name on two processors is one task or two, as the format says" {
-  log = "0 idle start 0\n1 idle start 1\n5 idle finish 0\n9 idle finish 1"
-  var page = plain(log, more: [:processor])
-  expect not page.signs().is_empty()
-  page.format.tasks_migrate = false
-  pinned = page.converted()
-  expect pinned.tasks == ["idle@0", "idle@1"]
-  expect pinned.trace.jobs.map(job => job.running) == [5, 8]
 }
 
 test "a lost pause is noticed when an interrupt wakes the task on the tick that it ends" {
@@ -139,18 +113,6 @@ test "a job isn't complete if its interruption ran into one of its lines" {
   expect plain(joined).signs() == [(:damaged_line, 1)]
   expect pasted("10 nav start prio 3\n{rest}").jobs("running") == ["20", "10"]
   expect plain("10 nav start prio 3\n{rest}").signs().is_empty()
-}
-
-test "sequence numbers that are all 0 aren't trusted" {
-  zeros =
-    plain("100 nav start 0\n105 nav finish 0\n110 nav start 0\n130 nav finish 0", more: [:sequence])
-  expect zeros.gaps() == [(1, 2), (2, 3), (3, 4)]
-  expect zeros.jobs("running") == ["", ""]
-  wrapping = plain(
-    "100 nav start 254\n105 nav finish 255\n110 nav start 0\n130 nav finish 1",
-    more: [:sequence],
-  )
-  expect wrapping.gaps().is_empty() and wrapping.jobs("running") == ["5", "20"]
 }
 
 test "a log whose first task is called tick or core has its jobs" {

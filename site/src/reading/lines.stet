@@ -37,6 +37,11 @@ pub data Line {
   field_count: Size = 0,
 }
 
+// The time that the clock may be unwrapped by. A loss's line has none, even if its time was read.
+pub fn Line.trusted_time(self) -> Tick? {
+  if @kind is :event(_) | :ready | :ignored { @time } else { none }
+}
+
 pub fn Kind.is_event(self) -> Bool { self is :event(_) | :ready }
 
 pub fn Kind.sign_of_loss(self) -> Sign? {
