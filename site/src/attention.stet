@@ -5,7 +5,8 @@ import ./workspace
 
 var zoomed: Viewport? = none
 
-live whole = Viewport.whole(workspace.converted.first_tick(), workspace.converted.duration())
+live whole =
+  Viewport.whole(workspace.converted.clock.first_tick(), workspace.converted.clock.duration())
 
 // A change that moves the log's ends shows all of it again.
 pub live viewport = if @zoomed is some(part) and part.is_part_of(@whole) { part } else { @whole }

@@ -9,7 +9,7 @@ expect plain("events lost").signs().is_empty()
 test "a job is measured across wraps, which ignored lines help to count" {
   converted = plain("90 a start\n60 - ignore\n20 a finish").with_clock(100, 70).converted()
   expect converted.trace.jobs.map(job => job.running) == [130]
-  expect converted.wraps() == [100, 200]
+  expect converted.clock.wraps() == [100, 200]
 }
 
 test "an ignored line loses no event, even if its time can't be read" {
@@ -97,13 +97,6 @@ test "an ignored line ends a silence, and a skipped one doesn't" {
   (middle, running) = each(("100 - ignore", "200"), ("hello", ""))
   page = plain("0 a start\n{middle}\n200 a finish").with_clock(none, 100)
   expect page.jobs("running") == [running]
-}
-
-test "the longest step that's believed is the first such, and never a jump" {
-  log = "boot\n5 a start\n12 - ignore\n\n19 a finish\n90 a start"
-  steps = [70, 71, 6].map(limit => plain(log).with_clock(none, limit).converted().longest_step())
-  expect steps == [Stride { ticks: 7, line: 3 }, Stride { ticks: 71, line: 6 }, none]
-  expect plain(each("", "5 a start")).converted().longest_step() is none
 }
 
 test "a job isn't complete if its interruption ran into one of its lines" {

@@ -107,7 +107,7 @@ fn expect_drawable(converted: Conversion) {
     }
   }
 
-  expect converted.wraps() == converted.wraps().sorted()
+  expect converted.clock.wraps() == converted.clock.wraps().sorted()
   expect converted.trace.gaps.all(gap => not explain_loss(gap.loss, converted).is_empty())
 }
 
@@ -145,7 +145,7 @@ fn modeled_ready(jumble: [Scrap], converted: Conversion, task: Str, before: Int)
 }
 
 fn expect_readies_as_modeled(jumble: [Scrap], converted: Conversion) {
-  ticks = converted.line_ticks()
+  ticks = converted.clock.by_line.map(stamp => stamp?.tick)
   for job in converted.trace.jobs {
     task = converted.tasks[job.task]
     since = lines_with(jumble, task, [:start], 0, job.start.line).last() else 0
@@ -176,7 +176,7 @@ fn expect_sound(jumble: [Scrap], slack: Size, resumes_unpaused: Bool, longest_si
   converted = convert(log_of(jumble), format)
   expect converted.lines.size == jumble.size
   jobs = exported(:jobs, converted)
-  ticks = converted.line_ticks()
+  ticks = converted.clock.by_line.map(stamp => stamp?.tick)
   for at, line in jumble {
     if line.word is :ignore | :lost | :ready or line.time >= period { continue }
     own = jobs.filter(job => job.text("task") == line.name())

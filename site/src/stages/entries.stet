@@ -16,17 +16,18 @@ spec fn tells_of_loss(entries: [Entry], line: Int) -> Bool {
 }
 
 // The same signs, once the clock's jumps have been stamped.
-pub spec fn shows_loss(lines: [Line], stamps: [Stamp], at: Int) -> Bool {
-  require 0 <= at < lines.size
+spec fn shows_loss(lines: [Line], stamps: [Stamp?], at: Int) -> Bool {
+  require 0 <= at < lines.size == stamps.size
 
-  stamp = stamps.get(lines[..at].filter_map(time_in).size)
-  is_jump = time_in(lines[at]) is not none and stamp?.step is some(:jumped | :too_long(_))
-  is_loss(lines[at]) or number_skips(lines, at) or is_jump
+  is_loss(lines[at]) or number_skips(lines, at) or stamps[at]?.step is some(:jumped | :too_long(_))
 }
 
 // Makes an entry of each line that tells the time, with the first sign of loss since the one
 // before.
-pub fn entries_of(lines: [Line], stamps: [Stamp], edit names: Names) -> List<Entry> {
+pub fn entries_of(lines: [Line], stamps: [Stamp?], edit names: Names) -> List<Entry> {
+  proved require stamps.size == lines.size
+  proved require every at, line in lines { (stamps[at] is none) == (time_in(line) is none) }
+
   // The pairing is told of each sign, unless it comes after the last entry.
   claim every at in 0..lines.size {
     if shows_loss(lines, stamps, at) {
@@ -41,7 +42,6 @@ pub fn entries_of(lines: [Line], stamps: [Stamp], edit names: Names) -> List<Ent
 
   var entries = List<Entry>(), loss: Loss? = none, numbering = Numbering(lines)
   for index, line in lines {
-    invariant entries.size == lines[..index].filter_map(time_in).size
     invariant numbering.previous == lines[..index].filter_map(number_in).last()
     invariant every number in lines.filter_map(number_in) { number <= numbering.highest }
     invariant line_before(entries, entries.size) <= index
@@ -52,12 +52,11 @@ pub fn entries_of(lines: [Line], stamps: [Stamp], edit names: Names) -> List<Ent
       }
     }
 
-    if line.trusted_time() is none {
+    stamp = stamps[index] else {
       loss = loss else loss_at(index, line.kind.sign_of_loss())
       continue
     }
 
-    stamp = stamps[entries.size]
     if numbering.skips_to(line.sequence) { loss = loss else loss_at(index, :skipped_number) }
     if stamp.step is :jumped { loss = loss else loss_at(index, :clock_jump) }
     if stamp.step is :too_long(ticks) { loss = loss else loss_at(index, :long_step(ticks)) }
@@ -65,8 +64,8 @@ pub fn entries_of(lines: [Line], stamps: [Stamp], edit names: Names) -> List<Ent
     entries.push(Entry { place, event: names.event_of(line), loss: loss.take() })
   }
 
-  if loss is some(last) and stamps.last() is some(stamp) {
-    entries.push(Entry { place: Place { line: last.line, tick: stamp.tick }, event: none, loss })
+  if loss is some(last) and entries.last()?.place.tick is some(tick) {
+    entries.push(Entry { place: Place { line: last.line, tick }, event: none, loss })
   }
 
   entries

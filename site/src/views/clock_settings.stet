@@ -52,7 +52,7 @@ pub view ClockSettings() {
         </button>
       }
     </div>
-    if workspace.converted.readings.size > 1 { <Sawtooth/> }
+    if workspace.converted.clock.readings.size > 1 { <Sawtooth/> }
     if @format.period is some(period) {
       <Caution period={period}/>
       <label>
@@ -96,7 +96,7 @@ view StepLimit() {
     } else {
       "A step has no limit."
     }
-    if workspace.converted.longest_step() is some(step) {
+    if workspace.converted.clock.longest_step() is some(step) {
       " The longest step believed is {counted(step.ticks, "tick")}, to line {step.line}."
     }
   </p>
@@ -104,7 +104,7 @@ view StepLimit() {
 
 // A wrong period gives wrong timings and no other sign, so the page says what it has to go by.
 view Caution(period: Period) {
-  live readings = workspace.converted.readings
+  live readings = workspace.converted.clock.readings
   live highest = @readings.max() else 0
 
   if @highest < period / 2 and not @readings.is_sorted() {
@@ -120,8 +120,8 @@ view Caution(period: Period) {
 
 // The counter's readings and the ticks made of them, from the first line to the last.
 view Sawtooth() {
-  live readings = workspace.converted.readings
-  live ticks = workspace.converted.stamps.map(stamp => stamp.tick)
+  live readings = workspace.converted.clock.readings
+  live ticks = workspace.converted.clock.stamps.map(stamp => stamp.tick)
   live low = @readings.min() else 0
 
   // A jump takes no ticks, so a reading can be above them all.

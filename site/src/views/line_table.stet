@@ -8,14 +8,14 @@ data LineRow { line: Int, text: Text, reading: Text, tick: Int?, is_lost: Bool }
 pub LineRow is fields.Fields
 
 fn line_rows() -> List<LineRow> {
-  ticks = workspace.converted.line_ticks()
-  List.filled_by(ticks.size, at => {
+  stamps = workspace.converted.clock.by_line
+  List.filled_by(stamps.size, at => {
     kind = workspace.converted.lines[at].kind
     LineRow {
       line: at + 1,
       text: workspace.log_lines[at],
       reading: explain_kind(kind),
-      tick: ticks[at],
+      tick: stamps[at]?.tick,
       is_lost: kind.sign_of_loss() is not none,
     }
   })

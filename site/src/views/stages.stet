@@ -17,8 +17,8 @@ pub view Stages() {
     />
     <Stage
       name="Unwrapped"
-      figure={counted(workspace.converted.wraps().size, "wrap")}
-      note="in {counted(workspace.converted.duration(), "tick")}"
+      figure={counted(workspace.converted.clock.wraps().size, "wrap")}
+      note="in {counted(workspace.converted.clock.duration(), "tick")}"
     />
     <Stage
       name="Paired"

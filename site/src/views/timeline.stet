@@ -16,7 +16,7 @@ const pixels_per_digit = 7.0
 const most_wrap_lines = 12
 
 live lanes = lanes_of(workspace.converted, workspace.format.deadlines)
-live wraps = workspace.converted.wraps()
+live wraps = workspace.converted.clock.wraps()
 
 pub view Timeline() {
   var hovered: Text? = none
@@ -106,7 +106,7 @@ view Axis() {
   var width = 0.0
 
   // Longer numbers need more room.
-  live last_tick = workspace.converted.stamps.last()?.tick else 0
+  live last_tick = workspace.converted.clock.last_tick()
   live parts = min(9, 72 / "{@last_tick}".size)
   live label_width = F64(@last_tick.with_commas().size + 1) * pixels_per_digit
 
