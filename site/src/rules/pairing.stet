@@ -23,16 +23,8 @@ pub spec fn line_before(entries: [Entry], at: Int) -> Int { entries.get(at - 1)?
 // A resume that has no pause before it is a gap, unless `resumes_unpaused` says that this scheduler
 // writes such lines.
 pub fn pair(entries: [Entry], slack: Tick, resumes_unpaused: Bool = false) -> Trace {
-  // Wherever the log is known to have lost events, no job that's called complete reaches across.
-  claim every entry in entries {
-    every job in result.jobs {
-      if entry.loss is not none and job.is_complete() {
-        job.end.line < entry.place.line or entry.place.line <= job.start.line
-      }
-    }
-  }
-
-  // Nor does one end among the lines just before that entry, or after the last entry of all.
+  // Wherever the log is known to have lost events, no job that's called complete reaches across, or
+  // ends among the lines just before that entry.
   claim every at, entry in entries {
     every job in result.jobs {
       if entry.loss is not none and job.is_complete() {
@@ -41,6 +33,7 @@ pub fn pair(entries: [Entry], slack: Tick, resumes_unpaused: Bool = false) -> Tr
     }
   }
 
+  // No job ends after the last entry of all.
   claim every job in result.jobs { job.end.line <= line_before(entries, entries.size) }
 
   // Each such loss is a gap, back to the entry before.
