@@ -3,7 +3,7 @@
 import ./conversion { Conversion, convert }
 import ./explanations { explain_loss }
 import ./reading/log_format { LogFormat }
-import ./report { write_microseconds }
+import ./report/exports { write_microseconds }
 import ./rules/clock { Silence }
 import ./rules/deadlines { Deadlines }
 import ./rules/requests { StillReady }

@@ -2,7 +2,7 @@
 import ../conversion { Conversion, convert }
 import ../reading/guessing { guess_format }
 import ../reading/log_format { LogFormat, Role }
-import ../report { Export, write_microseconds }
+import ../report/exports { Export, write_microseconds }
 import ../rules/clock { Period, Rate, Silence }
 import ../rules/deadlines { Deadline }
 import ../rules/gaps { Sign }

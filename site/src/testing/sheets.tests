@@ -1,7 +1,7 @@
 // Reads an export back, for the tests that go from a log's text to its CSV.
 import csv
 import ../conversion { Conversion }
-import ../report { Export }
+import ../report/exports { Export }
 import ../rules/deadlines { Deadlines }
 
 pub type Row { cells: Map<Text, Text> }

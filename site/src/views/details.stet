@@ -4,7 +4,7 @@ import icons { Icon }
 import widgets/menus
 import widgets/tabs
 import widgets/toasts
-import ../report { Export, write_microseconds }
+import ../report/exports { Export, write_microseconds }
 import ../rules/clock { Rate }
 import ../workspace
 import ./gap_table { GapTable }

@@ -3,7 +3,7 @@ import icons { Icon }
 import extra/code_view
 import ../attention
 import ../explanations { explain_loss }
-import ../report { why_incomplete }
+import ../report/job_rows { why_incomplete }
 import ../rules/clock { Rate }
 import ../rules/deadlines { Deadline, judge }
 import ../rules/gaps { Gap }

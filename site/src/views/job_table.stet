@@ -1,7 +1,7 @@
 // Every job, as the export lists it.
 import extra/data_table { DataTable, column }
 import ../attention
-import ../report { job_rows }
+import ../report/job_rows { job_rows }
 import ../workspace
 import ./task_name { TaskName }
 import ./verdict_badge { VerdictBadge }

@@ -1,7 +1,7 @@
 // The part of the summary that says which tasks were late.
 import extra/data_table { column }
 import ../attention
-import ../report { TaskRow }
+import ../report/task_rows { TaskRow }
 import ../workspace
 import ./task_name { TaskName }
 

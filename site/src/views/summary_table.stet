@@ -1,7 +1,7 @@
 // Each task's timings.
 import extra/data_table { column }
 import ../attention
-import ../report { TaskRow, task_rows }
+import ../report/task_rows { TaskRow, task_rows }
 import ../workspace
 import ./response_table { ResponseTable, StillReadyList }
 import ./task_name { TaskName }

@@ -1,5 +1,5 @@
-import ./testing/logs { nav_log }
-import ./testing/pasting { plain }
+import ../testing/logs { nav_log }
+import ../testing/pasting { plain }
 
 const log = """
   10 nav start c0
