@@ -2,7 +2,7 @@
 import csv
 import ../conversion { Conversion }
 import ../rules/job { Span, spans_are_in_order }
-import ./job_rows { if_complete, job_rows, number_of }
+import ./job_rows { if_complete, job_numbers, number_of, status_of }
 
 pub data IntervalRow {
   processor: Text,
@@ -61,7 +61,7 @@ pub fn interval_rows(converted: Conversion) -> List<IntervalRow> {
   }
 
   var intervals = List<IntervalRow>()
-  for at, row in job_rows(converted, Map()) {
+  for at, number in job_numbers(converted) {
     invariant lists_up_to(intervals, at, 0, converted)
 
     job = converted.trace.jobs[at]
@@ -75,9 +75,9 @@ pub fn interval_rows(converted: Conversion) -> List<IntervalRow> {
         from: span.from,
         to: span.to,
         ticks: if_complete(job, span.to - span.from),
-        task: row.task,
-        job: row.job,
-        status: row.status,
+        task: converted.tasks[job.task],
+        job: number,
+        status: status_of(job),
       })
     }
   }

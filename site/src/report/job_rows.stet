@@ -113,18 +113,30 @@ pub fn job_rows(converted: Conversion, deadlines: Deadlines) -> List<JobRow> {
 
   claim every row in result { bears_itself_out(row) }
 
-  var counts = List.filled(converted.tasks.size, 0), rows = List<JobRow>()
+  numbers = job_numbers(converted)
+  List.filled_by(numbers.size, at => {
+    job = converted.trace.jobs[at]
+    name = converted.tasks[job.task]
+    job_row(job, name, numbers[at], deadlines.get(name))
+  })
+}
+
+// Each job's number among those of its task, from 1.
+pub fn job_numbers(converted: Conversion) -> List<Int> {
+  spec jobs = converted.trace.jobs
+  claim result.size == jobs.size and every at, number in result { number == number_of(jobs, at) }
+
+  var counts = List.filled(converted.tasks.size, 0), numbers = List<Int>()
   for at, job in converted.trace.jobs {
     invariant every task, count in counts {
       count == jobs[..at].count(earlier => earlier.task == task)
     }
 
     counts[job.task] += 1
-    name = converted.tasks[job.task]
-    rows.push(job_row(job, name, counts[job.task], deadlines.get(name)))
+    numbers.push(counts[job.task])
   }
 
-  rows
+  numbers
 }
 
 fn job_row(job: Job, task: Str, number: Int, deadline: Deadline?) -> JobRow {
@@ -135,7 +147,7 @@ fn job_row(job: Job, task: Str, number: Int, deadline: Deadline?) -> JobRow {
   JobRow {
     task,
     job: number,
-    status: if job.is_complete() { "complete" } else { "incomplete" },
+    status: status_of(job),
     start: job.start.tick,
     end: job.end.tick,
     length: if_complete(job, job.length()),
@@ -152,6 +164,10 @@ fn job_row(job: Job, task: Str, number: Int, deadline: Deadline?) -> JobRow {
     deadline,
     verdict: deadline.map(ticks => judge(job, ticks)),
   }
+}
+
+pub fn status_of(job: Job) -> Str {
+  if job.is_complete() { "complete" } else { "incomplete" }
 }
 
 pub fn if_complete(job: Job, ticks: Int) -> Int? {
