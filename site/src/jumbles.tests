@@ -3,12 +3,11 @@
 import ./conversion { Conversion, convert }
 import ./explanations { explain_loss }
 import ./reading/log_format { LogFormat }
-import ./report/exports { write_microseconds }
 import ./rules/clock { Silence }
 import ./rules/deadlines { Deadlines }
 import ./rules/requests { StillReady }
 import ./testing/formats { plain_format }
-import ./testing/sheets { Row, exported, rows_of }
+import ./testing/sheets { Row, exported }
 import ./timeline/lanes { lanes_of }
 
 const period = 250
@@ -76,7 +75,8 @@ fn expect_microseconds_agree(converted: Conversion, format: LogFormat, log: Str)
   var deadlines: Deadlines = Map()
   deadlines["t0"] = 6
   jobs = exported(:jobs, converted, deadlines: deadlines)
-  rows = rows_of(write_microseconds(convert(log, LogFormat { ..format, rate }), deadlines, rate))
+  at_rate = convert(log, LogFormat { ..format, rate })
+  rows = exported(:microseconds(rate), at_rate, deadlines: deadlines)
   same = "task,job,status,verdict,first_line,last_line,reason"
   expect rows.map(row => row.text(same)) == jobs.map(job => job.text(same))
   for at, row in rows {

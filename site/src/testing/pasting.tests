@@ -2,7 +2,7 @@
 import ../conversion { Conversion, convert }
 import ../reading/guessing { guess_format }
 import ../reading/log_format { LogFormat, Role }
-import ../report/exports { Export, write_microseconds }
+import ../report/exports { Export }
 import ../rules/clock { Period, Rate, Silence }
 import ../rules/deadlines { Deadline }
 import ../rules/gaps { Sign }
@@ -47,9 +47,7 @@ pub fn Pasted.written(self, kind: Export) -> List<Text> {
 }
 
 // The rows of "Jobs in microseconds".
-pub fn Pasted.in_microseconds(self, rate: Rate) -> List<Text> {
-  write_microseconds(@converted(), @format.deadlines, rate).lines()[1..].map(line => "{line}")
-}
+pub fn Pasted.in_microseconds(self, rate: Rate) -> List<Text> { @written(:microseconds(rate))[1..] }
 
 // The cells that an export has under these headings, as "nav,10" for "task,running".
 pub fn Pasted.cells(self, kind: Export, headings: Str) -> List<Text> {

@@ -4,8 +4,7 @@ import icons { Icon }
 import widgets/menus
 import widgets/tabs
 import widgets/toasts
-import ../report/exports { Export, write_microseconds }
-import ../rules/clock { Rate }
+import ../report/exports { Export, exports_at, file_ending, label_of }
 import ../workspace
 import ./gap_table { GapTable }
 import ./job_table { JobTable }
@@ -49,38 +48,24 @@ pub view Details() {
 view ExportMenu() {
   <menus.Menu class="small export">
     view label() { <Icon name={icons.download}/>"Export" }
-    for kind in Export.all {
-      <menus.MenuItem on.click={download(kind)}>"{kind.label} (CSV)"</menus.MenuItem>
-    }
-    if workspace.format.rate is some(rate) {
-      <menus.MenuItem on.click={download_microseconds(rate)}>
-        "Jobs in microseconds (CSV)"
-      </menus.MenuItem>
+    for at, kind in exports_at(workspace.format.rate) key at {
+      <menus.MenuItem on.click={download(kind)}>"{label_of(kind)} (CSV)"</menus.MenuItem>
     }
     <menus.MenuItem on.click={copy_jobs()}>"Copy the jobs"</menus.MenuItem>
   </menus.Menu>
 }
 
+fn written(kind: Export) -> Text { kind.write(workspace.converted, workspace.format.deadlines) }
+
 fn download(kind: Export) {
-  save_csv(kind.name, kind.write(workspace.converted, workspace.format.deadlines))
-}
-
-fn download_microseconds(rate: Rate) {
-  save_csv(
-    "jobs in microseconds",
-    write_microseconds(workspace.converted, workspace.format.deadlines, rate),
-  )
-}
-
-fn save_csv(subject: Str, text: Str) {
-  name = "{workspace.title.cut_last('.').0} {subject}.csv".replace(" ", "-")
-  Files.download(File([text], name))
+  name = "{workspace.title.cut_last('.').0}-{file_ending(kind)}".replace(" ", "-")
+  Files.download(File([written(kind)], name))
 }
 
 action copy_jobs() {
   skip if running
 
-  if await Clipboard.write(Export.jobs.write(workspace.converted, workspace.format.deadlines)) {
+  if await Clipboard.write(written(:jobs)) {
     toasts.show("Copied the jobs as CSV.", kind: :success)
   } else {
     toasts.show("This browser wouldn't copy them.", kind: :error)

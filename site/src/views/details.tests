@@ -114,7 +114,7 @@ test "a rate changes none of the other exports, even for a job that's too long t
   (log, rate) = each((nav_log, "1000"), ("0 nav start\n168000000000000 nav finish", "1"))
   tab = tab_with(log)
   enter(tab, "Deadline of nav", "11")
-  items = Export.all.map(kind => "{kind.label} (CSV)")
+  items = exports_at(none).map(kind => "{label_of(kind)} (CSV)")
   before = items.map(item => downloaded(tab, item))
   enter(tab, "Ticks per second", rate)
   expect offers_microseconds(tab) and items.map(item => downloaded(tab, item)) == before
