@@ -1,5 +1,6 @@
 // What the engineer is looking at: the part of the timeline that's in view, and the job or the gap
 // that's chosen.
+import ./rules/job { Job }
 import ./timeline/viewport { Viewport }
 import ./workspace
 
@@ -29,8 +30,26 @@ pub fn choose_job(first_line: Int) { @choice = :job(first_line) }
 pub fn choose_gap(index: Size) { @choice = :gap(@converted_trace.gaps[index].from.line) }
 pub fn choose_nothing() { @choice = none }
 
+// These choose a job or a gap for someone who's looking at a table, and so they zoom to it too.
+pub fn show_job(first_line: Int) {
+  choose_job(first_line)
+  look_at_choice()
+}
+
+pub fn show_first_job(task: Str, fits: fn(Job) -> Bool) {
+  found = @converted_trace.jobs.first_where(
+    job => workspace.converted.tasks[job.task] == task and fits(job)
+  )
+  if found is some(job) { show_job(job.start.line) }
+}
+
+pub fn show_gap(index: Size) {
+  choose_gap(index)
+  look_at_choice()
+}
+
 // Zooms to what's chosen, and scrolls the timeline into sight.
-pub fn look_at_choice() {
+fn look_at_choice() {
   if @chosen_job is some(index) {
     job = @converted_trace.jobs[index]
     look_at(@whole.around((job.ready() else job.start).tick, job.end.tick))

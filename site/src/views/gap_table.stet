@@ -14,11 +14,6 @@ fn gap_row(index: Size) -> GapRow {
   GapRow { index, sign, line: gap.loss.line, from: gap.from.tick, to: gap.to.tick }
 }
 
-fn show_gap(index: Size) {
-  attention.choose_gap(index)
-  attention.look_at_choice()
-}
-
 pub view GapTable() {
   live columns = [
     column("sign", "What shows it", cell_class: "wrap"),
@@ -36,7 +31,7 @@ pub view GapTable() {
   >
     view cell(row, field) {
       if field == "sign" {
-        <button class="plain row-link" on.click={show_gap(row.index)}>{row.sign}</button>
+        <button class="plain row-link" on.click={attention.show_gap(row.index)}>{row.sign}</button>
       } else {
         "{@table.cell_text(row, field).with_commas()}"
       }

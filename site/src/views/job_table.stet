@@ -6,11 +6,6 @@ import ../workspace
 import ./task_name { TaskName }
 import ./verdict_badge { VerdictBadge }
 
-fn show_job(first_line: Int) {
-  attention.choose_job(first_line)
-  attention.look_at_choice()
-}
-
 // A column is left out while it would be blank for want of ready lines or of deadlines.
 fn has_something(field: Str, has_responses: Bool, has_deadlines: Bool) -> Bool {
   match field {
@@ -48,7 +43,7 @@ pub view JobTable() {
         "task" => <button
           class="plain row-link"
           aria-label="Show {row.task} #{row.job}"
-          on.click={show_job(row.first_line)}
+          on.click={attention.show_job(row.first_line)}
         >
           <TaskName name={row.task}/><span class="muted">" #{row.job}"</span>
         </button>

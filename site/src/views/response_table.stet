@@ -51,12 +51,7 @@ pub view ResponseTable(tasks: List<TaskRow>) {
 }
 
 fn show_worst(row: TaskRow) {
-  for job in workspace.converted.trace.jobs {
-    if workspace.converted.tasks[job.task] == row.task and job.response() == row.most_response {
-      attention.choose_job(job.start.line)
-      return attention.look_at_choice()
-    }
-  }
+  attention.show_first_job(row.task, job => job.response() == row.most_response)
 }
 
 pub view StillReadyList() {

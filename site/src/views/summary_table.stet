@@ -50,13 +50,7 @@ pub view SummaryTable() {
 }
 
 fn show_longest(row: TaskRow) {
-  for job in workspace.converted.trace.jobs {
-    is_its_own = workspace.converted.tasks[job.task] == row.task
-    if is_its_own and job.is_complete() and job.length() == row.longest {
-      attention.choose_job(job.start.line)
-      return attention.look_at_choice()
-    }
-  }
+  attention.show_first_job(row.task, job => job.is_complete() and job.length() == row.longest)
 }
 
 fn mean_text(mean: F64?) -> Text { mean?.to_fixed(1).with_commas() else "" }
