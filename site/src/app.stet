@@ -10,8 +10,8 @@ import ./views/field_marker { FieldMarker }
 import ./views/inspector { Inspector }
 import ./views/log_bar { LogBar }
 import ./views/pairing_settings { PairingSettings }
-import ./views/response_table { StillReadyList }
 import ./views/stages { Stages }
+import ./views/still_ready_list { StillReadyList }
 import ./views/timeline { Timeline }
 import ./views/word_mapper { WordMapper }
 import ./workspace

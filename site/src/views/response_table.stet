@@ -2,7 +2,6 @@
 import extra/data_table { column }
 import ../attention
 import ../report/task_rows { TaskRow }
-import ../workspace
 import ./task_name { TaskName }
 
 // It has the tasks that have a response or a deadline, and isn't drawn if none has.
@@ -52,16 +51,4 @@ pub view ResponseTable(tasks: List<TaskRow>) {
 
 fn show_worst(row: TaskRow) {
   attention.show_first_job(row.task, job => job.response() == row.most_response)
-}
-
-pub view StillReadyList() {
-  if not workspace.converted.still_ready.is_empty() {
-    <ul class="still-ready" aria-label="Still ready when the log ends">
-      for ready in workspace.converted.still_ready key ready.line row_height 24 {
-        <li class="warning">
-          "{ready.task} has been ready since line {ready.line}, with no start after it."
-        </li>
-      }
-    </ul>
-  }
 }

@@ -1,5 +1,5 @@
 import test_tabs { css }
-import ../testing/logs { cut_off_log, nav_log, overrun_log, small_log }
+import ../testing/logs { nav_log, small_log }
 import ../testing/visits { enter, tab_with, table_rows }
 
 with test_tabs
@@ -27,17 +27,4 @@ test "a task's worst response leads to its job, which needn't be its longest" {
   tab.click("Show the worst response of a")
   expect tab.texts(css(".facts h2")) == ["a #2"] and tab.is_visible("Lines 7 to 9")
   expect tab.texts(css(".axis span")) == ["50", "60", "70", "80", "90"]
-}
-
-test "a ready that's still waiting is named, even if the log has no job" {
-  tab = tab_with(cut_off_log)
-  expect tab.texts(css(".still-ready li"))
-    == ["b has been ready since line 7, with no start after it."]
-  tab.paste(css("h1"), "1 b ready\n2 a ready\n3 b ready")
-  expect tab.texts(css(".still-ready li")) == [
-    "b has been ready since line 1, with no start after it.",
-    "a has been ready since line 2, with no start after it.",
-  ]
-  tab.paste(css("h1"), overrun_log)
-  expect tab.count(css(".still-ready")) == 0
 }

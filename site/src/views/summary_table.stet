@@ -3,7 +3,8 @@ import extra/data_table { column }
 import ../attention
 import ../report/task_rows { TaskRow, task_rows }
 import ../workspace
-import ./response_table { ResponseTable, StillReadyList }
+import ./response_table { ResponseTable }
+import ./still_ready_list { StillReadyList }
 import ./task_name { TaskName }
 
 pub view SummaryTable() {
