@@ -8,7 +8,10 @@ import ../workspace
 import ./task_name { TaskName, task_colors }
 import ./wording { counted }
 
+// In pixels. A loop's `row_height` has to be a literal, so the two loops over the lanes repeat this
+// number. So does the legend in timeline.css, whose shapes are drawn as they are in a lane.
 const lane_height = 28
+
 const reach_in_pixels = 6.0
 const pixels_per_digit = 7.0
 
