@@ -3,7 +3,9 @@ import json { Json }
 import ./conversion { convert }
 import ./reading/guessing { guess_format }
 import ./reading/log_format { LogFormat, Meaning, Role }
+import ./reading/notation { Notation }
 import ./reading/splitting { Separator }
+import ./rules/clock { Period, Rate, Silence, Tick }
 import ./rules/deadlines { Deadline }
 import ./samples { Sample }
 
@@ -69,6 +71,7 @@ pub fn restore(earlier: Snapshot) {
   (@title, @log, @format) = (earlier.title, earlier.log, earlier.format)
 }
 
+// The rest change the format, in the order of the page's five steps.
 pub fn separate_by(separator: Separator) { guessing.separate_by(edit @format, separator, @log) }
 
 // Gives a role to the field with this position and name, and to its like in every other line.
@@ -87,6 +90,22 @@ pub fn map_word(word: Str, meaning: Meaning?) {
   }
 }
 
+pub fn ignore_words(words: [Text]) {
+  for word in words { @format.words[word] = :ignore }
+}
+
+pub fn set_loss_phrases(phrases: Str) { @format.loss_phrases = phrases }
+
+pub fn set_notation(notation: Notation) { @format.notation = notation }
+pub fn set_period(period: Period?) { @format.period = period }
+pub fn set_counts_down(counts_down: Bool) { @format.counts_down = counts_down }
+pub fn set_longest_silence(silence: Silence?) { @format.longest_silence = silence }
+pub fn set_rate(rate: Rate?) { @format.rate = rate }
+
+pub fn set_slack(slack: Tick) { @format.slack = slack }
+pub fn set_resumes_unpaused(is_allowed: Bool) { @format.resumes_unpaused = is_allowed }
+pub fn set_tasks_migrate(tasks_migrate: Bool) { @format.tasks_migrate = tasks_migrate }
+
 pub fn set_deadline(task: Str, deadline: Deadline?) {
   if deadline is some(ticks) {
     @format.deadlines[task] = ticks
@@ -95,4 +114,4 @@ pub fn set_deadline(task: Str, deadline: Deadline?) {
   }
 }
 
-pub fn set_format(next: LogFormat) { @format = next }
+pub fn use_format(saved: LogFormat) { @format = saved }

@@ -1,5 +1,4 @@
 // The third step, in which the engineer says how the log's clock counts.
-import ../reading/log_format { LogFormat }
 import ../reading/notation { Notation }
 import ../rules/clock { Period, Tick, step_limit }
 import ../workspace
@@ -14,20 +13,13 @@ table Counter | label: Str | period: Period? {
   bits_32     | "32-bit"   | 4_294_967_296
 }
 
-fn set_period(period: Period?) {
-  workspace.set_format(LogFormat { ..workspace.format, period })
-}
-
 pub view ClockSettings() {
   live format = workspace.format
 
   <Step number={3} title="Unwrap the clock">
     <label class="setting">
       "Times are"
-      <select
-        value={@format.notation}
-        on.change={workspace.set_format(LogFormat { ..@format, notation: value })}
-      >
+      <select value={@format.notation} on.change={workspace.set_notation(value)}>
         for choice in Notation.all { <option value={choice.name}>{choice.label}</option> }
       </select>
     </label>
@@ -38,7 +30,7 @@ pub view ClockSettings() {
         number={@format.period}
         least={2}
         placeholder="Never"
-        on.accept={set_period(value)}
+        on.accept={workspace.set_period(value)}
       />
     </label>
     <div class="segmented" role="group" aria-label="Usual counters">
@@ -46,7 +38,7 @@ pub view ClockSettings() {
         <button
           class="small"
           aria-pressed={counter.period == @format.period}
-          on.click={set_period(counter.period)}
+          on.click={workspace.set_period(counter.period)}
         >
           {counter.label}
         </button>
@@ -59,7 +51,7 @@ pub view ClockSettings() {
         <input
           type="checkbox"
           checked={@format.counts_down}
-          on.change={workspace.set_format(LogFormat { ..@format, counts_down: checked })}
+          on.change={workspace.set_counts_down(checked)}
         />
         "The counter runs down"
       </label>
@@ -71,7 +63,7 @@ pub view ClockSettings() {
         number={@format.longest_silence}
         least={1}
         placeholder={if @format.period is none { "No limit" } else { "Under half the period" }}
-        on.accept={workspace.set_format(LogFormat { ..@format, longest_silence: value })}
+        on.accept={workspace.set_longest_silence(value)}
       />
     </label>
     <StepLimit/>
@@ -82,7 +74,7 @@ pub view ClockSettings() {
         number={@format.rate}
         least={1}
         placeholder="Unknown"
-        on.accept={workspace.set_format(LogFormat { ..@format, rate: value })}
+        on.accept={workspace.set_rate(value)}
       />
     </label>
   </Step>

@@ -1,5 +1,4 @@
 // The fourth step, with the things about a customer's scheduler that its log doesn't say.
-import ../reading/log_format { LogFormat }
 import ../workspace
 import ./number_field { NumberField }
 import ./step { Step }
@@ -19,14 +18,14 @@ pub view PairingSettings() {
         number={@format.slack}
         least={0}
         may_be_blank={false}
-        on.accept={if value is some(slack) { workspace.set_format(LogFormat { ..@format, slack }) }}
+        on.accept={if value is some(slack) { workspace.set_slack(slack) }}
       />
     </label>
     <label>
       <input
         type="checkbox"
         checked={@format.resumes_unpaused}
-        on.change={workspace.set_format(LogFormat { ..@format, resumes_unpaused: checked })}
+        on.change={workspace.set_resumes_unpaused(checked)}
       />
       "An interrupted task may resume without a pause"
     </label>
@@ -38,7 +37,7 @@ pub view PairingSettings() {
         <input
           type="checkbox"
           checked={@format.tasks_migrate}
-          on.change={workspace.set_format(LogFormat { ..@format, tasks_migrate: checked })}
+          on.change={workspace.set_tasks_migrate(checked)}
         />
         "One name on two processors is one task"
       </label>

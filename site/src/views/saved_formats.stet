@@ -41,7 +41,7 @@ action delete(name: Text) {
 fn use(name: Str) {
   format = @library.value.formats.get(name) else return
   undoing.offer("Used “{name}”.")
-  workspace.set_format(format)
+  workspace.use_format(format)
   menus.close_popover()
 }
 

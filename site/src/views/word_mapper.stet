@@ -1,6 +1,6 @@
 // The second step, in which the engineer says what each of the log's event words means.
 import ../reading/lines { count_words }
-import ../reading/log_format { LogFormat, Meaning }
+import ../reading/log_format { Meaning }
 import ../workspace
 import ./step { Step }
 import ./wording { counted }
@@ -8,12 +8,6 @@ import ./wording { counted }
 pub view WordMapper() {
   live counts = count_words(workspace.converted.lines, workspace.format)
   live unmapped = @counts.keys().filter(word => not workspace.format.words.has(word))
-
-  fn ignore_unmapped() {
-    var format = copy workspace.format
-    for word in @unmapped { format.words[word] = :ignore }
-    workspace.set_format(format)
-  }
 
   <Step number={2} title="Map the words">
     if @counts.is_empty() {
@@ -28,7 +22,7 @@ pub view WordMapper() {
     if not @unmapped.is_empty() {
       <p class="unmapped warning">
         "{counted(@unmapped.size, "word")} to map. Until then, those lines count as lost events. "
-        <button class="link" on.click={ignore_unmapped()}>"Ignore them"</button>
+        <button class="link" on.click={workspace.ignore_words(@unmapped)}>"Ignore them"</button>
       </p>
     }
     <label
@@ -36,10 +30,7 @@ pub view WordMapper() {
       data-tip="A line with any of these marks a gap. Put commas between them."
     >
       "Phrases for a loss"
-      <input
-        value={workspace.format.loss_phrases}
-        on.change={workspace.set_format(LogFormat { ..workspace.format, loss_phrases: value })}
-      />
+      <input value={workspace.format.loss_phrases} on.change={workspace.set_loss_phrases(value)}/>
     </label>
   </Step>
 }
