@@ -37,10 +37,9 @@ pub fn show_job(first_line: Int) {
 }
 
 pub fn show_first_job(task: Str, fits: fn(Job) -> Bool) {
-  found = @converted_trace.jobs.first_where(
-    job => workspace.converted.tasks[job.task] == task and fits(job)
-  )
-  if found is some(job) { show_job(job.start.line) }
+  for job in @converted_trace.jobs {
+    if workspace.converted.tasks[job.task] == task and fits(job) { return show_job(job.start.line) }
+  }
 }
 
 pub fn show_gap(index: Size) {
