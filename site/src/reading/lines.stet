@@ -197,7 +197,8 @@ fn kind_of(line: Line, text: Str, fields: [Field], format: LogFormat, habits: Ha
   has_event = meaning?.is_event() == true
   unreadable = if has_event { unreadable_role(line, format) } else { none }
 
-  // A line that has lost a field has its word in the wrong place, so any field may hold it.
+  // A line that has lost a field has its word in the wrong place. So if it has no time, or no word
+  // where that's ignored, a mapped word in any field shows that it was cut.
   has_no_word = line.word.is_empty() and meaning is some(:ignore)
   may_be_cut = not has_event and (line.time is none or has_no_word)
   is_cut = may_be_cut and has_word(fields, format, _ => true)
@@ -234,6 +235,7 @@ fn unreadable_role(line: Line, format: LogFormat) -> Role? {
   none
 }
 
+// Whether the line has one of the phrases, other than in that field.
 fn has_phrase(text: Str, phrases: [Text], except: Field?) -> Bool {
   remarks = if except is some(field) {
     "{text[..field.start]} {text[field.start + field.text.size..]}".lower_ascii()
@@ -274,6 +276,7 @@ fn has_stray_word(fields: [Field], format: LogFormat) -> Bool {
 // A field that's mapped to an event or a loss. It may be empty, since "no word" can be mapped too.
 data Word { at: Size, meaning: Meaning, is_empty: Bool }
 
+// The one search of a line's fields for mapped words.
 fn has_word(fields: [Field], format: LogFormat, fits: fn(Word) -> Bool) -> Bool {
   claim result
     == any at in 0..fields.size { word_at(at, fields, format) is some(word) and fits(word) }

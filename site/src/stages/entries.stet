@@ -15,7 +15,7 @@ spec fn tells_of_loss(entries: [Entry], line: Int) -> Bool {
   }
 }
 
-// The same signs, once the clock's jumps have been stamped.
+// The signs of loss in signs.stet, once the clock's jumps have been stamped.
 spec fn shows_loss(lines: [Line], stamps: [Stamp?], at: Int) -> Bool {
   require 0 <= at < lines.size == stamps.size
 
