@@ -68,13 +68,15 @@ fn unpadded(cell: Str, offset: Size) -> Field {
 }
 
 fn split_words(line: Str) -> List<Field> {
+  // Many logs have no names, and then there's no need to look for them around each word.
+  has_names = line.has('=') or line.has('"')
   var fields = List<Field>(), next = next_word(line, 0)
   while next is some(word) {
     text = line[word.start..word.end]
-    name = name_before(line, fields.last(), word.start)
+    name = if has_names { name_before(line, fields, word.start) } else { none }
     fields.push(Field { text, start: word.start, name })
     following = next_word(line, word.after)
-    if empty_value_of(word, line, following) is some(start) {
+    if has_names and empty_value_of(word, line, following) is some(start) {
       fields.push(Field { text: "", start, name: text })
     }
 
@@ -113,17 +115,19 @@ fn word_end(line: Str, start: Size) -> Size {
 
 // A colon or a comma separates words, except in a time, or in a name such as Motor::step.
 fn ends_word(line: Str, at: Size) -> Bool {
-  if line[at] == ',' { return not is_inside_time(line, at) }
-  if line[at] != ':' { return punctuation.has(line[at]) }
-  is_doubled = line.get(at - 1) == ':' or line.get(at + 1) == ':'
-  not (is_doubled or is_inside_time(line, at))
+  match line[at] {
+    ',' => not is_inside_time(line, at)
+    ':' => not (line.get(at - 1) == ':' or line.get(at + 1) == ':' or is_inside_time(line, at))
+    byte => punctuation.has(byte)
+  }
 }
 
 // The field before is this one's name if an = or JSON's ": stands between them.
-fn name_before(line: Str, previous: Field?, start: Size) -> Str? {
-  word = try previous
-  link = line[word.end()..start]
-  if link.has('=') or link.starts_with("\":") { line[word.start..word.end()] } else { none }
+fn name_before(line: Str, earlier: [Field], start: Size) -> Str? {
+  if earlier.is_empty() { return none }
+  last = earlier[earlier.size - 1]
+  link = line[last.end()..start]
+  if link.has('=') or link.starts_with("\":") { last.text } else { none }
 }
 
 // If the word is a name that has no value, returns where the value would start. That's so for a

@@ -20,11 +20,17 @@ table Shape     | example: Str       | before: Str | mark: u8 | digits: Int | ma
 }
 
 pub fn is_inside_time(line: Str, at: Size) -> Bool {
-  digits = digits_after(line, at)
-  digits > 0 and Shape.all.any(shape => {
-    has_its_digits = digits == shape.digits or (digits > shape.digits and shape.may_have_more)
-    line[at] == shape.mark and has_its_digits and follows(line, at, shape.before)
-  })
+  // Every shape has a digit just before its mark, and most marks in a log have none.
+  if at == 0 or not line[at - 1].is_digit() { return false }
+  (mark, digits) = (line[at], digits_after(line, at))
+  for shape in Shape.all {
+    if mark != shape.mark or digits < shape.digits { continue }
+    if (digits == shape.digits or shape.may_have_more) and follows(line, at, shape.before) {
+      return true
+    }
+  }
+
+  false
 }
 
 // Returns the whole seconds, in at most three parts, and the digits of their fraction.
