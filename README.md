@@ -1,151 +1,138 @@
 # Trace Lines to Intervals
 
-A web page that turns a customer's raw task log into clean running intervals. It unwraps the tick counter, pairs the events into jobs, subtracts nested interruptions, and marks the stretches where events were lost. It has no server, so a log never leaves the browser.
+Customers of a real-time software vendor send event logs in whatever format they improvised. This web page lets a support engineer turn such a log into a list of jobs, and see how long each one ran and waited. A **job** is one run of a task, from its start to its finish.
 
-It's written in Stet, whose pages are experimental, and has only been tried in Chromium.
+The page unwraps the log's repeating clock counter, pairs the events into jobs, and subtracts the time spent in interruptions. Where events were lost it marks a **gap**, and leaves the jobs there out of the timings. It has no server, so a log never leaves the browser.
 
-    stet run --watch    # serves it at http://127.0.0.1:8080
-    stet test           # the page tests need Chromium
-    stet prove
+## Start it and convert a log
 
-## Using it
+The page is written in Stet, whose pages are experimental, and it has only been tried in Chromium. Run `stet run --watch`, and open http://127.0.0.1:8080. Then paste this log anywhere on the page. You can also drop a file on it, or pick one of the four made-up samples.
 
-Paste a log anywhere on the page, drop a file on it, or pick one of the four made-up samples. The page guesses the format, and you check it in five steps.
+```log
+65500 nav start
+65520 irq start
+65530 irq finish
+14 nav finish
+40 nav start
+*** 3 events lost ***
+90 nav finish
+```
+
+Choose Export, and then "Jobs (CSV)". You get this file.
+
+```csv
+task,job,status,start,end,length,running,waiting,paused,interrupted,first_line,last_line,reason,ready,delay,response,deadline,verdict
+nav,1,complete,65500,65550,50,40,10,0,10,1,4,,,,,,
+irq,1,complete,65520,65530,10,10,0,0,0,2,3,,,,,,
+nav,2,incomplete,65576,65626,,,,,,5,7,spans lost events,,,,,
+```
+
+- **The counter wraps.** The page guesses that it starts over at 65,536, so the 14 on the fourth line is tick 65,550, and nav's first job is 50 ticks long.
+- **irq interrupts that job** for 10 ticks, so it runs for 40 and waits for 10.
+- **Events were lost** during nav's second job, so that job is incomplete and its timings are blank.
+
+The last five columns are blank because this log has no ready lines and no deadlines.
+
+The page only guesses at a log's **format**, so check its five steps.
 
 1. **Mark the fields.** Click the time, the task and the event, and a processor or a sequence number if there is one.
-2. **Map the words** to ready, start, pause, resume and finish, or ignore them. A log needn't have ready lines.
-3. **Unwrap the clock.** Say how times are written, where the counter wraps, and the longest silence that the log can have. That's a whole number of ticks, 1 or more, and may be left blank. The step shows the limit in force, and the longest step that it believed, with its line. To get timings in microseconds, also give the ticks per second.
-4. **Pair the events.** This needs a change if the scheduler logs a switch in two lines, or a resume after each interruption.
-5. **Set the deadlines.** A task's deadline is a whole number of ticks, 1 or more, or blank for none. Anything else is refused, and the deadline stays.
+2. **Map the words** to ready, start, pause, resume, finish or a loss, or ignore them.
+3. **Unwrap the clock.** Say how times are written, where the counter wraps, and the longest silence that the log can have. To get microseconds, give the ticks per second too.
+4. **Pair the events.** Change this only if the scheduler logs a switch in two lines, or a resume after each interruption.
+5. **Set the deadlines,** if you want to know which jobs were late.
 
-Click a job or a gap in the timeline to see its ticks and its lines. Export writes the jobs, the running intervals or the summary as CSV, with an incomplete job's timings left blank. Formats saves the five steps in this browser, for that customer's next log. A format keeps its deadlines by task name, even for tasks that the open log lacks. Opening or editing a log, using a saved format and changing the separator can each be undone for ten seconds. The open log outlasts a reload if it fits in the tab's storage, which is about 5 MB. While it doesn't, the page warns that a reload will lose it.
+Click a job or a gap in the timeline to see its ticks and its lines. The Lines tab shows how each line was read. Export also writes the running intervals and a summary by task, and Formats saves the five steps for that customer's next log.
 
-A job **waits** while it's paused or interrupted. That's the spec's "paused". The export also splits it into `paused`, by a pause event, and `interrupted`, by another task. The time before its start is its delay, and no part of its length.
+## What is proved, and what is only tested
 
-## How a line is read
+`stet prove` proves the claims in the code for every input. `stet test` runs the tests, some of which need Chromium.
 
-A time in one of these forms is read whole and exactly, or not at all. An event whose time can't be read is damaged.
+### What is proved
 
-| The time | With lines split at "Spaces and punctuation" |
-|-|-|
-| `00:00:01.234,100`, as Zephyr writes it | One field, guessed as ticks of 1 µs. A coarser setting can't read it |
-| `12:30:05:100`, with three digits last, or `12:30:05,250` | One field, guessed as ticks of 1 ms. It can't be read as decimal or hexadecimal ticks |
-| `6,100`, with one to three digits before a comma and three after it | It may be one number or two fields, so no part of it can be read as a time. A part can still be a task or a processor. A name such as `cpu0` before the comma isn't a number |
-| Any other in four or more parts between colons, such as `0:23:59:59.000` or `12:30:06:90` | Neither it nor a part of it can be read. No other separator reads it either |
-
-A field has a name if it's the value in `name=value`, or in JSON's `"name": value`. A `name=` that's followed by another `name=`, or by the line's end, is empty, just as `name=""` is. So is a `"name":` that's followed by a comma. A value may be padded, as in `t=   10` or `t = 10`. An arrow that stands apart, as in `task=nav => start`, leaves the value before it alone.
-
-A line is damaged if the name of a marked field comes twice in it, and any of its fields is a word that's mapped to an event or a loss, as in `t=20 task=nav t=95 task=nav ev=finish`. Other names may repeat.
-
-An ignored line is damaged if one of its unmarked fields is a word that's mapped to an event or a loss, as in `12 Tmr Svc start` with `Svc` ignored. Other ignored lines tell the time and cost nothing.
-
-A word's meaning is guessed from its last part only if the part just before that is task, job, thread, isr, irq, ev, evt or event, in upper or lower case. So `TASK_START` is guessed, while `NOT_READY`, `WAIT_BEGIN` and `OS_START` start out unmapped. A saved format keeps its words, even those that an earlier version guessed, so check them in step 2.
-
-## Responses and deadlines
-
-A **ready** line says that a task has been asked to run. It's an event's line, so it can be damaged or run into another. For the pairing it only tells the time: it takes no processor, opens no job and contradicts nothing.
-
-- A ready that comes while its task is paused is only a wake-up, and belongs to no job. A task counts as paused from a pause to its next start, resume or finish, even across a gap.
-- A job's ready is its task's first other ready line, on any processor, after the previous job's first line and before this job's start. It may come while that previous job is unfinished. For a task's first job, the search begins with the log. If step 4 makes one name on two processors two tasks, each has only its own processor's ready lines.
-- A ready that's still waiting when the log ends makes no job. The Summary names its task and line, but a task with no job gets no row.
-- A job's **delay** runs from its ready to its start, and its **response** from its ready to its finish.
-- A job has those only if it's complete, has a ready, and no gap lies between its task's previous start and its own finish, since such a gap may hide an earlier ready. If the log has no earlier start of that task, any gap before the finish counts. Otherwise its ready, delay and response are blank, and inspecting it says why.
-
-If its task has a deadline, a job has a verdict.
-
-| The job | Its verdict |
-|-|-|
-| Has a response that's at most the deadline | met |
-| Has a longer response | missed |
-| Has no response, but is complete, and its length alone is longer than the deadline | missed |
-| Any other | unknown |
-
-The jobs' export ends with `ready`, `delay`, `response`, `deadline` and `verdict`, and the summary's with `most_delay`, `most_response`, `deadline`, `met`, `missed` and `unknown`. Without a deadline, that column and those after it are blank. The tables show these where there's something to show, and a job's `ready` is under Columns. Jobs can be filtered by verdict, and a task's worst response in the Summary leads to its job.
-
-The timeline draws a delay as a strip along the foot of its task's lane, and marks a missed job with a triangle that's the same size at any zoom. With over 12 wraps in view, each is only a notch at the top.
-
-## Microseconds
-
-"Ticks per second" in step 3 is the clock's **rate**: a whole number, 1 or more, or blank. Anything else is refused, and the rate stays. It's never guessed, even where times are in seconds, so a new log starts with it blank. A reload and a saved format keep it, and older formats open with it blank. The rate changes no job's ticks, status or verdict, and no gap. Deadlines, the tables, the timeline and the other exports stay in ticks.
-
-With a rate, inspecting a job also shows its figures in microseconds, and Export offers "Jobs in microseconds". That has the rows of the jobs' export, in the same order, with the columns `task,job,status,length_us,running_us,waiting_us,paused_us,interrupted_us,delay_us,response_us,verdict,first_line,last_line,reason`.
-
-- A timing's true time is its ticks times 1,000,000, divided by the rate. Its figure is a whole number that's less than 1 µs from that. A timing that's blank in ticks has no figure.
-- A job's figures add up exactly, as its ticks do: paused and interrupted to waiting, running and waiting to the length, and the delay and the length to the response.
-- So they can't all be rounded to the nearest. Running, length and response are, with a half going up. The other four are differences of rounded times, so the same ticks can come out 1 µs apart in two jobs.
-- If any of a job's true times is over 1,000,000,000,000,000 µs, all of its figures are blank, and its reason is "too long to convert". Its status and verdict stay. An incomplete job has no timings, so it keeps its own reason however long it is.
-
-## The rules, and what's proved
-
-The proofs begin once a line has been split into fields, and end at the rows of the tables and exports. So these jobs are only tested, for every rule below:
-
-- **Reading a line:** splitting it, and reading its time, task, processor and sequence number. If one is misread, the rules hold of what was read, and the timings can still be wrong. "Less than 1 µs" is measured from the ticks that were read, at the rate that was typed. That includes the rules above for times, for empty names and for guessing words.
-- **The page:** passing on the settings, deadlines and rate that were typed, drawing the results, and writing the rows as CSV. The CSV puts a ' before a cell that a spreadsheet might run or change, such as a task called `007` or a tick of 16 digits.
-
-These are proved of every result that the timeline, the timings and the exports can be made from. They're the claims in site/src/rules/trace.stet.
+The proofs begin once a line has been split into fields, and they end at the rows of the tables and exports. They say nothing of a conversion that stops with a panic. These five promises hold of every result that the page can draw or export.
 
 - No tick on one processor is credited to two jobs.
-- No job that's marked complete overlaps a gap.
+- No complete job overlaps a gap.
 - A complete job's running, paused and interrupted ticks add up exactly to its length.
 - A job's delay, running and waiting ticks add up exactly to its response.
 - No response reaches across a gap.
 
-These are proved too, unless the conversion stops with a panic.
+These are proved too. "The rules", below, explains their terms.
 
-| What's proved | What's only tested |
+- **Each line is accounted for.** Once the fields are marked, a line that has a time, or a mapped word in its event field, is read as that word's event or as a loss, unless its word is ignored. A line that has a marked name twice and an event's or a loss's word is read as a loss, and so is an ignored one with such a word in an unmarked field.
+- **A loss costs the jobs around it.** No complete job and no response reaches across a line that's read as a loss, a skipped sequence number, a fall of the clock or a step that's too long.
+- **The clock is unwrapped soundly.** Ticks never go back, and each such fall or step is a jump. Any other step takes the fewest ticks that get the counter from one reading to the next. With the longest silence blank, one wrong reading never adds a period unless it makes a jump.
+- **A job's totals are true to its intervals.** Those cover the job with no holes, and each total is the sum of the intervals of its kind.
+- **Ready lines don't disturb the pairing.** None is paired as another event, and giving the jobs their readies changes no job's ends, status or intervals, and no gap. The search never gives a job another task's ready, and a complete job keeps the one that's found unless a gap puts it in doubt.
+- **Verdicts follow their table.** Only a job with a response is called met, and an incomplete one is always unknown.
+- **Microseconds are close, and add up.** No figure is negative or as much as 1 µs from its true time, and the arithmetic can't overflow. A complete job has figures unless it's too long to convert. The rate changes no ticks, status, verdict or gap, so long as it's taken out of the format before the log is converted.
+- **The jobs' table and export have one row for each job,** with its own ticks, lines, response and verdict, and its task's deadline. An incomplete job's row has a reason and no timings. "Jobs in microseconds" has the same rows in the same order, converted by the rules.
+- **The intervals' export has each running interval once,** in order of time, and nothing else. No tick of a processor is in two rows, and an incomplete job's intervals have no count of ticks.
+- **The summary has one row for each task.** It counts every job as complete or left out, takes its timings from the complete jobs alone, and counts the verdicts of them all.
+
+### What is only tested
+
+- **Reading is only tested.** That includes guessing a format, splitting a line, finding its marked fields and their names, and reading their values. If one is misread, the proofs hold of what was read, and the timings can still be wrong.
+- **Noticing most losses is only tested.** That includes a loss phrase, a second event, a missing field, a contradiction, and which sequence numbers may return to 0. So are just where each gap is drawn, and leaving out the jobs beside a jump.
+- **That a sound job counts is only tested.** Code that called every job incomplete, saw a jump in every step or found no ready would keep every promise above.
+- **The pairing is only tested.** That's which lines belong to a job, which job runs when, and that each event gets its own line's tick. So is that a wrong reading adds no period to a job's length.
+- **Finding the right ready is only tested.** That includes giving the search each line under its own task, leaving out wake-ups, finding the previous start, and listing the readies that are still waiting. So is that the pairing comes out as it would with the ready lines ignored.
+- **The page is only tested.** It passes on the settings, takes the rate out of the format, words the reasons, draws the results and writes the CSV.
+- **So are three smaller things:** that a deadline changes no job's ticks or status, that running, length and response are the nearest microseconds, and that nothing panics.
+
+A few conditions are checked as the page runs, and would stop it with a panic. Among them are that the pairing gets its lines and ticks in order, that no two gaps overlap, and that a job's ready lies between its task's previous start and its own.
+
+The most searching tests generate their logs. rules/scheduler.tests plays a scheduler tick by tick, drops lines from its log, and compares the jobs with the true ones. drawn_logs.tests does that from text to exports, with six kinds of loss. jumbles.tests converts lines in any order, and checks each ready against a slow model. reading/written_times.tests and written_names.tests write times and named fields in many styles, and damage them. Where these tests excuse a case, it's one of the Limits.
+
+## The rules
+
+### Fields and words
+
+A field has a **name** if it's the value in `name=value`, or in JSON's `"name": value`. A value may be padded, as in `t=   10` or `t = 10`. It's empty if it's `""`, if another `name=` or the line's end follows the `=`, or if a comma follows JSON's colon. An arrow that stands apart, as in `task=nav => start`, leaves the value before it alone.
+
+A word's meaning is guessed from its last part only if the part before that is task, job, thread, isr, irq, ev, evt or event, in either case. So `TASK_START` is guessed, while `NOT_READY` and `OS_START` start out unmapped.
+
+A time in one of these shapes is read whole and exactly, or not at all.
+
+| The time | With lines split at "Spaces and punctuation" |
 |-|-|
-| **Lines.** A line that has a time, or a mapped word in its event field, is read as that word's event or as a loss, unless its word is to be ignored | Noticing a loss phrase, a second event, or a missing task, processor or sequence number |
-| **Damage.** A line that has a marked field's name twice and an event's or a loss's word is read as a loss, and so is an ignored one with such a word in an unmarked field. So no complete job and no response reaches across either | Finding the fields, their names and which are marked. That other ignored lines cost nothing, and that other names may repeat |
-| **Losses.** No complete job and no response reaches across a line that's read as a reported loss, as damaged or as unmapped. Nor does one reach across a skipped sequence number, a fall of the clock or a step that's too long, as the next section defines those | Which sequence numbers may return to 0. Noticing a contradiction, leaving out the jobs beside a jump, and just where each gap is drawn |
-| **The clock.** Unwrapped ticks never go back, and such a fall or step is marked as a jump. Any step that isn't a jump takes the fewest ticks that get the counter from one reading to the next | That nothing else is marked as a jump, the length that a gap's reason gives, and that each event gets its own line's tick |
-| **A wrong time.** With the longest silence blank, one wrong reading never adds a period. Either it makes a jump, or the readings on each side of it are as far apart as they'd be without it | That a complete job's length follows from that |
-| **Totals.** A job's intervals cover it with no holes, and each of its totals is the sum of its intervals of that kind | Which lines belong to a job, and which job runs when |
-| **Ready lines.** A ready line is never paired as a start, pause, resume or finish. Giving the jobs their readies changes no job's ends, status or intervals, and no gap | That the whole result is the same as with that line ignored, unless ignoring it would make it damaged |
-| **A job's ready.** The search never gives a job another task's ready. A complete job keeps the one that's found unless a gap lies between its task's previous start and its own finish | That the search is given just the events' lines, each under its own task. That it finds the right ready and previous start, and leaves out wake-ups. Which readies are still waiting at the end |
-| **Verdicts.** A verdict follows the table above. Only a job with a response is called met, and an incomplete one is always unknown | That a deadline changes no job's ticks or status |
-| **Microseconds.** Every figure is less than 1 µs from its true time, none is negative, and a job's figures add up. A complete job has them unless it's too long to convert. The arithmetic can't overflow | That running, length and response are the nearest whole numbers |
-| **The rate.** It changes no job's ticks, status or verdict, and no gap, so long as it's taken out of the format before the log is converted | That the page does take it out |
-| **The jobs' table and export.** Each job has one row, with its task, number, status, start, end and lines. A complete job's row has its running, paused and interrupted ticks, and running and waiting add up to its length. An incomplete job's has a reason and no timings. Each row has its job's ready, delay, response and verdict, and its task's deadline, or blanks where there are none | The reason's wording |
-| **"Jobs in microseconds".** It has the rows of the jobs' export in the same order, with the same task, number, status, verdict and lines. A row with a true time over 1,000,000,000,000,000 µs has no figures, and says that it's too long to convert. Any other has the same reason and blanks as in ticks, and figures that add up and are less than 1 µs from their true times | |
-| **The intervals' export.** It has each running interval once and nothing else, in order of time, and no tick of a processor is in two rows. An incomplete job's intervals have no count of ticks | |
-| **The summary.** It has one row for each task, and counts every job as complete or left out. Its totals, minimums, means and maximums are those of that task's complete jobs alone, and its counts of verdicts are those of all its jobs | |
+| `00:00:01.234,100`, as Zephyr writes it | It's one field, guessed as ticks of 1 µs. A coarser setting can't read it. |
+| `12:30:05:100` or `12:30:05,250` | It's one field, guessed as ticks of 1 ms. It can't be read as decimal or hexadecimal ticks. |
+| `6,100`, with one to three digits before the comma and three after it | It may be one number or two, so neither part is read as a time, though either can have another role. A name such as `cpu0` before the comma isn't a number. |
+| Any other in four or more parts between colons, such as `0:23:59:59.000` or `12:30:06:90` | Neither it nor a part of it is read. No other separator reads it whole either. |
 
-### What's only tested
+A time also can't be read if it's past the wrap, or if its unit isn't the commonest among the log's first 300 times.
 
-Besides what's named above, that's guessing a format, and that nothing panics. Nor is it proved that a sound job does get marked complete, or get a response: code that called every job incomplete, or found no ready, would keep all of the rules above.
+### How a line is read
 
-- rules/scheduler.tests compares the pairing with a scheduler that's played tick by tick, on whole logs, with reported losses, and with switches in two lines, given enough slack and too little. It also drops each line in turn, with no slack. Every complete job then has to have its true ticks. Where step 4 allows a resume with no pause, it excepts the two hidden pauses under Limits. Where no two lines share a tick, it checks just which drops make a gap.
-- drawn_logs.tests writes that scheduler's log as text, with a counter and sequence numbers that wrap, whole and with six kinds of loss. It compares the three exports in ticks with what the scheduler did. It also gives each line a wrong time that makes the clock fall, and any wrong time on a counter that wraps.
-- jumbles.tests converts lines in any order, and checks the exports, including the one in microseconds, against those lines and against each other. It compares each job's ready with a slow model of the rule, and the pairing with that of the same log with its ready lines ignored.
-- reading/written_times.tests writes drawn times in fourteen forms of several parts, with every separator. It marks each field in turn under each "Times are", and whatever is read has to be the time that was written.
-- reading/written_names.tests writes drawn events with named fields in eight styles, and leaves any of their values blank. It also cuts a line at each byte and runs an event into it, which then has to be a loss or keep its own fields. That excepts a quote that's left open before a loss's word, or before a word with no quotes in JSON.
-- pasted_logs.tests has worked examples of lines that are easy to misread.
-- responses.tests has worked examples of responses and verdicts.
-- rules/pairing.tests goes through the table of contradictions below.
+An **event's word** is one that's mapped to ready, start, pause, resume or finish, and a **loss's word** is one that's mapped to a loss. A line's word is the one in its event field. If that isn't an event's word, and the line has no time or its word is empty and ignored, the line may have been cut. Then a word in any field counts as its word.
 
-A few conditions are checked at run time wherever the compiler can't prove them, and would stop the conversion with a panic. Among them are that the pairing gets its lines and ticks in order, that no two gaps overlap, and that a job's ready comes after its task's previous start and before its own.
+The first rule that fits a line wins. Rules 1 to 4, 7 and 8 make it a loss.
 
-## What counts as lost events
+1. It **reports a loss** if its word is a loss's, or if it has one of step 2's loss phrases. A phrase doesn't count in the task of an event whose marked fields can all be read.
+2. It's **damaged** if a marked field's name comes twice, and any field is an event's word or a loss's, as in `t=20 task=nav t=95 task=nav ev=finish`. Other names may repeat.
+3. It's **damaged** if its word is an event's, but a marked field is empty or can't be read.
+4. It's **damaged** if its word is an event's, and so is an unmarked field past the usual number of fields. That number is the commonest among the first 300 events other than readies, and the smaller on a tie.
+5. It's **an event** if its word is an event's.
+6. It's **skipped** if it has no time that can be read, so banners and debug prints cost no jobs.
+7. It's **unmapped** if its word has no meaning yet.
+8. It's **damaged** if an unmarked field is an event's word or a loss's, as in `12 Tmr Svc start` with `Svc` ignored.
+9. Otherwise it's **ignored**, and costs nothing.
 
-When in doubt the page marks a gap, since a job that's left out does less harm than a wrong one. A log doesn't say whose events were lost, so a gap counts for every processor.
+Only events and ignored lines tell the time.
 
-| The sign | Where the gap is |
-|-|-|
-| A line has a loss phrase, other than in an event's task name, or its word is mapped to a loss. If it has no time or no word, that may be in any field | Between the readable lines on either side |
-| A line has an event word, but a marked field can't be read, or its time is past the wrap, or isn't in the same unit as most of the first 300 | The same |
-| An event's line is damaged by a second event: a field past the usual number, other than a marked one, is a word mapped to ready, start, pause, resume or finish. The usual number is the commonest among the first 300 event lines, and the smaller on a tie. Ready lines aren't counted for that, so that a sound one can't change how another line is read | The same |
-| A line is damaged by a marked field's name that comes twice, or an ignored one by a mapped word, as under "How a line is read" | The same |
-| A line has a time, but its word isn't mapped yet | The same |
-| A sequence number doesn't go up by one. It may return to 0 from the log's highest, if that's like 255 or 999, but no number may come twice in a row | The same |
-| The clock falls, and either it doesn't wrap or the fall is under a sixteenth of its period, even back past 0. The jump takes no ticks | The same |
-| The step from one line that tells the time to the next is longer than the longest silence. If that's blank, the step is half the period or more, and a clock that never wraps has no limit. Ignored lines and ready lines tell the time. This is a jump too | The same |
-| An event contradicts the earlier ones, as listed below | Back to that task's last line, or to the running task's if that's earlier |
+### Gaps
 
-After a gap, a job is credited with nothing until its next event. A job that the log's beginning or end cuts off is incomplete too, and so is one that starts or finishes on either of the two lines of a jump, since either time may be the wrong one. A line with neither a time nor an event word is skipped, so that banners and debug prints cost no jobs. The Lines tab shows how each line was read.
+When in doubt the page marks a gap, since a job that's left out does less harm than a wrong one. A log doesn't say whose events were lost, so a gap counts for every processor. Each of these makes a gap between the nearest lines that tell the time.
 
-### Contradictions
+- A line is a loss.
+- A sequence number doesn't go up by one. It may return to 0 from the log's highest, if that's like 255 or 999, but no number may come twice in a row.
+- The clock falls, and either it doesn't wrap or the fall is under a sixteenth of its period, even back past 0.
+- The clock's step is longer than the longest silence. If that's blank, a step of half the period or more is too long, and a clock that never wraps has no limit. Step 3 shows the limit in force, and the longest step that it believed.
 
-These are the events that a task may have next, and any other is a contradiction. "Here" is the event's processor, and "just" means within the slack of step 4, which by default is the same tick. A resume that's marked † has no pause before it, which is just what a lost pause looks like, so it's only allowed if step 4 says so.
+The last two are **jumps**, and a jump takes no ticks.
+
+An event that **contradicts** the earlier ones makes a gap too. That reaches back to its task's last line, or to the running task's if that's earlier. The table gives the events that a task may have next, and any other is a contradiction. "Here" is the event's processor, and "just" means within the slack of step 4, which by default is the same tick. A resume that's marked † has no pause before it, which is how a lost pause looks, so it's only allowed if step 4 says so.
 
 | The task | May |
 |-|-|
@@ -157,38 +144,119 @@ These are the events that a task may have next, and any other is a contradiction
 | Is interrupted on another processor | Resume†, which moves it here |
 | Is running on another processor | Do nothing |
 
+### Jobs
+
+A task that starts or resumes on a busy processor interrupts the one that's running there. A job **waits** while it's paused by an event or interrupted by another task, and SPEC.md calls both of those paused. After a gap, a job is credited with nothing until its next event.
+
+A job is **incomplete** if it overlaps a gap, or if its start or its finish isn't in the log. So is one that starts or finishes on either line of a jump, since either time may be the wrong one.
+
+### Responses and deadlines
+
+A **ready** line says that a task has been asked to run. A log needn't have any. For the pairing it only tells the time, so it takes no processor, opens no job and contradicts nothing.
+
+- A ready that comes while its task is paused is only a wake-up, and belongs to no job. A task counts as paused from a pause to its next start, resume or finish, even across a gap.
+- A job's ready is its task's first other ready line after the previous job's first line, or after the log's beginning, and before this job's start. It may come while that previous job is unfinished. It may be on any processor, unless step 4 makes one name on two processors two tasks.
+- A job's **delay** runs from its ready to its start, and is no part of its length. Its **response** runs from its ready to its finish.
+- A job has those only if it's complete, has a ready, and no gap lies between its task's previous start, or the log's beginning, and its own finish. Such a gap may hide an earlier ready. Inspecting a job says why it has no response.
+- A ready that's still waiting when the log ends makes no job. The Summary names its task and line, but a task with no job gets no row.
+
+If its task has a deadline, a job has a **verdict**.
+
+| The job | Its verdict |
+|-|-|
+| Has a response that's at most the deadline | met |
+| Has a longer response | missed |
+| Has no response, but is complete, and its length alone is longer than the deadline | missed |
+| Any other | unknown |
+
+### Microseconds
+
+"Ticks per second" is the clock's **rate**. It's never guessed, even where times are in seconds. With a rate, inspecting a job also shows its figures in microseconds, and Export offers "Jobs in microseconds". Deadlines and everything else stay in ticks.
+
+- A timing's true time is its ticks times 1,000,000, divided by the rate. A timing that's blank in ticks has no figure.
+- Running, length and response are rounded to the nearest microsecond, with a half going up. The other four figures are differences of rounded times, so that a job's figures add up as its ticks do. The same ticks can thus come out 1 µs apart in two jobs.
+- If any of a job's true times is over 1,000,000,000,000,000 µs, all of its figures are blank, and its reason is "too long to convert". Its status and verdict stay. An incomplete job keeps its own reason, however long it is.
+
+### The page and its exports
+
+- The longest silence, the rate and a deadline are each a whole number of 1 or more, or blank. Anything else is refused, and the setting stays.
+- A saved format stays in this browser. It keeps all five steps, including every mapped word and the deadlines of tasks that the open log lacks. A setting that it doesn't have opens blank.
+- Opening or editing a log, using a saved format and changing the separator can each be undone for ten seconds.
+- The open log and its format outlast a reload if they fit in the tab's storage, which is about 5 MB. While they don't, the page warns of it.
+- The tables show responses and verdicts only where there are some, and a job's ready is under Columns. Jobs can be filtered by verdict, and a task's longest job and worst response in the Summary lead to their jobs.
+- The timeline draws a delay as a strip along the foot of its task's lane, and marks a missed job with a triangle that's the same size at any zoom. With over 12 wraps in view, each is only a notch at the top.
+- The summary's export ends with `most_delay,most_response,deadline,met,missed,unknown`. In any export, a deadline and its verdicts are blank for a task that has none.
+- "Jobs in microseconds" has the columns `task,job,status,length_us,running_us,waiting_us,paused_us,interrupted_us,delay_us,response_us,verdict,first_line,last_line,reason`.
+
 ## Limits
 
-- A loss that leaves none of those signs can't be seen, such as both lines of one interruption. Sequence numbers would show it.
-- Without them, if step 4 allows a resume with no pause, a single lost pause can go unseen, and its job then has wrong ticks. That happens if its resume passes for a move to another processor, or for the return from an interruption that ends within the slack. So `0 a start`, `5 b start`, `8 b finish`, `8 a resume` then looks whole, though `a` may have paused at 2.
-- Where two lines have run together, the second event is still lost silently if its word isn't mapped to an event, is glued to another field, or falls within the usual number of fields. It can fall there when the first line was cut short, or when joined lines are the commonest. Those are noticed if a marked name comes twice and some field is still a mapped word, but not if the name is glued to the cut line's end, or follows a quote that was left open. A remark past the usual fields that has an event word, such as `until finish`, makes a needless gap.
-- A scheduler that shares a processor in turns has to log its pauses, or its log gets gaps, whatever step 4 says.
-- An event that's damaged in both its time and its word is skipped as noise, and only noticed if a later one contradicts it.
+### Losses that can go unseen
+
+- A loss that leaves no sign can't be seen, such as both lines of one interruption. Sequence numbers would show it.
+- **A loss that the log reports can go unseen** if its word is at the end of an event's line, as in `10 nav start 12 trace OVF`, or after a quote that's left open. The job around it can then be complete. Adding the word to the loss phrases usually catches it.
+- Where two lines have run together, the second event is lost silently if its word is unmapped, is glued to another field, or falls within the usual number of fields. That happens when the first line was cut short, or when joined lines are the commonest. A marked name that comes twice gives it away, unless that name is glued to the cut or follows an open quote.
+- A line that's damaged in both its time and its word is skipped, and only noticed if a later event contradicts it. So is serial noise, and a line whose spaces are no-break spaces.
+- If step 4 allows a resume with no pause, a lost pause can pass for a move to another processor, or for the return from an interruption that ends within the slack. So `0 a start`, `5 b start`, `8 b finish`, `8 a resume` looks whole, though `a` may have paused at 2.
+- A lost line can pass for half of a switch if it was within the slack of one, so keep the slack small.
 - The loss of a task's first start or last finish makes no gap if no job is beneath it. Its job is still incomplete.
-- A lost line can also pass for half of a switch, if it was within the slack of one. So keep the slack small.
-- Where sequence numbers wrap is guessed from the highest one, with no setting. So they miss the loss of a whole cycle of them, or of all those from a round highest one up to the wrap, as when 127 is followed by 0 and the log has no 128.
-- A reset or a wrong time within the longest silence is still believed, so keep that as short as the log allows. The jobs that it times are then complete, with wrong ticks. With a longest silence of half the period or more, a wrong time can also pass for a wrap, which adds a whole period to the jobs that are open. A capture that begins in the middle of a time is believed in the same way. If the customer logs a banner at each boot, add it to the loss phrases.
-- A real silence that's longer than the limit is taken for a jump, and so is one of over fifteen sixteenths of the period, whatever the limit. One of a whole period hides a wrap.
-- A comma before another number of digits than three still splits a time, so `6,10` is read as 6 or as 10. So does one after more than three, as in `1234,567`, and the last colon of `30:05:100`. Where lines are split at "Commas" or "Colons", each one outside quotes ends a field, even in a time.
-- A log with thousands or days in its times has to be rewritten first. One whose time only looks like thousands, as in `100,250,start`, has to be split at "Commas".
-- A format that was saved when Zephyr's time or `12:30:05:100` was two fields needs its marks and "Times are" set again.
+- Where sequence numbers wrap is guessed, with no setting. So they miss the loss of a whole cycle, or of all the numbers after a round highest one, as when 127 is followed by 0 and the log has no 128.
+- A loss phrase ignores case only from A to Z, so `überlauf` misses `Überlauf`.
+
+### Gaps that aren't needed
+
+- An event's word in a remark, in ignored chatter or in a banner makes a gap, as in `until finish`, `12 adc note will start soon` or `system ready`.
+- A scheduler that shares a processor in turns has to log its pauses, whatever step 4 says, and a task can have only one job at a time.
+- All processors have to share one clock and one sequence. Lines that are slightly out of order become gaps.
+- A real silence that's longer than the limit is taken for a jump, and so is one of over fifteen sixteenths of the period, whatever the limit.
+
+### Times that can be wrong
+
+- A guessed wrap is always a round number, so a counter that wraps at 60,000 gets 65,536. Marking the time again replaces a typed wrap with the guess. A silence of a whole period hides a wrap.
+- A reset, a wrong time or a capture that begins in the middle of a time is believed if it's within the longest silence, so keep that short. If it's half the period or more, a wrong time can also pass for a wrap, which adds a period to the open jobs. If the customer logs a banner at each boot, add it to the loss phrases.
+- `6,10`, `1234,567` and `30:05:100` are split, and a part can be taken for the time. "Commas" and "Colons" end a field at each one outside quotes, even in a time.
+- A log with thousands or days in its times has to be rewritten first. One that only looks so, as in `100,250,start`, has to be split at "Commas".
+- A date counts only if it's in the time's field, as in `2027-01-08T12:30:05Z`, so one before a space is dropped. With a date, ticks count from 1970, and the clock shouldn't be set to wrap.
+- `T1040` is only read as seconds. A unit after a time is never converted, so `12.5ms` has to be read as "Seconds, in ticks of 1 ms", though its ticks are microseconds.
+- The rate is taken on trust, and stays as typed when "Times are" changes. A wrong one makes every figure wrong.
+
+### Fields that can be misread
+
+- A name with a space needs quotes, as in `"Tmr Svc"`, or another separator. Otherwise its lines make gaps, or it's cut to the one word that's marked. If its events' words are unmapped, ignoring its second half drops them.
+- Brackets split a name too, so `worker[0]` and `worker[1]` are one task.
+- In a log with over three fields, an unnamed field is guessed to be the processor if its first value is `cpu0`, `cpu1`, `core0` or `core1`, even if that's a task. It's missed if that value is `cpu2`.
+- The guess only takes a line for a heading if it has no number in it.
 - An empty `name=` that's followed by a plain word takes it for a padded value.
-- Chatter that has an event word, such as `12 adc note will start soon`, makes a needless gap even when `note` is ignored.
-- A name with a space needs quotes, as in `"Tmr Svc"`, or another separator. Without them its lines make gaps, or it's cut to the one word that's marked. If such a line's real event word isn't mapped, ignoring the name's second half still drops it.
-- A date counts only if it's part of the time's field, as in `2027-01-08T12:30:05Z`. Ticks then count from 1970, so such a clock shouldn't be set to wrap.
-- The rate is taken on trust, and a wrong one makes every figure wrong. It stays as typed when "Times are" changes. Like any number on the page, it can be at most 9,223,372,036,854,775,807.
-- A unit after a time, such as `us`, is never converted. So `12.5ms` has to be read as "Seconds, in ticks of 1 ms", though its ticks are microseconds.
-- All processors have to share one clock and one sequence, with their lines in order. Lines that are slightly out of order become gaps.
-- A task has one job at a time.
-- A lost ready can go unseen, since it contradicts nothing. Its job then has no response, or one that's too short if a later ready takes its place. Sequence numbers would show it.
-- A request for the next job that comes during a pause passes for a wake-up. That job then has no response, or one that's too short.
-- A scheduler that queues several requests gets responses that are too short, since a job never gets a ready from before the previous job's start. In each of these three cases, a late job can be called met.
-- Once a word is mapped to ready, a banner that has it, such as `system ready`, reads as a damaged event and makes a gap.
-- The guess only takes a line for a heading if it has no number in it. In a log with over three fields, it takes a field whose first value is `cpu0`, `cpu1`, `core0` or `core1` for the processor, even if that's a task's name.
-- A log of 100,000 lines took about two seconds to open, and one for each change of a setting. A change of deadline or rate doesn't convert the log again. Edit log took nine.
+- Only UTF-8 is read, and a file in another encoding can lose its letters with no warning. CR CR LF counts as two lines.
+
+### Responses that can be too short
+
+In each of these cases a job gets no response, or one that's too short, so a late job can be called met.
+
+- A ready is lost, which contradicts nothing.
+- The request for the next job comes during a pause, and passes for a wake-up.
+- The scheduler queues several requests, since a job never gets a ready from before the previous job's start.
+
+### The page
+
+- The exports have no byte-order mark, so Excel may garble a name such as `Tür`. They put a ' before a cell that a spreadsheet might run or change, such as a task called `007` or a tick of 16 digits, and a script then reads it as text.
+- Undoing a format's deletion overwrites a newer one of that name.
+- A saved format isn't guessed again, so check its words. If it marks just a part of a time such as `12:30:05:100`, set its marks and "Times are" afresh.
+- A number can be at most 9,223,372,036,854,775,807. The Summary and its export panic if a task's responses add up to 2^63 ticks.
+- A log of 100,000 lines takes about two seconds to open, about one for each change of a setting, and nine for Edit log. A change of deadline or rate doesn't convert it again.
 
 ## The code
 
-In site/src, reading/ turns text into lines, rules/ makes a Trace of them, conversion.stet runs those stages, and report.stet makes the rows. timeline/ lays the Trace out. None of those has a var or a view. workspace.stet and attention.stet hold the state, and views/ draws it.
+Everything is in site/src, and each module's tests are beside it. Start with conversion.stet, which runs the stages in order.
+
+| Where | What it does |
+|-|-|
+| reading/ | It splits the text into fields, guesses the format, and decides what each line says. |
+| stages/ | It takes those lines to the rules, by way of the clock, the sequence numbers and the names. |
+| rules/ | It unwraps the counter and pairs the events into a Trace. The five promises are the claims in trace.stet. |
+| report/ | It makes the rows of the tables, and writes the exports. |
+| timeline/ | It lays the Trace out in lanes. |
+| workspace.stet and attention.stet | They hold the open log and what the engineer is looking at. The folders above have no vars or views. |
+| app.stet and views/ | They draw the page. |
+| testing/ | It has the logs and the helpers that the tests share. |
 
 The page uses Stet's look, data_table, panes, code_view, gestures, uploads, icons, dialog, menus, tabs, toasts and tooltips. It leaves out two parts that might seem to fit. extra/zoomable scales a picture both ways, where a timeline has to stretch only time, and by far more. widgets/shortcuts is for page-wide commands, and the only keys here are the timeline's, which extra/gestures reads.
