@@ -148,6 +148,12 @@ fn usual_unit(texts: [Str], format: LogFormat) -> Text {
 
 // Reads the log's first lines, until it has enough events to tell how many fields are usual.
 fn read_sample(texts: [Str], format: LogFormat, habits: Habits) -> List<Line> {
+  claim result.size <= texts.size
+  claim every at, line in result {
+    is_accounted_for(line, format)
+      and if must_be_damaged(texts[at], format) { line.kind.sign_of_loss() is not none }
+  }
+
   // Until a word is mapped to start, pause, resume or finish, the search would find none.
   if format.words.all((_, meaning) => meaning.verb is none) { return [] }
   var lines = List<Line>(), events = 0
